@@ -1,0 +1,45 @@
+const palette = "w = white\nr = #c00 Poppy red\n"
+
+fn complaint(text: Str) -> Text {
+  _ = parse(text) catch e { return e.message() }
+  "accepted"
+}
+
+test "reads the title, the palette and the beads" {
+  motif = parse("# A comment\ntitle = Poppies\n{palette}\nw . R\n r\n")
+  expect motif.title == "Poppies"
+  expect motif.palette.map(paint => paint.name) == ["white", "Poppy red"]
+  expect motif.palette[1].color == colors.rgb(204, 0, 0)
+  expect motif.beads == [
+    Painted { row: 0, column: 0, place: 0, color: 0, is_pinned: false },
+    Painted { row: 0, column: 4, place: 2, color: 1, is_pinned: true },
+    Painted { row: 1, column: 1, place: 0, color: 1, is_pinned: false },
+  ]
+  expect motif.beads[1].address() == "row 1 bead 3"
+}
+
+test "reads a file that was saved on Windows" {
+  expect parse("\u{feff}w = white\r\nw w\r\n w\r\n").beads.size == 3
+}
+
+test "a row of dots is a row, and a blank line isn't" {
+  expect parse("{palette}w\n\n .\nr").beads.map(bead => bead.row) == [0, 2]
+}
+
+test "says where each mistake is" {
+  expect complaint("{palette}. .") == "no beads are painted"
+  expect complaint("{palette}w = pink") == "line 3: w already has a color"
+  expect complaint("{palette}w\tw") == "line 3: column 2 should hold a letter, a dot or a space"
+  expect complaint("{palette}w B").starts_with("line 3: b has no color")
+  expect complaint("{palette}wr").starts_with("line 3: the bead in column 2 is out of step")
+  expect complaint("{palette}w r\nw r").starts_with("line 4: the bead in column 1 is out of step")
+  expect complaint(each("W = red", "ww = red", "w =", "= red")).starts_with("line 1: expected")
+  expect complaint(each("w = sky", "w = transparent")).contains("isn't a solid color")
+}
+
+test "a damaged file is refused, or has only colors from its palette" (at: u16, mark: Char) {
+  text = "title = x\n{palette}w . R\n r w\n"
+  cut = Int(at) % text.size
+  motif = parse("{text[..cut]}{mark}{text[cut + 1..]}") catch _ { return }
+  expect motif.beads.all(bead => bead.color < motif.palette.size)
+}
