@@ -3,17 +3,25 @@ import cli
 import io
 import system
 import ./motif
+import ./rope { Around, Direction, Rope }
 
 // Wraps a painted motif around a crocheted bead rope, and plans a bracelet that closes seamlessly.
 data Options {
-  motif: cli.File,  // the painted motif
+  motif: cli.File,                           // the painted motif
+  around: Around,                            // beads in each round
+  direction: Direction = :counterclockwise,  // the way that you work around the tube
 }
 
-Options is cli.Cli { motif as "MOTIF" }
+Options is cli.Cli {
+  motif as "MOTIF", around as "-a --around BEADS", direction as "--direction"
+}
 
 fn run(options: Options) {
   painting = motif.parse(io.read_text(options.motif.path()))
-  io.write_stdout("{painting.title}: {painting.beads.size.with_noun("painted bead")}\n")
+  demands = Rope { around: options.around, direction: options.direction }.wrap(painting)
+  for demand in demands {
+    Console.print("{demand.bead.address()} is bead {demand.at + 1}")
+  }
 }
 
 fn report_error(exit_code: u8, message: Str) -> u8 {

@@ -11,13 +11,14 @@ fn refusal(exit_code: u8, message: Str) -> CommandResult {
 
 test "reads a motif" with scenarios {
   with_motif("w = white\nw w", () => {
-    expect run_command("motif.txt").stdout == "Bead rope: 2 painted beads\n"
+    expect run_command("motif.txt -a 6").stdout
+      == "row 1 bead 1 is bead 1\nrow 1 bead 2 is bead 2\n"
   })
 }
 
 test "a motif that's missing or can't be read exits with 2" with scenarios {
   with_motif("w = white\nw = red", () => {
-    expect run_command("motif.txt") == refusal(2, "motif.txt: line 2: w already has a color")
-    expect run_command("x") == refusal(2, "\"x\": no such file or folder")
+    expect run_command("motif.txt -a 6") == refusal(2, "motif.txt: line 2: w already has a color")
+    expect run_command("x -a 6") == refusal(2, "\"x\": no such file or folder")
   })
 }

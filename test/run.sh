@@ -19,10 +19,10 @@ expect_text() {
 }
 
 printf 'w = white\nw w\n' > motif.txt
-expect_exit 0 "$PROGRAM" motif.txt
-expect_text out '2 painted beads'
+expect_exit 0 "$PROGRAM" motif.txt -a 6
+expect_text out 'is bead 2'
 
-expect_exit 2 "$PROGRAM" missing
+expect_exit 2 "$PROGRAM" missing -a 6
 expect_text err 'no such file or folder'
 
 expect_exit 0 "$PROGRAM" --help
