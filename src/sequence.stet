@@ -1,0 +1,124 @@
+// Folds a wrapped motif into a stringing sequence of a given length.
+import ./motif { ColorId }
+import ./rope { Demand }
+
+// The colors of one repeat, in stringing order.
+pub type Sequence = List<ColorId> where it.size > 0
+
+pub type Length = Size where it > 0
+
+// A position in the sequence at which painted beads want different colors.
+pub data Conflict { position: Size, chosen: ColorId, kept: List<Demand>, changed: List<Demand> }
+
+pub fn is_changed(demand: Demand, sequence: Sequence) -> Bool {
+  sequence[demand.at % sequence.size] != demand.bead.color
+}
+
+pub fn count_changes(demands: [Demand], sequence: Sequence) -> Int {
+  demands.count(demand => is_changed(demand, sequence))
+}
+
+pub spec fn keeps_pins(demands: [Demand], sequence: [ColorId]) -> Bool {
+  sequence.size > 0 and every demand in demands {
+    if demand.bead.is_pinned { sequence[demand.at % sequence.size] == demand.bead.color }
+  }
+}
+
+pub fn pins_clash(a: Demand, b: Demand, length: Length) -> Bool {
+  a.bead.is_pinned
+    and b.bead.is_pinned
+    and a.bead.color != b.bead.color
+    and a.at % length == b.at % length
+}
+
+pub data PinClash { first: Demand, second: Demand }
+
+// Returns the sequence of this length that changes the fewest painted beads and no pinned one.
+pub fn fold(demands: [Demand], length: Length) -> Sequence {
+  claim if succeeds { result.size == length and keeps_pins(demands, result) }
+
+  // A length is only refused if two pins really can't both be kept.
+  claim if fails {
+    any a in demands {
+      any b in demands { pins_clash(a, b, length) }
+    }
+  }
+
+  var sequence = most_wanted(demands, length)
+  var pinned_by = List<Demand?>.filled(length, none)
+  for index, demand in demands {
+    invariant every done in demands[..index] {
+      if done.bead.is_pinned {
+        sequence[done.at % length] == done.bead.color
+          and pinned_by[done.at % length] is some(pin)
+          and pin.bead.color == done.bead.color
+      }
+    }
+
+    if not demand.bead.is_pinned { continue }
+    position = demand.at % length
+    if pinned_by[position] is some(first) and first.bead.color != demand.bead.color {
+      fail PinClash { first, second: demand }
+    }
+
+    pinned_by[position] = demand
+    sequence[position] = demand.bead.color
+  }
+
+  sequence
+}
+
+// The color that most beads want at each position. A tie goes to the color that's listed later,
+// since a palette starts with the background, and a motif misses its details more.
+fn most_wanted(demands: [Demand], length: Length) -> List<ColorId> {
+  claim result.size == length
+
+  color_count = 1 + (demands.map(demand => demand.bead.color).max() else motif.background)
+  var votes = List.filled(length * color_count, 0)
+  var winners = List.filled(length, motif.background)
+  for demand in demands {
+    (position, color) = (demand.at % length, demand.bead.color)
+    (ballot, winner) = (position * color_count, winners[position])
+    votes[ballot + color] += 1
+    if (votes[ballot + color], color) > (votes[ballot + winner], winner) {
+      winners[position] = color
+    }
+  }
+
+  winners
+}
+
+pub spec fn is_listed(demand: Demand, sequence: [ColorId], listed: [Conflict]) -> Bool {
+  sequence.size > 0 and any conflict in listed {
+    conflict.position == demand.at % sequence.size
+      and conflict.chosen == sequence[demand.at % sequence.size]
+      and conflict.changed.has(demand)
+  }
+}
+
+// Lists the conflicts in the order of their positions.
+pub fn conflicts(demands: [Demand], sequence: Sequence) -> List<Conflict> {
+  // No bead changes without being listed, under its position and beside the color that it gets.
+  claim every demand in demands {
+    if sequence[demand.at % sequence.size] != demand.bead.color {
+      is_listed(demand, sequence, result)
+    }
+  }
+
+  var found = List<Conflict>()
+  for position, chosen in sequence {
+    invariant every demand in demands {
+      if demand.at % sequence.size < position and is_changed(demand, sequence) {
+        is_listed(demand, sequence, found)
+      }
+    }
+
+    here = demands.filter(demand => demand.at % sequence.size == position)
+    changed = here.filter(demand => demand.bead.color != chosen)
+    if changed.is_empty() { continue }
+    kept = here.filter(demand => demand.bead.color == chosen)
+    found.push(Conflict { position, chosen, kept, changed })
+  }
+
+  found
+}
