@@ -1,0 +1,43 @@
+// Distances as the maker writes and reads them. All arithmetic is in whole microns.
+pub const millimeter = 1000
+const inch = 25_400
+const meter = 1000 * millimeter
+
+pub type Microns = Int where 0 <= it <= meter
+pub data Distance { microns: Microns }
+
+type Thousandths = Decimal(3)
+
+table Unit | suffix: Str | microns: Int {
+  millimeters | "mm" | millimeter
+  centimeters | "cm" | 10 * millimeter
+  inches | "in" | inch
+}
+
+pub Distance is Shown {
+  fn text(self) -> Text { "{Thousandths.units(@microns).text().without_trailing_zeros()}mm" }
+}
+
+// The unit is required, since a wrist of 7 could be in inches and one of 17 in centimeters.
+pub Distance is FromText {
+  misfit = "must be a length up to 100cm with its unit, such as 165mm, 16.5cm or 6.5in"
+
+  fn read(text: Str) -> Distance? {
+    unit = try Unit.all.first_where(unit => text.ends_with(unit.suffix))
+    amount = try Thousandths.read(text.trim_suffix(unit.suffix).trim())
+    microns = (try amount.units.checked_mul(unit.microns)).floor_div(1000)
+    Distance { microns: try Microns.of(microns) }
+  }
+}
+
+pub fn in_millimeters(microns: Int) -> Text { "{(F64(microns) / F64(millimeter)).to_fixed(1)} mm" }
+
+pub fn in_inches(microns: Int) -> Text { "{(F64(microns) / F64(inch)).to_fixed(2)} in" }
+
+expect Distance.read(each("165.1mm", "16.51cm", "6.5in", "6.5 in")) == Distance { microns: 165_100 }
+expect Distance.read(each("16", "cm", "-1mm", "101cm", "2m", "9000000000000000in")) is none
+expect in_millimeters(165_140) == "165.1 mm" and in_inches(165_140) == "6.50 in"
+
+test "a distance reads back as it's printed" (distance: Distance) {
+  expect Distance.read("{distance}") == distance
+}

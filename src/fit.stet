@@ -1,0 +1,90 @@
+// Finds the lengths of rope that close on a whole repeat and fit the wrist. Sizes are in microns.
+import ./distance { Microns }
+import ./rope { Rope }
+import ./sequence { Length }
+
+pub type Positive = Microns where it > 0
+
+pub data Fit {
+  rope: Rope,
+  bead_width: Positive,
+  round_height: Positive,  // How much longer the rope grows with each round.
+  wrist: Microns,
+  ease: Microns,  // How much larger than the wrist the inside of the bracelet should be.
+  tolerance: Microns,
+}
+
+// One way to close the rope.
+pub data Closure {
+  repeats: Int,
+  inside: Int,  // The circumference that touches the wrist.
+  twist: Int,   // In degrees, for the two ends of the spiral to meet.
+}
+
+// Each round nests in the hollows of the last, so it adds the height of an equilateral triangle.
+pub fn usual_round_height(bead_width: Positive) -> Positive { (bead_width * 866).ceil_div(1000) }
+
+pub fn Fit.target(self) -> Int { @wrist + @ease }
+
+// The distance around the outside of the tube. A ring's inside is shorter than its middle by just
+// as much, since both are pi times the rope's thickness.
+fn Fit.girth(self) -> Int {
+  @rope.half_beads_per_round() * @bead_width / 2 + @bead_width * 355 / 113
+}
+
+pub fn Fit.rope_length(self, bead_count: Int) -> Int {
+  2 * bead_count * @round_height / @rope.half_beads_per_round()
+}
+
+pub fn Fit.inside(self, bead_count: Int) -> Int { @rope_length(bead_count) - @girth() }
+
+// No bracelet with more beads than this fits.
+pub fn Fit.max_beads(self) -> Int {
+  too_long = @target() + @tolerance + @girth() + 1
+  too_long * @rope.half_beads_per_round() / (2 * @round_height)
+}
+
+pub fn Fit.accepts(self, inside: Int) -> Bool {
+  inside >= @wrist and (inside - @target()).abs() <= @tolerance
+}
+
+// The ends meet with no twist after an even number of whole rounds. Otherwise the maker turns one
+// end the shorter way.
+fn Fit.twist(self, bead_count: Int) -> Int {
+  turn = @rope.half_beads_per_round()
+  past = 2 * bead_count % turn
+  360 * min(past, turn - past) / turn
+}
+
+pub fn Fit.closure(self, length: Length, repeats: Int) -> Closure {
+  Closure { repeats, inside: @inside(length * repeats), twist: @twist(length * repeats) }
+}
+
+// Whether this many repeats make a bracelet that the maker can wear.
+pub spec fn fits(fit: Fit, length: Length, repeats: Int) -> Bool {
+  repeats >= 1
+    and fit.inside(length * repeats) >= fit.wrist
+    and (fit.inside(length * repeats) - (fit.wrist + fit.ease)).abs() <= fit.tolerance
+}
+
+// Returns the closures that fit, with the least twist first, and then the nearest to the target.
+pub fn Fit.closures(self, length: Length) -> List<Closure> {
+  claim every closure in result { fits(self, length, closure.repeats) }
+
+  var found = List<Closure>()
+  for repeats in 1..=@max_beads() / length {
+    closure = @closure(length, repeats)
+    if @accepts(closure.inside) { found.push(closure) }
+  }
+
+  found.sorted_by(closure => (closure.twist, (closure.inside - @target()).abs()))
+}
+
+// Returns the largest closure that's too tight, if there is one, and the smallest that's too loose.
+pub fn Fit.near_misses(self, length: Length) -> List<Closure> {
+  misses = List
+    .filled_by(@max_beads() / length + 1, index => @closure(length, index + 1))
+    .filter(closure => closure.inside > 0 and not @accepts(closure.inside))
+  first_loose = misses.partition_point(closure => closure.inside < @target())
+  misses[..first_loose].last_items(1) + misses[first_loose..].first_items(1)
+}
