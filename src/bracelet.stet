@@ -1,0 +1,76 @@
+// A closed rope: the beads that are pictured, and the checklist that strings them.
+import ./motif { ColorId }
+import ./sequence { Sequence }
+
+pub type Repeats = Size where it >= 1
+
+pub data Bracelet { sequence: Sequence, repeats: Repeats }
+
+// Some beads of one color in a row.
+pub data Run { color: ColorId, count: Size }
+
+// The maker strings the runs in order, and does that `repeats` times.
+pub data Checklist { runs: List<Run>, repeats: Repeats }
+
+pub fn Bracelet.bead_count(self) -> Size { @sequence.size * @repeats }
+
+// Every bead, in stringing order.
+pub fn Bracelet.beads(self) -> List<ColorId> {
+  claim result.size == @sequence.size * @repeats
+  claim every at, color in result { color == @sequence[at % @sequence.size] }
+  claim result == repeated(@sequence, @repeats)
+
+  var beads = List<ColorId>()
+  for done in 0..@repeats {
+    invariant beads == repeated(@sequence, done) and beads.size == @sequence.size * done
+    invariant every at, color in beads { color == @sequence[at % @sequence.size] }
+
+    beads.extend(@sequence)
+  }
+
+  beads
+}
+
+pub fn Bracelet.checklist(self) -> Checklist {
+  claim strung(result.runs) == @sequence and result.repeats == @repeats
+
+  var runs = List<Run>()
+  for at, color in @sequence {
+    invariant strung(runs) == @sequence[..at]
+
+    if edit runs.last() is some(run) and run.color == color {
+      run.count += 1
+    } else {
+      runs.push(Run { color, count: 1 })
+    }
+  }
+
+  Checklist { runs, repeats: @repeats }
+}
+
+// How many beads of this color the whole bracelet takes.
+pub fn Checklist.total(self, color: ColorId) -> Int {
+  @repeats * @runs.filter(run => run.color == color).sum(run => run.count)
+}
+
+// What's on the thread after the maker has ticked off these runs.
+pub spec fn strung(runs: [Run]) -> [ColorId] {
+  last = runs.last() else return []
+  strung(runs[..runs.size - 1]) + repeated([last.color], last.count)
+}
+
+pub spec fn repeated(beads: [ColorId], times: Int) -> [ColorId] {
+  if times <= 0 { [] } else { repeated(beads, times - 1) + beads }
+}
+
+pub proof fn checklist_expands_to_the_beads(bracelet: Bracelet) {
+  claim repeated(strung(bracelet.checklist().runs), bracelet.checklist().repeats)
+    == bracelet.beads()
+}
+
+// However far the string is followed around the closed ring, each bead is the one that an endless
+// rope would have there. So the beads that touch across the join are the pattern's own neighbors.
+pub proof fn join_is_invisible(bracelet: Bracelet, at: Size) {
+  claim bracelet.beads()[at % bracelet.beads().size]
+    == bracelet.sequence[at % bracelet.sequence.size]
+}
