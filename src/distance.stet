@@ -8,14 +8,16 @@ pub data Distance { microns: Microns }
 
 type Thousandths = Decimal(3)
 
-table Unit | suffix: Str | microns: Int {
-  millimeters | "mm" | millimeter
-  centimeters | "cm" | 10 * millimeter
-  inches | "in" | inch
+table Unit    | suffix: Str | microns: Int {
+  millimeters | "mm"        | millimeter
+  centimeters | "cm"        | 10 * millimeter
+  inches      | "in"        | inch
 }
 
 pub Distance is Shown {
-  fn text(self) -> Text { "{Thousandths.units(@microns).text().without_trailing_zeros()}mm" }
+  fn text(self) -> Text {
+    "{Thousandths.units(@microns).text().without_trailing_zeros()}mm"
+  }
 }
 
 // The unit is required, since a wrist of 7 could be in inches and one of 17 in centimeters.

@@ -1,0 +1,162 @@
+// Searches for short sequences, and settles on one and on a length for the bracelet.
+import ./bracelet { Bracelet }
+import ./distance
+import ./fit { Closure, Fit }
+import ./motif { Motif }
+import ./rope { Demand }
+import ./sequence { Conflict, Length, PinClash, Sequence }
+
+// The choices that the maker has made herself. The search makes the rest.
+pub data Wishes { max_changes: Size? = none, length: Length? = none, repeats: Int? = none }
+
+// A length of sequence that's worth a look. `closure` is its best, or none if it doesn't fit.
+pub data Candidate { length: Length, changes: Int, closure: Closure? }
+
+pub data Design {
+  motif: Motif,
+  fit: Fit,
+  demands: List<Demand>,
+  candidates: List<Candidate>,
+  bracelet: Bracelet,
+  conflicts: List<Conflict>,
+}
+
+pub type Refusal =
+  | nothing_fits
+  | pins_overlap(PinClash)
+  | pins_clash(PinClash)
+  | pins_always_clash
+  | too_many_changes(fewest: Int)
+  | length_misses(near_misses: List<Closure>)
+  | repeats_miss(fitting: List<Closure>)
+
+pub fn Refusal.message(self) -> Text {
+  match self {
+    :nothing_fits => "no number of beads comes that close to the size, so allow more --tolerance"
+    :pins_overlap(clash) => "the motif overlaps itself on a rope this narrow, where {both(clash)}"
+    :pins_clash(clash) => "in a sequence of that length, {both(clash)}"
+    :pins_always_clash => "the motif is longer than the bracelet, and every sequence that fits "
+      + "would change a pinned bead"
+    :too_many_changes(fewest) =>
+      "that takes at least {fewest.with_noun("change")}, " + "which is more than --changes allows"
+    :length_misses(near_misses) => "no whole number of that sequence fits: {sizes(near_misses)}"
+    :repeats_miss(fitting) => "that many repeats don't fit, but {sizes(fitting.first_items(3))}"
+  }
+}
+
+fn both(clash: PinClash) -> Text {
+  "{clash.first.bead.address()} and {clash.second.bead.address()} are pinned to different colors "
+    + "at one position"
+}
+
+fn sizes(closures: [Closure]) -> Text {
+  closures
+    .map(closure => {
+      "{closure.repeats.with_noun("repeat")} would be {distance.in_millimeters(closure.inside)} inside"
+    })
+    .join(", and ")
+}
+
+pub fn plan(painting: Motif, size: Fit, wishes: Wishes) -> Design {
+  claim if succeeds {
+    result.motif == painting and result.fit == size and result.demands == size.rope.wrap(painting)
+  }
+
+  // A pinned bead has its painted color in every repeat.
+  claim if succeeds {
+    sequence.keeps_pins(result.demands, result.bracelet.sequence)
+  }
+
+  claim if succeeds {
+    fit.fits(size, result.bracelet.sequence.size, result.bracelet.repeats)
+  }
+
+  claim if succeeds {
+    every demand in result.demands {
+      if sequence.is_changed(demand, result.bracelet.sequence) {
+        sequence.is_listed(demand, result.bracelet.sequence, result.conflicts)
+      }
+    }
+  }
+
+  if size.closures(1).is_empty() { fail Refusal.nothing_fits }
+  demands = size.rope.wrap(painting)
+  _ = sequence.fold(demands, span(demands)) catch clash { fail Refusal.pins_overlap(clash) }
+
+  candidates = search(demands, size)
+  length = wishes.length else choose_length(demands, candidates, wishes.max_changes)
+  repeats = choose_repeats(size, length, wishes.repeats)
+  colors = sequence.fold(demands, length) catch clash { fail Refusal.pins_clash(clash) }
+  changes = sequence.count_changes(demands, colors)
+  if wishes.max_changes is some(limit) and changes > limit {
+    fail Refusal.too_many_changes(changes)
+  }
+
+  Design {
+    motif: painting,
+    fit: size,
+    demands,
+    candidates,
+    bracelet: Bracelet { sequence: colors, repeats },
+    conflicts: sequence.conflicts(demands, colors),
+  }
+}
+
+// The shortest sequence that holds the whole motif without folding it.
+fn span(demands: [Demand]) -> Length {
+  landings = demands.map(demand => demand.at)
+  (landings.max() else 0) - (landings.min() else 0) + 1
+}
+
+// Tries every length in turn. It keeps one that has fewer changes than all the shorter ones, and
+// one that fits with fewer changes than all the shorter ones that fit.
+fn search(demands: [Demand], size: Fit) -> List<Candidate> {
+  unfolded = span(demands)
+  var found = List<Candidate>()
+  for length in 1..=size.max_beads() {
+    closure = size.closures(length).first()
+
+    // Past the motif's end a sequence only gains background, which is no use unless it then fits.
+    if closure is none and length > unfolded { continue }
+
+    colors = sequence.fold(demands, length) catch _ { continue }
+    changes = sequence.count_changes(demands, colors)
+    is_beaten = found.any(shorter => {
+      shorter.changes <= changes and (shorter.closure is not none or closure is none)
+    })
+
+    if not is_beaten { found.push(Candidate { length, changes, closure }) }
+    if closure is not none and (changes == 0 or length >= unfolded) { break }
+  }
+
+  found
+}
+
+// The shortest candidate that fits and has few enough changes.
+fn choose_length(demands: [Demand], candidates: [Candidate], max_changes: Size?) -> Length {
+  fitting = candidates.filter(candidate => candidate.closure is not none)
+  fewest = fitting.map(candidate => candidate.changes).min() else fail Refusal.pins_always_clash
+  limit = max_changes else (fewest + usual_allowance(demands))
+  chosen = fitting.first_where(candidate => candidate.changes <= limit)
+    else fail Refusal.too_many_changes(fewest)
+  chosen.length
+}
+
+// Background beads earn no changes, or a small figure on a wide ground would be changed away.
+fn usual_allowance(demands: [Demand]) -> Int {
+  demands.count(demand => demand.bead.color != motif.background) / 10
+}
+
+fn choose_repeats(size: Fit, length: Length, wished: Int?) -> Int {
+  claim if succeeds { fit.fits(size, length, result) }
+
+  closures = size.closures(length)
+  best = closures.first() else fail Refusal.length_misses(size.near_misses(length))
+  repeats = wished else return best.repeats
+  if not closures.any(closure => closure.repeats == repeats) { fail Refusal.repeats_miss(closures) }
+  repeats
+}
+
+pub fn Design.closure(self) -> Closure { @fit.closure(@bracelet.sequence.size, @bracelet.repeats) }
+
+pub fn Design.changes(self) -> Int { sequence.count_changes(@demands, @bracelet.sequence) }
