@@ -2,26 +2,69 @@
 import cli
 import io
 import system
+import ./design { Wishes }
+import ./distance { Distance, millimeter }
+import ./fit { Fit }
 import ./motif
+import ./report
 import ./rope { Around, Direction, Rope }
+
+// More than the largest bracelet that the other options allow.
+type Count = Int where 1 <= it <= 1_000_000
+
+type Wrist = Distance where it.microns > 0, "can't be 0"
+type BeadWidth = Distance where millimeter <= it.microns <= 50 * millimeter, "must be 1mm to 50mm"
 
 // Wraps a painted motif around a crocheted bead rope, and plans a bracelet that closes seamlessly.
 data Options {
-  motif: cli.File,                           // the painted motif
-  around: Around,                            // beads in each round
+  motif: cli.File,  // the painted motif
+  around: Around,  // beads in each round
+  wrist: Wrist,  // the distance around your wrist, such as 16cm or 6.5in
+  ease: Distance = Distance { microns: 20_000 },  // extra room, to roll the bracelet on
+  tolerance: Distance = Distance { microns: 4000 },  // how far from wrist plus ease will do
+  bead: BeadWidth = Distance { microns: 2100 },  // a bead's width: 11/0 is about 2.1mm, 8/0 3mm
+  round_height: Distance?,  // a tenth of ten rounds of your own work, if you've measured it
   direction: Direction = :counterclockwise,  // the way that you work around the tube
+  changes: Size?,  // the most painted beads that may change
+  sequence: Count?,  // use a sequence of exactly this many beads
+  repeats: Count?,  // use exactly this many repeats
 }
+  where round_height is not some(height) or bead.microns / 2 <= height.microns <= 2 * bead.microns,
+    "--round-height must be from half to twice the width of a bead"
 
 Options is cli.Cli {
-  motif as "MOTIF", around as "-a --around BEADS", direction as "--direction"
+  motif as "MOTIF",
+  around as "-a --around BEADS",
+  wrist as "-w --wrist LENGTH",
+  ease as "--ease LENGTH",
+  tolerance as "--tolerance LENGTH",
+  bead as "--bead LENGTH",
+  round_height as "--round-height LENGTH",
+  direction as "--direction",
+  sequence as "--sequence BEADS"
+}
+
+fn Options.fit(self) -> Fit {
+  Fit {
+    rope: Rope { around: @around, direction: @direction },
+    bead_width: @bead.microns,
+    round_height: @round_height?.microns else fit.usual_round_height(@bead.microns),
+    wrist: @wrist.microns,
+    ease: @ease.microns,
+    tolerance: @tolerance.microns,
+  }
 }
 
 fn run(options: Options) {
   painting = motif.parse(io.read_text(options.motif.path()))
-  demands = Rope { around: options.around, direction: options.direction }.wrap(painting)
-  for demand in demands {
-    Console.print("{demand.bead.address()} is bead {demand.at + 1}")
+  wishes = Wishes {
+    max_changes: options.changes,
+    length: options.sequence,
+    repeats: options.repeats,
   }
+
+  plan = design.plan(painting, options.fit(), wishes)
+  Console.print(report.text(plan))
 }
 
 fn report_error(exit_code: u8, message: Str) -> u8 {
@@ -32,8 +75,9 @@ fn main() -> u8 {
   options = cli.read<Options>("beadrope") catch e { return cli.report(e) }
   run(options) catch failure {
     return match failure {
-      io.Error(e) => report_error(2, "{e}")
+      design.Refusal(refusal) => report_error(1, refusal.message())
       motif.MotifError(e) => report_error(2, "{options.motif.text()}: {e.message()}")
+      io.Error(e) => report_error(2, "{e}")
     }
   }
 

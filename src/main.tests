@@ -9,16 +9,114 @@ fn refusal(exit_code: u8, message: Str) -> CommandResult {
   CommandResult { exit_code, stderr: "beadrope: {message}\n" }
 }
 
-test "reads a motif" with scenarios {
-  with_motif("w = white\nw w", () => {
-    expect run_command("motif.txt -a 6").stdout
-      == "row 1 bead 1 is bead 1\nrow 1 bead 2 is bead 2\n"
+// A spiral stripe, with one stray bead.
+const stripe = """
+  title = Stripe
+  w = white
+  r = #c00 poppy
+  b = blue
+
+   r w w r w b
+  w R w w r w w
+  """
+
+const stripe_report = """
+  Stripe
+    234 repeats of 3 beads, 702 in all, 6 around, worked counterclockwise
+    176.2 mm (6.94 in) inside, for a wrist of 160.0 mm with 20.0 mm of ease
+    The rope is 196.5 mm long, and closes with no twist
+    1 of 13 painted beads changed, 1 pin kept
+
+  Sequences
+       beads  changes    inside
+           1        9  179.8 mm
+           2        7  183.5 mm
+    >      3        1  176.2 mm
+          13        0  179.8 mm
+
+  Lengths that close
+       repeats  beads    inside  twist    fit
+           233    699  175.4 mm   166°  tight
+    >      234    702  176.2 mm     0°   fits
+           235    705  177.0 mm   166°   fits
+           236    708  177.9 mm    27°   fits
+           237    711  178.7 mm   138°   fits
+
+  Choices
+    Position 1 is white, because more beads want it
+      keeps row 1 bead 3, painted white
+      keeps row 2 bead 1, painted white
+      keeps row 2 bead 4, painted white
+      keeps 1 more like those
+      changes row 1 bead 6, painted blue
+
+  String this 234 times
+    [ ] 1 white
+    [ ] 1 poppy
+    [ ] 1 white
+
+  Beads needed
+    468 white
+    234 poppy
+  """
+
+test "prints the choices and the checklist" with scenarios {
+  with_motif(stripe, () => {
+    expect run_command("motif.txt -a 6 -w 16cm --changes 1")
+      == CommandResult { stdout: "{stripe_report}\n" }
+  })
+}
+
+test "says why a pin or a tie decided a conflict" with scenarios {
+  with_motif("w = white\nr = red\nw r W r r w", () => {
+    printed = run_command("motif.txt -a 6 -w 16cm --sequence 2").stdout
+    expect printed.contains("1 is white, because it's pinned\n    keeps row 1 bead 3, pinned white")
+    expect run_command("motif.txt -a 6 -w 16cm --sequence 4").stdout
+      .contains("Position 1 is red, because it ties, and is listed later")
+  })
+}
+
+test "each option reaches the design" with scenarios {
+  with_motif(stripe, () => {
+    printed = run_command(
+      "motif.txt -a 4 -w 6in --ease 1cm --tolerance 9mm --bead 3mm --round-height 2.7mm "
+        + "--direction clockwise --sequence 15 --repeats 20"
+    ).stdout
+    expect printed.contains("20 repeats of 15 beads, 300 in all, 4 around, worked clockwise")
+
+    // The rope is 300 / 4.5 rounds of 2.7 mm, and the inside is (4.5 + pi) * 3 mm shorter.
+    expect printed.contains("157.1 mm (6.18 in) inside, for a wrist of 152.4 mm with 10.0 mm")
+  })
+}
+
+test "a bracelet that can't be made exits with 1" with scenarios {
+  with_motif(stripe, () => {
+    expect run_command("motif.txt -a 6 -w 16cm --sequence 3 --changes 0")
+      == refusal(1, "that takes at least 1 change, which is more than --changes allows")
+    expect run_command("motif.txt -a 6 -w 16cm --sequence 1000000").exit_code == 1
+  })
+}
+
+table BadOption | arguments: Str                     | complaint: Str {
+  flat_rope     | "-a 2 -w 16cm"                     | "--around"
+  no_unit       | "-a 6 -w 16"                       | "with its unit"
+  no_wrist      | "-a 6 -w 0cm"                      | "can't be 0"
+  tiny_bead     | "-a 6 -w 16cm --bead 0.5mm"        | "must be 1mm to 50mm"
+  ten_rounds    | "-a 6 -w 16cm --round-height 18mm" | "from half to twice"
+}
+
+test "an option that's out of range exits with 2" with scenarios {
+  bad = each(BadOption.all)
+  with_motif(stripe, () => {
+    outcome = run_command("motif.txt {bad.arguments}")
+    expect outcome.exit_code == 2 and outcome.stderr.contains(bad.complaint)
   })
 }
 
 test "a motif that's missing or can't be read exits with 2" with scenarios {
   with_motif("w = white\nw = red", () => {
-    expect run_command("motif.txt -a 6") == refusal(2, "motif.txt: line 2: w already has a color")
-    expect run_command("x -a 6") == refusal(2, "\"x\": no such file or folder")
+    expect run_command("motif.txt -a 6 -w 16cm")
+      == refusal(2, "motif.txt: line 2: w already has a color")
+    expect run_command("x -a 6 -w 16cm") == refusal(2, "\"x\": no such file or folder")
   })
 }

@@ -19,10 +19,10 @@ expect_text() {
 }
 
 printf 'w = white\nw w\n' > motif.txt
-expect_exit 0 "$PROGRAM" motif.txt -a 6
-expect_text out 'is bead 2'
+expect_exit 0 "$PROGRAM" motif.txt -a 6 -w 16cm
+expect_text out '[ ] 1 white'
 
-expect_exit 2 "$PROGRAM" missing -a 6
+expect_exit 2 "$PROGRAM" missing -a 6 -w 16cm
 expect_text err 'no such file or folder'
 
 expect_exit 0 "$PROGRAM" --help

@@ -1,0 +1,153 @@
+// Puts a design into words, for the terminal and for the sheet.
+import printf
+import unicode
+import ./design { Candidate, Design }
+import ./distance { in_inches, in_millimeters }
+import ./fit { Closure }
+import ./motif { ColorId }
+import ./rope { Demand }
+import ./sequence { Conflict }
+
+// The number of other sequences or lengths to show on each side of the chosen one.
+const neighbors = 3
+
+// A short sequence may have hundreds of beads that agree at one position.
+const named_keepers = 3
+
+// A table of options, of which one was chosen.
+pub data Comparison { headings: List<Text>, rows: List<List<Text>>, chosen: Size }
+
+pub fn summary(design: Design) -> List<Text> {
+  (bracelet, size, closure) = (design.bracelet, design.fit, design.closure())
+  pins = design.demands.count(demand => demand.bead.is_pinned)
+  [
+    "{bracelet.repeats.with_noun("repeat")} of {bracelet.sequence.size.with_noun("bead")}, "
+      + "{bracelet.bead_count().with_commas()} in all, {size.rope.around} around, "
+      + "worked {size.rope.direction.name}",
+    "{in_millimeters(closure.inside)} ({in_inches(closure.inside)}) inside, "
+      + "for a wrist of {in_millimeters(size.wrist)} with {in_millimeters(size.ease)} of ease",
+    "The rope is {in_millimeters(size.rope_length(bracelet.bead_count()))} long, and closes with "
+      + if closure.twist == 0 { "no twist" } else { "a twist of about {closure.twist}°" },
+    "{design.changes()} of {design.demands.size.with_noun("painted bead")} changed"
+      + if pins == 0 { "" } else { ", {pins.with_noun("pin")} kept" },
+  ]
+}
+
+pub fn sequences(design: Design) -> Comparison {
+  length = design.bracelet.sequence.size
+  shorter = design.candidates.filter(candidate => candidate.length < length).last_items(neighbors)
+  longer = design.candidates.filter(candidate => candidate.length > length).first_items(neighbors)
+  chosen = Candidate { length, changes: design.changes(), closure: design.closure() }
+  rows = (shorter + [chosen] + longer).map(candidate => {
+    inside = candidate.closure.map(closure => in_millimeters(closure.inside)) else "doesn't fit"
+    cells: List<Text> = ["{candidate.length}", "{candidate.changes}", inside]
+    cells
+  })
+
+  Comparison { headings: ["beads", "changes", "inside"], rows, chosen: shorter.size }
+}
+
+pub fn lengths(design: Design) -> Comparison {
+  (length, chosen) = (design.bracelet.sequence.size, design.closure())
+  all = (design.fit.closures(length) + design.fit.near_misses(length)).sorted_by(it => it.repeats)
+  shorter = all.filter(closure => closure.repeats < chosen.repeats).last_items(neighbors)
+  longer = all.filter(closure => closure.repeats > chosen.repeats).first_items(neighbors)
+  Comparison {
+    headings: ["repeats", "beads", "inside", "twist", "fit"],
+    rows: (shorter + [chosen] + longer).map(closure => length_row(design, closure)),
+    chosen: shorter.size,
+  }
+}
+
+fn length_row(design: Design, closure: Closure) -> List<Text> {
+  verdict = if design.fit.accepts(closure.inside) {
+    "fits"
+  } else if closure.inside < design.fit.target() {
+    "tight"
+  } else {
+    "loose"
+  }
+
+  [
+    "{closure.repeats}",
+    (closure.repeats * design.bracelet.sequence.size).with_commas(),
+    in_millimeters(closure.inside),
+    "{closure.twist}°",
+    verdict,
+  ]
+}
+
+// What was chosen at a conflict, and why.
+pub fn choice(design: Design, conflict: Conflict) -> Text {
+  rival_votes =
+    conflict.changed.group_by(demand => demand.bead.color).values().map(demands => demands.size)
+  reason = if conflict.kept.any(demand => demand.bead.is_pinned) {
+    "it's pinned"
+  } else if rival_votes.has(conflict.kept.size) {
+    "it ties, and is listed later"
+  } else {
+    "more beads want it"
+  }
+
+  "Position {conflict.position + 1} is {color_name(design, conflict.chosen)}, because {reason}"
+}
+
+// A line for each bead that a conflict changes, after a few of those that it keeps.
+pub fn sides(design: Design, conflict: Conflict) -> List<Text> {
+  pins_first = conflict.kept.sorted_by(demand => not demand.bead.is_pinned)
+  var lines =
+    pins_first.first_items(named_keepers).map(demand => "keeps {describe(design, demand)}")
+  unnamed = conflict.kept.size - lines.size
+  if unnamed > 0 { lines.push("keeps {unnamed.with_commas()} more like those") }
+  lines + conflict.changed.map(demand => "changes {describe(design, demand)}")
+}
+
+fn describe(design: Design, demand: Demand) -> Text {
+  how = if demand.bead.is_pinned { "pinned" } else { "painted" }
+  "{demand.bead.address()}, {how} {color_name(design, demand.bead.color)}"
+}
+
+pub fn color_name(design: Design, color: ColorId) -> Text { design.motif.palette[color].name }
+
+pub fn checklist_heading(design: Design) -> Text {
+  "String this {design.bracelet.checklist().repeats.with_noun("time")}"
+}
+
+pub fn text(design: Design) -> Text {
+  var lines: List<Text> = [design.motif.title]
+  lines.extend(indented(summary(design)))
+  lines.extend(["", "Sequences"] + indented(comparison_lines(sequences(design))))
+  lines.extend(["", "Lengths that close"] + indented(comparison_lines(lengths(design))))
+
+  if not design.conflicts.is_empty() { lines.extend(["", "Choices"]) }
+  for conflict in design.conflicts {
+    lines.extend(indented([choice(design, conflict)] + indented(sides(design, conflict))))
+  }
+
+  checklist = design.bracelet.checklist()
+  lines.extend(["", checklist_heading(design)])
+  for run in checklist.runs {
+    lines.push("  [ ] {run.count} {color_name(design, run.color)}")
+  }
+
+  lines.extend(["", "Beads needed"])
+  for color, paint in design.motif.palette {
+    total = checklist.total(color)
+    if total > 0 { lines.push("  {total.with_commas()} {paint.name}") }
+  }
+
+  // The title and the names come from a file that someone else may have written.
+  lines.map(line => printf.replace_control_chars(line)).join("\n")
+}
+
+fn comparison_lines(comparison: Comparison) -> List<Text> {
+  var rows: List<List<Text>> = [[""] + comparison.headings]
+  for index, row in comparison.rows {
+    rows.push([if index == comparison.chosen { ">" } else { "" }] + row)
+  }
+
+  alignments = List.filled(rows[0].size, unicode.Align.right)
+  unicode.format_table(rows, alignments).lines().map(line => copy line)
+}
+
+fn indented(lines: [Text]) -> List<Text> { lines.map(line => "  {line}") }
