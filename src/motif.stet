@@ -25,6 +25,7 @@ pub type Problem =
   | bad_setting
   | bad_color(Text)
   | listed_twice(Char)
+  | named_twice(Text)
   | not_listed(Char)
   | not_a_bead(column: Int)
   | out_of_step(column: Int)
@@ -35,6 +36,7 @@ pub fn MotifError.message(self) -> Text {
     :bad_setting => "expected `title = ...`, or a small letter and its color, as in `r = red`"
     :bad_color(word) => "\"{word}\" isn't a solid color, such as teal or #1b2a49"
     :listed_twice(letter) => "{letter} already has a color"
+    :named_twice(name) => "another color is already called {name}"
     :not_listed(letter) => "{letter} has no color, so add a line such as `{letter} = teal` above"
     :not_a_bead(column) => "column {column} should hold a letter, a dot or a space"
     :out_of_step(column) => "the bead in column {column} is out of step: put one space between "
@@ -90,8 +92,10 @@ fn Reader.read_setting(edit self, key: Str, value: Str) {
   color = colors.parse(word) else fail Problem.bad_color(word)
   if color.alpha() != 255 { fail Problem.bad_color(word) }
 
-  name = value.trim_prefix(word).trim()
-  @motif.palette.push(Paint { letter, name: if name.is_empty() { word } else { name }, color })
+  // The printed checklist has only the name to tell one color from another.
+  name = if value == word { word } else { value.trim_prefix(word).trim() }
+  if @motif.palette.any(paint => paint.name == name) { fail Problem.named_twice(name) }
+  @motif.palette.push(Paint { letter, name, color })
 }
 
 fn Reader.read_row(edit self, line: Str) {

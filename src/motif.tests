@@ -29,6 +29,7 @@ test "a row of dots is a row, and a blank line isn't" {
 test "says where each mistake is" {
   expect complaint("{palette}. .") == "no beads are painted"
   expect complaint("{palette}w = pink") == "line 3: w already has a color"
+  expect complaint("{palette}i = ivory white") == "line 3: another color is already called white"
   expect complaint("{palette}w\tw") == "line 3: column 2 should hold a letter, a dot or a space"
   expect complaint("{palette}w B").starts_with("line 3: b has no color")
   expect complaint("{palette}wr").starts_with("line 3: the bead in column 2 is out of step")
