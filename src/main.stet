@@ -8,6 +8,7 @@ import ./fit { Fit }
 import ./motif
 import ./report
 import ./rope { Around, Direction, Rope }
+import ./sheet
 
 // More than the largest bracelet that the other options allow.
 type Count = Int where 1 <= it <= 1_000_000
@@ -20,6 +21,7 @@ data Options {
   motif: cli.File,  // the painted motif
   around: Around,  // beads in each round
   wrist: Wrist,  // the distance around your wrist, such as 16cm or 6.5in
+  out: cli.File?,  // where to save the pattern sheet, as SVG
   ease: Distance = Distance { microns: 20_000 },  // extra room, to roll the bracelet on
   tolerance: Distance = Distance { microns: 4000 },  // how far from wrist plus ease will do
   bead: BeadWidth = Distance { microns: 2100 },  // a bead's width: 11/0 is about 2.1mm, 8/0 3mm
@@ -36,6 +38,7 @@ Options is cli.Cli {
   motif as "MOTIF",
   around as "-a --around BEADS",
   wrist as "-w --wrist LENGTH",
+  out as "-o --out FILE",
   ease as "--ease LENGTH",
   tolerance as "--tolerance LENGTH",
   bead as "--bead LENGTH",
@@ -55,6 +58,8 @@ fn Options.fit(self) -> Fit {
   }
 }
 
+type WouldReplaceMotif {}
+
 fn run(options: Options) {
   painting = motif.parse(io.read_text(options.motif.path()))
   wishes = Wishes {
@@ -64,6 +69,11 @@ fn run(options: Options) {
   }
 
   plan = design.plan(painting, options.fit(), wishes)
+  if options.out is some(out) {
+    if io.is_same_file(out.path(), options.motif.path()) { fail WouldReplaceMotif {} }
+    io.save(out.path(), sheet.svg(plan))
+  }
+
   Console.print(report.text(plan))
 }
 
@@ -77,6 +87,7 @@ fn main() -> u8 {
     return match failure {
       design.Refusal(refusal) => report_error(1, refusal.message())
       motif.MotifError(e) => report_error(2, "{options.motif.text()}: {e.message()}")
+      WouldReplaceMotif(_) => report_error(2, "--out would replace the motif")
       io.Error(e) => report_error(2, "{e}")
     }
   }

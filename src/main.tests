@@ -1,5 +1,5 @@
 // These tests run the real main on a simulated machine.
-import server/scenarios { CommandResult, run_command }
+import server/scenarios { CommandResult, check_all_or_nothing, read_file, run_command, write_file }
 
 fn with_motif(text: Str, scene: fn()) {
   scenarios.run(main, autostart: false, files: [("motif.txt", text)], scene)
@@ -118,5 +118,27 @@ test "a motif that's missing or can't be read exits with 2" with scenarios {
     expect run_command("motif.txt -a 6 -w 16cm")
       == refusal(2, "motif.txt: line 2: w already has a color")
     expect run_command("x -a 6 -w 16cm") == refusal(2, "\"x\": no such file or folder")
+  })
+}
+
+test "saves the sheet, but never over the motif, nor when it refuses" with scenarios {
+  with_motif(stripe, () => {
+    expect run_command("motif.txt -a 6 -w 16cm -o ./motif.txt")
+      == refusal(2, "--out would replace the motif")
+    expect read_file("motif.txt") == stripe
+
+    expect run_command("motif.txt -a 6 -w 16cm --tolerance 0mm -o out.svg").exit_code == 1
+    expect read_file("out.svg") is none
+
+    expect run_command("motif.txt -a 6 -w 16cm --changes 1 -o out.svg")
+      == CommandResult { stdout: "{stripe_report}\n" }
+    expect read_file("out.svg") is some(saved) and saved.contains("String this 234 times")
+  })
+}
+
+test "whatever fails, the sheet is the old one or the new one" with scenarios {
+  with_motif(stripe, () => {
+    write_file("out.svg", "the old sheet")
+    check_all_or_nothing("motif.txt -a 3 -w 1cm --ease 0mm -o out.svg")
   })
 }

@@ -25,6 +25,13 @@ pub fn Rope.spot(self, at: Size) -> Spot {
   Spot { round: 2 * at / width, column: @facing(2 * at % width, width - 1) }
 }
 
+// The spot may be past an edge or an end of the flat view. Returns none if it's between two beads.
+pub fn Rope.bead_at(self, spot: Spot) -> Int? {
+  width = @half_beads_per_round()
+  half_beads = spot.round * width + @facing(spot.column, width - 1)
+  if half_beads % 2 == 0 { half_beads / 2 } else { none }
+}
+
 // Seen from outside, the string climbs to the right if it's worked counterclockwise. This converts
 // between columns counted from the left and columns counted along the string.
 fn Rope.facing(self, column: Int, last_column: Int) -> Int {

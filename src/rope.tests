@@ -35,3 +35,20 @@ test "the motif lies on the rope as painted, and isn't mirrored or upside down" 
     expect spot.round - origin.round == first.row - demand.bead.row
   }
 }
+
+test "each bead touches two beads in the round above" (
+  around: Around,
+  direction: Direction,
+  at: u16,
+) {
+  rope = Rope { around, direction }
+  spot = rope.spot(at)
+  expect rope.bead_at(spot) == Int(at)
+  expect rope.bead_at(Spot { ..spot, column: spot.column + 1 }) is none
+  above = [-1, 1].filter_map(side => rope.bead_at(Spot {
+    round: spot.round + 1,
+    column: spot.column + side,
+  }))
+
+  expect above.sorted() == [Int(at) + around, Int(at) + around + 1]
+}

@@ -1,0 +1,64 @@
+// The flat view: the whole rope, cut open along its length.
+import markup
+import ./bracelet { Bracelet }
+import ./figure { Figure, bead, label, px }
+import ./rope { Rope, Spot }
+
+// The distances between neighboring beads and rounds, in pixels.
+pub const bead_pitch = 15.0
+pub const round_pitch = 13.0
+
+// Pale beads continue the pattern past the cut edges, and past both ends as the join does.
+const pale_columns = 4
+pub const pale_rounds = 5
+
+const numbers_width = 30.0
+
+pub fn view(rope: Rope, bracelet: Bracelet) -> Figure {
+  beads = bracelet.beads()
+  columns = rope.half_beads_per_round()
+  last_round = rope.spot(beads.size - 1).round
+
+  var solid = List<Html>()
+  for at, color in beads {
+    (x, y) = center(rope.spot(at), last_round)
+    solid.push(bead(color, x, y, bead_pitch / 2.0))
+  }
+
+  var pale = List<Html>()
+  for round in -pale_rounds..=last_round + pale_rounds {
+    for column in -pale_columns..columns + pale_columns {
+      spot = Spot { round, column }
+      at = rope.bead_at(spot) else continue
+      if 0 <= at < beads.size and rope.spot(at) == spot { continue }
+      (x, y) = center(spot, last_round)
+      pale.push(bead(beads[at.floor_mod(beads.size)], x, y, bead_pitch / 2.0))
+    }
+  }
+
+  (right, bottom) = center(Spot { round: -pale_rounds, column: columns + pale_columns }, last_round)
+  Figure {
+    width: right,
+    height: bottom + bead_pitch / 2.0,
+    body: "<g opacity='0.3'>{pale}</g><g id='flat'>{solid}</g>{round_numbers(last_round)}",
+  }
+}
+
+fn center(spot: Spot, last_round: Int) -> (F64, F64) {
+  x = numbers_width + F64(spot.column + pale_columns + 1) * bead_pitch / 2.0
+  (x, bead_pitch / 2.0 + F64(last_round + pale_rounds - spot.round) * round_pitch)
+}
+
+fn round_numbers(last_round: Int) -> List<Html> {
+  var numbers = List<Html>()
+  for round in 0..=last_round {
+    is_tenth = (round + 1) % 10 == 0
+    if round == 0 or round == last_round or is_tenth {
+      (_, y) = center(Spot { round, column: 0 }, last_round)
+      words = if round == last_round { "join" } else { "{round + 1}" }
+      numbers.push(label(words, :note, numbers_width - 6.0, y + 4.0, anchor: "end"))
+    }
+  }
+
+  numbers
+}

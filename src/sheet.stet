@@ -1,0 +1,86 @@
+// Lays out the pattern sheet, which is one SVG file.
+import markup
+import ./bracelet { Checklist, Run }
+import ./design { Design }
+import ./figure { Figure, beside, label, px, section, stack, swatch, text }
+import ./flat
+import ./report
+
+// The width that the lists beside the rope try to fill.
+const column_width = 620.0
+
+pub fn svg(design: Design) -> Text {
+  header =
+    stack([text(design.motif.title, :title)] + report.summary(design).map(line => text(line)), 2.0)
+  flat_view =
+    section("Flat", "Pale beads show what comes next.", flat.view(design.fit.rope, design.bracelet))
+  details = stack([checklist(design), supplies(design)], 28.0)
+  page = stack([header, beside([flat_view, details], 36.0)], 28.0)
+  figure.document(design.motif.title, design.motif.palette, page)
+}
+
+fn checklist(design: Design) -> Figure {
+  steps = design.bracelet.checklist()
+  runs = columns(steps.runs.map(run => step(design, run)))
+  named = Figure { ..runs, body: "<g id='checklist'>{runs.body}</g>" }
+  section(
+    report.checklist_heading(design),
+    "Go down each column, and tick a numbered box after each repeat.",
+    stack([named, repeat_boxes(steps)], 14.0),
+  )
+}
+
+fn step(design: Design, run: Run) -> Figure {
+  tick_box = Figure { width: 14.0, height: 17.0, body: box(0.0, 2.0, 13.0, 13.0) }
+  words = text("{run.count} {report.color_name(design, run.color)}")
+  beside([tick_box, swatch(run.color), words], 6.0)
+}
+
+fn repeat_boxes(steps: Checklist) -> Figure {
+  (per_row, pitch, height) = (20, column_width / 20.0, 22.0)
+  var boxes = List<Html>()
+  for index in 0..steps.repeats {
+    (x, y) = (F64(index % per_row) * pitch, F64(index / per_row) * height)
+    boxes.push(box(x, y, pitch - 3.0, height - 3.0))
+    boxes.push(label("{index + 1}", :note, x + (pitch - 3.0) / 2.0, y + 13.5, anchor: "middle"))
+  }
+
+  Figure {
+    width: column_width,
+    height: F64(steps.repeats.ceil_div(per_row)) * height,
+    body: "<g id='repeats'>{boxes}</g>",
+  }
+}
+
+fn box(x: F64, y: F64, width: F64, height: F64) -> Html {
+  """
+    <rect x="{px(x)}" y="{px(y)}" width="{px(width)}" height="{px(height)}" rx="2" fill="#fff" stroke="#9a8f83"/>
+    """
+}
+
+fn supplies(design: Design) -> Figure {
+  steps = design.bracelet.checklist()
+  var lines = List<Figure>()
+  for color, paint in design.motif.palette {
+    total = steps.total(color)
+    if total > 0 {
+      lines.push(beside([swatch(color), text("{total.with_commas()} {paint.name}")], 6.0))
+    }
+  }
+
+  section("Beads needed", "These are exact, so buy a few spares.", columns(lines))
+}
+
+// Flows the items down as many columns as there's room for.
+fn columns(items: [Figure]) -> Figure {
+  gap = 16.0
+  widest = items.map(item => item.width).max() else 0.0
+  column_count = ((column_width + gap) / (widest + gap)).to_int_clamped(1, 4)
+  width = max(widest, (column_width + gap) / F64(column_count) - gap)
+  var parts = List<Figure>()
+  for chunk in items.chunks(max(items.size.ceil_div(column_count), 1)) {
+    parts.push(Figure { ..stack(chunk, 4.0), width })
+  }
+
+  beside(parts, gap)
+}

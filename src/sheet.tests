@@ -1,0 +1,80 @@
+// These tests read the finished SVG back, as the maker would.
+import xml
+import ./design { Wishes }
+import ./fit { Fit }
+import ./motif
+import ./rope { Direction, Rope }
+
+fn small_design(source: Str, rope: Rope, wishes: Wishes = Wishes {}) -> Design {
+  size = Fit { rope, bead_width: 2000, round_height: 1800, wrist: 20_000, ease: 0, tolerance: 9000 }
+  design.plan(motif.parse(source), size, wishes)
+}
+
+// What's inside the group with this id.
+fn group(sheet: Str, id: Str) -> Str {
+  rest = sheet.cut_text("<g id='{id}'>").1 else panic("there's no group {id}")
+  var depth = 1
+  for at in 0..rest.size {
+    if rest.bytes[at..].starts_with("<g") { depth += 1 }
+    if rest.bytes[at..].starts_with("</g>") { depth -= 1 }
+    if depth == 0 { return rest[..at] }
+  }
+
+  panic("the group {id} isn't closed")
+}
+
+data Drawn { color: Int, x: F64, y: F64 }
+
+fn drawn_beads(markup: Str) -> List<Drawn> {
+  markup.split_text("href='#bead").list()[1..].map(tag => {
+    place = (tag.cut_text("translate(").1 else panic("no place")).cut(')').0.words().list()
+    Drawn {
+      color: tag.cut('\'').0.to_int() else panic("no color"),
+      x: place[0].to_float() else panic("no x"),
+      y: place[1].to_float() else panic("no y"),
+    }
+  })
+}
+
+// The beads that come of following the sheet's checklist.
+fn follow_checklist(sheet: Str) -> List<Int> {
+  steps = group(sheet, "checklist")
+  counts = steps.split_text("text-anchor=\"start\">")
+    .list()[1..]
+    .map(words => words.cut(' ').0.to_int() else panic("no count"))
+  var thread = List<Int>()
+  for _ in 0..group(sheet, "repeats").count("<rect") {
+    for index, swatch in drawn_beads(steps) { thread.grow_by(counts[index], swatch.color) }
+  }
+
+  thread
+}
+
+type Letter = a | b | c
+type Letters = List<Letter> where 1 <= it.size <= 12
+type Narrow = Int where 3 <= it <= 7
+
+fn source_of(letters: Letters) -> Text {
+  "a = white\nb = red\nc = blue\n{letters.map(letter => letter.name).join(" ")}"
+}
+
+test "the checklist expands to exactly the beads in the flat view" (
+  letters: Letters,
+  around: Narrow,
+  direction: Direction,
+) {
+  sheet = svg(small_design(source_of(letters), Rope { around, direction }))
+
+  // The chart is read from the bottom up, in the direction of work.
+  pictured = drawn_beads(group(sheet, "flat"))
+    .sorted_by(bead => (-bead.y, if direction == :clockwise { -bead.x } else { bead.x }))
+  expect follow_checklist(sheet) == pictured.map(bead => bead.color)
+}
+
+test "the sheet has the palette's colors, and is well formed whatever the names are" {
+  source = "title = </title> & \u{1}\na = #0a0b0c <b>\"jet\"\nb = red\na b"
+  sheet = svg(small_design(source, Rope { around: 4 }))
+  _ = xml.read_all(sheet, xml.Limits {})
+  expect sheet.contains("<g id=\"bead0\"><circle r=\"10\" fill=\"#0a0b0c\"/>")
+  expect not sheet.contains("<b>")
+}
