@@ -10,7 +10,7 @@ pub const round_pitch = 13.0
 
 // Pale beads continue the pattern past the cut edges, and past both ends as the join does.
 const pale_columns = 4
-pub const pale_rounds = 5
+const pale_rounds = 5
 
 const numbers_width = 30.0
 
@@ -46,7 +46,11 @@ pub fn view(rope: Rope, bracelet: Bracelet) -> Figure {
 
 fn center(spot: Spot, last_round: Int) -> (F64, F64) {
   x = numbers_width + F64(spot.column + pale_columns + 1) * bead_pitch / 2.0
-  (x, bead_pitch / 2.0 + F64(last_round + pale_rounds - spot.round) * round_pitch)
+  (x, round_y(spot.round, last_round))
+}
+
+pub fn round_y(round: Int, last_round: Int) -> F64 {
+  bead_pitch / 2.0 + F64(last_round + pale_rounds - round) * round_pitch
 }
 
 fn round_numbers(last_round: Int) -> List<Html> {
@@ -54,7 +58,7 @@ fn round_numbers(last_round: Int) -> List<Html> {
   for round in 0..=last_round {
     is_tenth = (round + 1) % 10 == 0
     if round == 0 or round == last_round or is_tenth {
-      (_, y) = center(Spot { round, column: 0 }, last_round)
+      y = round_y(round, last_round)
       words = if round == last_round { "join" } else { "{round + 1}" }
       numbers.push(label(words, :note, numbers_width - 6.0, y + 4.0, anchor: "end"))
     }

@@ -5,6 +5,7 @@ import ./design { Design }
 import ./figure { Figure, beside, label, px, section, stack, swatch, text }
 import ./flat
 import ./report
+import ./rounded
 
 // The width that the lists beside the rope try to fill.
 const column_width = 620.0
@@ -14,9 +15,15 @@ pub fn svg(design: Design) -> Text {
     stack([text(design.motif.title, :title)] + report.summary(design).map(line => text(line)), 2.0)
   flat_view =
     section("Flat", "Pale beads show what comes next.", flat.view(design.fit.rope, design.bracelet))
-  details = stack([checklist(design), supplies(design)], 28.0)
-  page = stack([header, beside([flat_view, details], 36.0)], 28.0)
+  tube = section("Rounded", "The front.", rounded.tube(design.fit.rope, design.bracelet))
+  details = stack([ring(design), checklist(design), supplies(design)], 28.0)
+  page = stack([header, beside([flat_view, tube, details], 36.0)], 28.0)
   figure.document(design.motif.title, design.motif.palette, page)
+}
+
+fn ring(design: Design) -> Figure {
+  drawn = rounded.ring(design.fit, design.bracelet, column_width)
+  section("Closed", "The finished bracelet, with its twist.", drawn)
 }
 
 fn checklist(design: Design) -> Figure {

@@ -71,6 +71,40 @@ test "the checklist expands to exactly the beads in the flat view" (
   expect follow_checklist(sheet) == pictured.map(bead => bead.color)
 }
 
+test "the rounded views hold the checklist's beads, and no others" (
+  letters: Letters,
+  around: Narrow,
+  direction: Direction,
+) {
+  sheet = svg(small_design(source_of(letters), Rope { around, direction }))
+  thread = follow_checklist(sheet)
+
+  // The string only ever climbs the tube, and only ever goes clockwise around the ring.
+  tube = drawn_beads(group(sheet, "tube")).sorted_by(bead => -bead.y)
+  expect tube.map(bead => bead.color) == thread
+
+  (center_x, center_y) = (column_width / 2.0, 26.0 + column_width / 2.0)
+  ring = drawn_beads(group(sheet, "ring")).sorted_by(bead => {
+    angle = (bead.x - center_x).atan2(center_y - bead.y)
+    if angle < -0.001 { angle + 7.0 } else { angle }
+  })
+
+  expect ring.map(bead => bead.color) == thread
+}
+
+test "the rounded views aren't mirror images of the motif" {
+  rope = Rope { around: 8, direction: each(Direction.all) }
+  source = "a = white\nb = red\nc = blue\na a a b c a a a"
+  sheet = svg(small_design(source, rope, Wishes { length: 220 }))
+
+  tube = drawn_beads(group(sheet, "tube")).filter(bead => bead.color > 0).sorted_by(it => it.color)
+  expect tube.size == 2 and tube[0].x < tube[1].x
+
+  // The rope starts out to the right from the top of the ring, so its left side is uppermost.
+  ring = drawn_beads(group(sheet, "ring")).filter(bead => bead.color > 0).sorted_by(it => it.color)
+  expect ring.size == 2 and ring[0].y < ring[1].y
+}
+
 test "the sheet has the palette's colors, and is well formed whatever the names are" {
   source = "title = </title> & \u{1}\na = #0a0b0c <b>\"jet\"\nb = red\na b"
   sheet = svg(small_design(source, Rope { around: 4 }))
