@@ -1,10 +1,11 @@
 // Lays out the pattern sheet, which is one SVG file.
 import markup
 import ./bracelet { Checklist, Run }
+import ./choices
 import ./design { Design }
 import ./figure { Figure, beside, label, px, section, stack, swatch, text }
 import ./flat
-import ./report
+import ./report { Comparison }
 import ./rounded
 
 // The width that the lists beside the rope try to fill.
@@ -16,9 +17,42 @@ pub fn svg(design: Design) -> Text {
   flat_view =
     section("Flat", "Pale beads show what comes next.", flat.view(design.fit.rope, design.bracelet))
   tube = section("Rounded", "The front.", rounded.tube(design.fit.rope, design.bracelet))
-  details = stack([ring(design), checklist(design), supplies(design)], 28.0)
-  page = stack([header, beside([flat_view, tube, details], 36.0)], 28.0)
+  page = stack([header, beside([flat_view, tube, details(design)], 36.0)], 28.0)
   figure.document(design.motif.title, design.motif.palette, page)
+}
+
+fn details(design: Design) -> Figure {
+  alternatives = [
+    section("Sequences", "Choose another with --sequence.", comparison(report.sequences(design))),
+    section(
+      "Lengths that close",
+      "Choose another with --repeats.",
+      comparison(report.lengths(design)),
+    ),
+  ]
+  var parts: List<Figure> = [
+    ring(design),
+    checklist(design),
+    supplies(design),
+    beside(alternatives, 36.0),
+    choices.before_and_after(design, column_width),
+  ]
+  if not design.conflicts.is_empty() { parts.push(choices.list(design)) }
+  stack(parts, 28.0)
+}
+
+fn comparison(options: Comparison) -> Figure {
+  var drawn_columns = List<Figure>()
+  for column, heading in options.headings {
+    var cells: List<Figure> = [text(heading, :note)]
+    for index, row in options.rows {
+      cells.push(text(row[column], if index == options.chosen { :strong } else { :plain }))
+    }
+
+    drawn_columns.push(stack(cells, 2.0))
+  }
+
+  beside(drawn_columns, 14.0)
 }
 
 fn ring(design: Design) -> Figure {

@@ -105,6 +105,17 @@ test "the rounded views aren't mirror images of the motif" {
   expect ring.size == 2 and ring[0].y < ring[1].y
 }
 
+test "a changed bead is shown before and after, with the choice" {
+  source = "a = white\nb = red\nc = blue\nb a C a b a"
+  sheet = svg(small_design(source, Rope { around: 6 }, Wishes { length: 2 }))
+  expect drawn_beads(group(sheet, "painted")).map(bead => bead.color) == [1, 0, 2, 0, 1, 0]
+  expect drawn_beads(group(sheet, "strung")).map(bead => bead.color) == [2, 0, 2, 0, 2, 0]
+  expect sheet.count("paint-order=\"stroke\">1</text>") == 2
+  expect sheet.contains("Position 1 is blue, because it")
+  expect sheet.contains("changes row 1 bead 1, painted red")
+  expect sheet.contains("changes row 1 bead 5, painted red")
+}
+
 test "the sheet has the palette's colors, and is well formed whatever the names are" {
   source = "title = </title> & \u{1}\na = #0a0b0c <b>\"jet\"\nb = red\na b"
   sheet = svg(small_design(source, Rope { around: 4 }))
