@@ -17,11 +17,12 @@ const numbers_width = 30.0
 pub fn view(rope: Rope, bracelet: Bracelet) -> Figure {
   beads = bracelet.beads()
   columns = rope.half_beads_per_round()
-  last_round = rope.spot(beads.size - 1).round
+  spots = List.filled_by(beads.size, at => rope.spot(at))
+  last_round = spots[beads.size - 1].round
 
   var solid = List<Html>()
   for at, color in beads {
-    (x, y) = center(rope.spot(at), last_round)
+    (x, y) = center(spots[at], last_round)
     solid.push(bead(color, x, y, bead_pitch / 2.0))
   }
 
@@ -30,7 +31,7 @@ pub fn view(rope: Rope, bracelet: Bracelet) -> Figure {
     for column in -pale_columns..columns + pale_columns {
       spot = Spot { round, column }
       at = rope.bead_at(spot) else continue
-      if 0 <= at < beads.size and rope.spot(at) == spot { continue }
+      if 0 <= at < beads.size and spots[at] == spot { continue }
       (x, y) = center(spot, last_round)
       pale.push(bead(beads[at.floor_mod(beads.size)], x, y, bead_pitch / 2.0))
     }
@@ -40,7 +41,12 @@ pub fn view(rope: Rope, bracelet: Bracelet) -> Figure {
   Figure {
     width: right,
     height: bottom + bead_pitch / 2.0,
-    body: "<g opacity='0.3'>{pale}</g><g id='flat'>{solid}</g>{round_numbers(last_round)}",
+    body: """
+      <g opacity='0.3'>{pale}</g>
+      {backing(spots, last_round)}
+      <g id='flat'>{solid}</g>
+      {round_numbers(last_round)}
+      """,
   }
 }
 
@@ -51,6 +57,18 @@ fn center(spot: Spot, last_round: Int) -> (F64, F64) {
 
 pub fn round_y(round: Int, last_round: Int) -> F64 {
   bead_pitch / 2.0 + F64(last_round + pale_rounds - round) * round_pitch
+}
+
+// A dark ground behind the real beads, without which white ones would look like pale ones.
+fn backing(spots: [Spot], last_round: Int) -> Html {
+  var lines = List<Html>()
+  for round in spots.chunks_by(spot => spot.round) {
+    (from, y) = center(round[0], last_round)
+    (to, _) = center(round[round.size - 1], last_round)
+    lines.push("<line x1='{px(from)}' y1='{px(y)}' x2='{px(to)}' y2='{px(y)}'/>")
+  }
+
+  "<g stroke='#6f655b' stroke-width='{px(bead_pitch + 2.5)}' stroke-linecap='round'>{lines}</g>"
 }
 
 fn round_numbers(last_round: Int) -> List<Html> {
