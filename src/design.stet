@@ -159,4 +159,6 @@ fn choose_repeats(size: Fit, length: Length, wished: Int?) -> Int {
 
 pub fn Design.closure(self) -> Closure { @fit.closure(@bracelet.sequence.size, @bracelet.repeats) }
 
+pub fn Design.span(self) -> Length { span(@demands) }
+
 pub fn Design.changes(self) -> Int { sequence.count_changes(@demands, @bracelet.sequence) }

@@ -76,6 +76,14 @@ test "says why a pin or a tie decided a conflict" with scenarios {
   })
 }
 
+test "warns of a motif that's too wide or too long" with scenarios {
+  with_motif(stripe, () => {
+    expect run_command("motif.txt -a 4 -w 16cm").stdout.contains("wider than the rope")
+    write_file("long.txt", "w = white\n{"w\n w\n".repeat(60)}")
+    expect run_command("long.txt -a 6 -w 16cm").stdout.contains("longer than the bracelet")
+  })
+}
+
 test "each option reaches the design" with scenarios {
   with_motif(stripe, () => {
     printed = run_command(

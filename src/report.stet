@@ -30,7 +30,21 @@ pub fn summary(design: Design) -> List<Text> {
       + if closure.twist == 0 { "no twist" } else { "a twist of about {closure.twist}°" },
     "{design.changes()} of {design.demands.size.with_noun("painted bead")} changed"
       + if pins == 0 { "" } else { ", {pins.with_noun("pin")} kept" },
-  ]
+  ] + warnings(design)
+}
+
+// These cause changes that no choice of sequence can avoid.
+fn warnings(design: Design) -> List<Text> {
+  var lines = List<Text>()
+  if Set.of(design.demands.map(demand => demand.at)).size < design.demands.size {
+    lines.push("The motif is wider than the rope, so it overlaps itself")
+  }
+
+  if design.span() > design.bracelet.bead_count() {
+    lines.push("The motif is longer than the bracelet, so it overlaps itself")
+  }
+
+  lines
 }
 
 pub fn sequences(design: Design) -> Comparison {
