@@ -7,6 +7,9 @@
   ends meet. Of the lengths that fit, the one that needs the least twist is chosen.
 - **How few are "few changes"?** Unless the maker says, the fewest that any sequence manages, and
   one more for every ten beads painted in a color other than the background.
+- **How large may things be?** The spec gives no limits. To catch slips and keep a sheet drawable,
+  a rope is 3 to 100 around, a length is at most 100 cm, a bead is 1 to 50 mm wide, and a round is
+  from half to twice as high as a bead is wide.
 
 ## Rules that must always hold
 1. My bracelet holds a whole number of repeats, so the pattern runs on across the join.
@@ -15,4 +18,22 @@
 4. Where two beads that I painted want different colors at one position, I'm shown the choice. No
    bead changes without my being told.
 5. The bracelet is within my tolerance of the size that I asked for, and never smaller than my wrist.
-6. No shorter sequence would have fitted my wrist within the changes that I allow.
+6. Unless I chose its length, no shorter sequence would have fitted my wrist within the changes that
+   I allow.
+
+## Other rules
+- The string starts at the bottom of the motif and of the flat view. It runs to the right if it's
+  worked counterclockwise, and to the left if clockwise.
+- A position that no painted bead lands on takes the background. That's also how a sequence grows
+  past the motif's end when a shorter one doesn't fit.
+- A motif that's wider than the rope or longer than the bracelet overlaps itself, with a warning.
+  The overlaps are settled like any other conflict.
+- Two pins that want different colors at one position rule that sequence out. If they rule out every
+  sequence, the program refuses.
+- A round is 0.866 of a bead's width high, unless it's given. The inside of the bracelet is shorter
+  than the rope by pi times the rope's thickness.
+- Of two lengths with the same twist, the one nearer to wrist plus ease is chosen.
+- `--sequence` and `--repeats` are refused if they don't fit, or need more than `--changes` allows.
+  `--repeats` chooses among the lengths of the chosen sequence, and doesn't affect that choice.
+- No two colors may share a name, and a color can't be transparent.
+- A refusal leaves the `--out` file as it was, and `--out` never replaces the motif.
