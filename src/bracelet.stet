@@ -23,7 +23,6 @@ pub fn Bracelet.beads(self) -> List<ColorId> {
   var beads = List<ColorId>()
   for done in 0..@repeats {
     invariant beads == repeated(@sequence, done) and beads.size == @sequence.size * done
-    invariant every at, color in beads { color == @sequence[at % @sequence.size] }
 
     beads.extend(@sequence)
   }
