@@ -1,5 +1,4 @@
 // These tests read the finished SVG back, as the maker would.
-import xml
 import ./design { Wishes }
 import ./fit { Fit }
 import ./motif
@@ -116,10 +115,25 @@ test "a changed bead is shown before and after, with the choice" {
   expect sheet.contains("changes row 1 bead 5, painted red")
 }
 
+fn has_balanced_tags(sheet: Str) -> Bool {
+  var open = List<Str>()
+  for piece in sheet.split('<').list()[1..] {
+    (tag, some(_)) = piece.cut('>') else return false
+    if tag.strip_prefix("/") is some(name) {
+      if open.pop() != name { return false }
+    } else if not tag.ends_with("/") {
+      open.push(tag.cut(' ').0)
+    }
+  }
+
+  open.is_empty()
+}
+
 test "the sheet has the palette's colors, and is well formed whatever the names are" {
   source = "title = </title> & \u{1}\na = #0a0b0c <b>\"jet\"\nb = red\na b"
   sheet = svg(small_design(source, Rope { around: 4 }))
-  _ = xml.read_all(sheet, xml.Limits {})
+  expect has_balanced_tags(sheet)
+  expect sheet.contains("<title>&lt;/title&gt; &amp; \u{fffd}</title>")
   expect sheet.contains("<g id=\"bead0\"><circle r=\"10\" fill=\"#0a0b0c\"/>")
   expect not sheet.contains("<b>")
 }
