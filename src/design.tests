@@ -1,3 +1,4 @@
+import ./model { Marks, Narrow }
 import ./rope { Rope }
 
 // Six around in 2 mm beads, where 706 to 734 beads fit.
@@ -77,34 +78,8 @@ test "a motif that's longer than the bracelet may have no way to keep its pins" 
   expect refusal(rows, tiny).starts_with("the motif is longer than the bracelet")
 }
 
-table Mark | letter: Str {
-  a        | "a"
-  b        | "b"
-  c        | "c"
-  pinned_a | "A"
-  pinned_b | "B"
-  blank    | "."
-}
-
-type Marks = List<Mark> where it.size <= 30
 type Few = Int where 0 <= it <= 5
-type Narrow = Int where 3 <= it <= 5
 type Tolerance = Int where 300 <= it <= 3000
-
-// The fewest changes in a sequence of this length, counted one position at a time.
-fn model_changes(beads: [(Int, Str)], length: Int) -> Int? {
-  var total = 0
-  for position in 0..length {
-    here = beads.filter(bead => bead.0 % length == position).map(bead => bead.1)
-    allowed = ["a", "b", "c"].filter(color => {
-      here.all(letter => letter == letter.lower_ascii() or letter.lower_ascii() == color)
-    })
-
-    total += try allowed.map(color => here.count(letter => letter.lower_ascii() != color)).min()
-  }
-
-  total
-}
 
 test "chooses the shortest sequence that fits within the changes allowed" (
   marks: Marks,
@@ -112,18 +87,7 @@ test "chooses the shortest sequence that fits within the changes allowed" (
   tolerance: Tolerance,
   max_changes: Few,
 ) {
-  // Rows of five, from the bottom up, which overlap themselves on the narrower ropes.
-  letters = ["a"] + marks.map(mark => mark.letter)
-  var rows = "", beads = List<(Int, Str)>(), row = 0
-  for chunk in letters.chunks(5) {
-    rows = "{" ".repeat(row % 2)}{chunk.join(" ")}\n{rows}"
-    for place, letter in chunk {
-      if letter != "." { beads.push((row * around + (row + 1) / 2 + place, letter)) }
-    }
-
-    row += 1
-  }
-
+  painting = model.paint(marks, around)
   size = Fit { ..usual, rope: Rope { around }, wrist: 15_000, ease: 2000, tolerance }
   counts = List.filled_by(150, i => i + 1).filter(count => {
     size.inside(count) >= 15_000 and (size.inside(count) - 17_000).abs() <= tolerance
@@ -131,17 +95,17 @@ test "chooses the shortest sequence that fits within the changes allowed" (
 
   shortest = List.filled_by(150, i => i + 1).first_where(length => {
     counts.any(count => count % length == 0)
-      and model_changes(beads, length) is some(changes)
+      and painting.fewest_changes(length) is some(changes)
       and changes <= max_changes
   })
 
-  painting = painted(rows)
-  design = plan(painting, size, Wishes { max_changes }) catch _ {
+  source = motif.parse(painting.source)
+  design = plan(source, size, Wishes { max_changes }) catch _ {
     expect shortest is none
     return
   }
 
   expect design.bracelet.sequence.size == shortest
-  expect design.changes() == model_changes(beads, design.bracelet.sequence.size)
+  expect design.changes() == painting.fewest_changes(design.bracelet.sequence.size)
   expect counts.has(design.bracelet.bead_count())
 }
