@@ -1,6 +1,7 @@
 // These tests read the finished SVG back, as the maker would.
 import ./design { Wishes }
 import ./fit { Fit }
+import ./model { Mark, Marks }
 import ./motif
 import ./rope { Direction, Rope }
 
@@ -137,3 +138,122 @@ test "the sheet has the palette's colors, and is well formed whatever the names 
   expect sheet.contains("<g id=\"bead0\"><circle r=\"10\" fill=\"#0a0b0c\"/>")
   expect not sheet.contains("<b>")
 }
+
+// A bead or a line of text, at its place on the whole page.
+data Item { x: F64, y: F64, color: Int? = none, words: Text = "", font_size: F64 = 0.0 }
+
+fn number_after(tag: Str, prefix: Str) -> F64 {
+  rest = tag.cut_text(prefix).1 else panic("{tag} has no {prefix}")
+  rest.cut('"').0.to_float() else panic("{prefix} isn't a number")
+}
+
+fn translation(tag: Str) -> (F64, F64) {
+  rest = tag.cut_text("translate(").1 else return (0.0, 0.0)
+  [x, y] = rest.cut(')').0.words().filter_map(word => word.to_float()) else panic("no place")
+  (x, y)
+}
+
+fn items(sheet: Str) -> List<Item> {
+  var found = List<Item>(), origins: List<(F64, F64)> = [(0.0, 0.0)]
+  for piece in sheet.split('<').list()[1..] {
+    (tag, some(content)) = piece.cut('>') else panic("a tag isn't closed")
+    (origin, shift) = (origins[origins.size - 1], translation(tag))
+    (x, y) = (origin.0 + shift.0, origin.1 + shift.1)
+    match tag.cut(' ').0 {
+      "g" => origins.push((x, y))
+      "/g" => origins.truncate(origins.size - 1)
+      "use" => found.push(Item { x, y, color: drawn_beads(tag)[0].color })
+      "text" => found.push(Item {
+        x: x + number_after(tag, " x=\""),
+        y: y + number_after(tag, " y=\""),
+        words: content.replace("&#39;", "'"),
+        font_size: number_after(tag, "font-size=\""),
+      })
+      else => {}
+    }
+  }
+
+  found
+}
+
+// What's between the heading that starts with these words, with its note, and the next heading.
+fn under(page: [Item], heading: Str) -> List<Item> {
+  start = page.find_where(item => item.font_size == 16.0 and item.words.starts_with(heading))
+    else return []
+  rest = page[start + 2..]
+  copy rest[..rest.find_where(item => item.font_size == 16.0) else rest.size]
+}
+
+fn lines_of(part: [Item]) -> List<Text> {
+  part.filter(item => item.color is none).map(item => item.words)
+}
+
+// The lines that follow a swatch, as in "3 red". Each has to name the color of its swatch.
+fn counted_colors(part: [Item]) -> List<Item> {
+  var lines = List<Item>()
+  for index, swatch in part {
+    color = swatch.color else continue
+    expect part[index + 1].words.cut(' ').1 == model.color_names[color][..]
+    lines.push(part[index + 1])
+  }
+
+  lines
+}
+
+fn is_on_page(item: Item, sheet: Str) -> Bool {
+  0.0 < item.x < number_after(sheet, " width=\"")
+    and 0.0 < item.y < number_after(sheet, " height=\"")
+}
+
+// Checks the sheet for a sequence of this length, and returns the number of choices on it.
+fn check_lists(marks: [Mark], around: model.Narrow, length: Int) -> Int {
+  painting = model.paint(marks, around)
+  if painting.fewest_changes(length) is none { return 0 }
+  sheet = svg(small_design(painting.source, Rope { around }, Wishes { length }))
+  (page, thread) = (items(sheet), follow_checklist(sheet))
+
+  // The steps are read down each column, and then the next.
+  steps = counted_colors(under(page, "String this"))
+  expect steps == steps.sorted_by(step => (step.x, step.y))
+  expect lines_of(page).has("String this {(thread.size / length).with_noun("time")}")
+  expect lines_of(counted_colors(under(page, "Beads needed"))) == model.supplies(thread)
+
+  (shown, expected) = (under(page, "Choices"), painting.choices(thread[..length]))
+  expect lines_of(shown) == expected.flat_map(choice => choice.lines)
+  expect shown.filter_map(item => item.color) == expected.map(choice => choice.chosen)
+
+  // Each changed bead is marked with its position, in the motif as it's strung.
+  strung = under(page, "As strung")
+  beads = strung.filter(item => item.color is not none)
+  expect beads.filter_map(item => item.color)
+    == painting.beads.map(bead => thread[bead.at % length])
+  var marked = List<(F64, Text)>()
+  for index, bead in painting.beads {
+    position = bead.at % length
+    if thread[position] != bead.color { marked.push((beads[index].x, "{position + 1}")) }
+  }
+
+  expect strung.filter(item => item.color is none).map(item => (item.x, item.words)) == marked
+
+  // Nothing is shown if it's off the page, or under another line.
+  expect page.all(item => is_on_page(item, sheet))
+  lines = (steps + shown.filter(item => item.color is none)).sorted_by(line => (line.x, line.y))
+  for index in 1..lines.size {
+    (above, line) = (lines[index - 1], lines[index])
+    expect line.x != above.x or line.y - above.y >= line.font_size
+  }
+
+  expected.size
+}
+
+type Short = Int where 1 <= it <= 12
+
+test "the sheet has every choice, a readable checklist and the right totals" (
+  marks: Marks,
+  around: model.Narrow,
+  length: Short,
+) {
+  _ = check_lists(marks, around, length)
+}
+
+test "the sheet has all of many choices" { expect check_lists(model.busy, 5, 7) == 4 }
