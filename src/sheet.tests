@@ -1,4 +1,5 @@
 // These tests read the finished SVG back, as the maker would.
+import math { tau }
 import ./design { Wishes }
 import ./fit { Fit }
 import ./model { Mark, Marks }
@@ -11,8 +12,10 @@ fn small_design(source: Str, rope: Rope, wishes: Wishes = Wishes {}) -> Design {
 }
 
 // What's inside the group with this id.
-fn group(sheet: Str, id: Str) -> Str {
-  rest = sheet.cut_text("<g id='{id}'>").1 else panic("there's no group {id}")
+fn group(sheet: Str, id: Str) -> Text { inside_of(sheet, "<g id='{id}'>") }
+
+fn inside_of(sheet: Str, tag: Str) -> Text {
+  rest = sheet.cut_text(tag).1 else panic("there's no {tag}")
   var depth = 1
   for at in 0..rest.size {
     if rest.bytes[at..].starts_with("<g") { depth += 1 }
@@ -20,7 +23,7 @@ fn group(sheet: Str, id: Str) -> Str {
     if depth == 0 { return rest[..at] }
   }
 
-  panic("the group {id} isn't closed")
+  panic("{tag} isn't closed")
 }
 
 data Drawn { color: Int, x: F64, y: F64 }
@@ -83,13 +86,118 @@ test "the rounded views hold the checklist's beads, and no others" (
   tube = drawn_beads(group(sheet, "tube")).sorted_by(bead => -bead.y)
   expect tube.map(bead => bead.color) == thread
 
-  (center_x, center_y) = (column_width / 2.0, 26.0 + column_width / 2.0)
-  ring = drawn_beads(group(sheet, "ring")).sorted_by(bead => {
-    angle = (bead.x - center_x).atan2(center_y - bead.y)
-    if angle < -0.001 { angle + 7.0 } else { angle }
+  expect ring_beads(sheet).map(bead => bead.color) == thread
+}
+
+// A bead of the ring, by its angle clockwise from the top and its distance from the center.
+data OnRing { color: Int, angle: F64, reach: F64 }
+
+fn ring_beads(sheet: Str) -> List<OnRing> {
+  beads = drawn_beads(group(sheet, "ring")).map(bead => {
+    (right, up) = (bead.x - column_width / 2.0, 26.0 + column_width / 2.0 - bead.y)
+    angle = right.atan2(up)
+    OnRing {
+      color: bead.color,
+      angle: if angle < -0.001 { angle + tau } else { angle },
+      reach: (right * right + up * up).sqrt(),
+    }
   })
 
-  expect ring.map(bead => bead.color) == thread
+  beads.sorted_by(bead => bead.angle)
+}
+
+// Every length that fits, so that the ends meet with all sorts of twist. No two beads in a row are
+// alike, so a picture that's one bead out is wrong everywhere.
+fn every_length(rope: Rope) -> List<Design> {
+  source = "a = white\nb = red\nc = blue\na b c"
+  closures = small_design(source, rope).fit.closures(3)
+  expect closures.any(closure => closure.twist > 90)
+  closures.map(closure => small_design(source, rope, Wishes {
+    length: 3,
+    repeats: closure.repeats,
+  }))
+}
+
+fn whole(number: F64) -> Int {
+  expect (number - number.round()).abs() < 0.01
+  number.round().to_int() else panic("it's not a number")
+}
+
+test "the pale beads carry the pattern on, past the cut edges and across the join" {
+  rope = Rope { around: each(3, 4, 7), direction: each(Direction.all) }
+  forward = if rope.direction == :clockwise { -1.0 } else { 1.0 }
+  for design in every_length(rope) {
+    sheet = svg(design)
+    thread = follow_checklist(sheet)
+    solid = drawn_beads(group(sheet, "flat")).sorted_by(bead => (-bead.y, forward * bead.x))
+    pale = drawn_beads(inside_of(sheet, "<g opacity='0.3'>"))
+
+    // A bead's place is in rounds and half beads from the first, and a round is N and a half beads.
+    var places = List<(Int, Int)>()
+    for bead in solid + pale {
+      round = whole((solid[0].y - bead.y) / flat.round_pitch)
+      across = whole(forward * (bead.x - solid[0].x) / flat.bead_pitch * 2.0)
+      at = whole(F64(round) * (F64(rope.around) + 0.5) + F64(across) / 2.0)
+      expect bead.color == thread[at.floor_mod(thread.size)]
+      places.push((round, across))
+    }
+
+    // No bead covers another, and each real bead is shown with all six of its neighbors.
+    taken = Set.of(places)
+    expect taken.size == places.size
+    for place in places[..solid.size] {
+      for step in [(0, -2), (0, 2), (-1, -1), (-1, 1), (1, -1), (1, 1)] {
+        expect taken.has((place.0 + step.0, place.1 + step.1))
+      }
+    }
+  }
+}
+
+test "the ring's two ends meet, with the twist that the maker is told" {
+  rope = Rope { around: each(3, 4, 7), direction: each(Direction.all) }
+  for design in every_length(rope) {
+    ring = ring_beads(svg(design))
+    count = F64(ring.size)
+    middle = ring.sum(bead => bead.reach) / count
+    swing = ring.map(bead => bead.reach - middle)
+
+    // A string that coils evenly swings in and out as a sine wave does. So each bead's two
+    // neighbors add up to the same multiple of its swing, and the join is no exception.
+    beside_it = List.filled_by(ring.size, at => {
+      swing[(at - 1).floor_mod(ring.size)] + swing[(at + 1) % ring.size]
+    })
+
+    multiple = beside_it[1] / swing[1]
+    for at, bead in ring {
+      expect (beside_it[at] - multiple * swing[at]).abs() < 0.2
+      expect (bead.angle - F64(at) / count * tau).abs() < 0.001
+    }
+
+    // That multiple gives the angle from one bead to the next, around the tube.
+    turns = ((multiple / 2.0).acos() / tau * count).round()
+    twist = (turns - count / (F64(rope.around) + 0.5)).abs() * 360.0
+    expect (twist - F64(design.closure().twist)).abs() < 1.0
+  }
+}
+
+test "the tube is the flat view rolled up, with its middle in front" {
+  rope = Rope { around: each(3, 4, 7), direction: each(Direction.all) }
+  forward = if rope.direction == :clockwise { -1.0 } else { 1.0 }
+  sheet = svg(every_length(rope)[0])
+  chart = drawn_beads(group(sheet, "flat")).sorted_by(bead => (-bead.y, forward * bead.x))
+  drawn = drawn_beads(group(sheet, "tube"))
+  tube = drawn.sorted_by(bead => -bead.y)
+
+  // The first bead is at the very back, and the later that a bead is drawn, the nearer it is.
+  radius = (F64(rope.around) + 0.5) * flat.bead_pitch / tau
+  var nearest = -1.0
+  for bead in drawn {
+    at = tube.find(bead) else panic("it's the same list")
+    angle = (chart[at].x - chart[0].x) / radius
+    expect (bead.x - tube[0].x + radius * angle.sin()).abs() < 0.02
+    expect -angle.cos() > nearest - 0.001
+    nearest = -angle.cos()
+  }
 }
 
 test "the rounded views aren't mirror images of the motif" {
