@@ -1,4 +1,4 @@
-import ./model { Marks, Narrow }
+import ./model { Mark, Marks, Narrow, Painting }
 import ./rope { Rope }
 
 // Six around in 2 mm beads, where 706 to 734 beads fit.
@@ -81,31 +81,117 @@ test "a motif that's longer than the bracelet may have no way to keep its pins" 
 type Few = Int where 0 <= it <= 5
 type Tolerance = Int where 300 <= it <= 3000
 
+// A bracelet of fewer than 150 beads, so that a model can try every one.
+fn small(around: Narrow, tolerance: Tolerance) -> Fit {
+  Fit { ..usual, rope: Rope { around }, wrist: 15_000, ease: 2000, tolerance }
+}
+
+const up_to_150 = List.filled_by(150, i => i + 1)
+
+// Every number of beads that fits.
+fn model_counts(size: Fit) -> List<Int> {
+  up_to_150.filter(count => {
+    size.inside(count) >= 15_000 and (size.inside(count) - 17_000).abs() <= size.tolerance
+  })
+}
+
+// The shortest length that fits, within the changes that are allowed or else the usual ones.
+fn model_length(painting: Painting, counts: [Int], max_changes: Int?) -> Int? {
+  fitting = up_to_150
+    .filter(length => counts.any(count => count % length == 0))
+    .filter_map(length => painting.fewest_changes(length).map(changes => (length, changes)))
+  fewest = try fitting.map(((_, changes)) => changes).min()
+  limit = max_changes else (fewest + painting.beads.count(bead => bead.color != 0) / 10)
+  fitting.first_where(((_, changes)) => changes <= limit)?.0
+}
+
+// Of the counts that hold whole repeats, the one with the least twist, and then the nearest.
+fn model_count(size: Fit, counts: [Int], length: Int) -> Int? {
+  counts.filter(count => count % length == 0).min_by(count => {
+    // The ends meet after any whole number of turns, each of N and a half beads.
+    gaps = up_to_150.map(turns => (2 * count - turns * (2 * size.rope.around + 1)).abs())
+    (gaps.min() else 0, (size.inside(count) - 17_000).abs())
+  })
+}
+
+// The length of the sequence and the number of repeats, or none if it has to refuse.
+fn model_plan(painting: Painting, size: Fit, wishes: Wishes) -> (Int, Int)? {
+  counts = model_counts(size)
+  length: Int = wishes.length else try model_length(painting, counts, wishes.max_changes)
+  changes = try painting.fewest_changes(length)
+  repeats = wishes.repeats else (try model_count(size, counts, length)) / length
+  if wishes.max_changes is some(limit) and changes > limit { return none }
+  if counts.has(length * repeats) { (length, repeats) } else { none }
+}
+
+fn expect_as_modeled(marks: [Mark], size: Fit, wishes: Wishes) {
+  painting = model.paint(marks, size.rope.around)
+  expected = model_plan(painting, size, wishes)
+  source = motif.parse(painting.source)
+  design = plan(source, size, wishes) catch _ {
+    expect expected is none
+    return
+  }
+
+  expect (design.bracelet.sequence.size, design.bracelet.repeats) == expected
+  expect design.changes() == painting.fewest_changes(design.bracelet.sequence.size)
+
+  // The other sequences that she's offered are as they're described.
+  for other in design.candidates {
+    expect other.changes == painting.fewest_changes(other.length)
+    expect other.closure.map(closure => closure.repeats * other.length)
+      == model_count(size, model_counts(size), other.length)
+  }
+}
+
 test "chooses the shortest sequence that fits within the changes allowed" (
   marks: Marks,
   around: Narrow,
   tolerance: Tolerance,
   max_changes: Few,
 ) {
-  painting = model.paint(marks, around)
-  size = Fit { ..usual, rope: Rope { around }, wrist: 15_000, ease: 2000, tolerance }
-  counts = List.filled_by(150, i => i + 1).filter(count => {
-    size.inside(count) >= 15_000 and (size.inside(count) - 17_000).abs() <= tolerance
+  expect_as_modeled(marks, small(around, tolerance), Wishes { max_changes })
+}
+
+test "chooses the shortest sequence that fits within the usual changes" (
+  marks: Marks,
+  around: Narrow,
+  tolerance: Tolerance,
+) {
+  expect_as_modeled(marks, small(around, tolerance), Wishes {})
+}
+
+// A stripe, with this many stray beads and this many in all that aren't the background.
+fn usual_changes(strays: Int, colored: Int) -> Int {
+  row = List.filled_by(2 * colored, at => {
+    if at % 2 == 0 { "a" } else if at < 2 * strays { "c" } else { "b" }
   })
 
-  shortest = List.filled_by(150, i => i + 1).first_where(length => {
-    counts.any(count => count % length == 0)
-      and painting.fewest_changes(length) is some(changes)
-      and changes <= max_changes
-  })
+  plan(painted(row.join(" ")), Fit { ..usual, rope: Rope { around: 70 } }, Wishes {}).changes()
+}
 
-  source = motif.parse(painting.source)
-  design = plan(source, size, Wishes { max_changes }) catch _ {
-    expect shortest is none
-    return
+test "each ten colored beads earn one change, unless the maker says otherwise" {
+  expect usual_changes(1, 9) == 0 and usual_changes(1, 10) == 1
+  expect usual_changes(2, 19) < 2 and usual_changes(2, 20) == 2
+  expect usual_changes(3, 29) < 3 and usual_changes(3, 30) == 3
+}
+
+type Short = Int where 1 <= it <= 40
+
+test "does what each mix of wishes asks, and refuses only if that can't be done" (
+  marks: Marks,
+  around: Narrow,
+  tolerance: Tolerance,
+  max_changes: Few?,
+  length: Short?,
+) {
+  size = small(around, tolerance)
+  wishes = Wishes { max_changes, length }
+  expect_as_modeled(marks, size, wishes)
+
+  // A number of repeats that's drawn at random would seldom fit, so try those around the best.
+  best = model_plan(model.paint(marks, around), size, wishes)?.1 else 1
+  for repeats in best - 1..=best + 1 {
+    expect_as_modeled(marks, size, Wishes { ..wishes, repeats })
   }
-
-  expect design.bracelet.sequence.size == shortest
-  expect design.changes() == painting.fewest_changes(design.bracelet.sequence.size)
-  expect counts.has(design.bracelet.bead_count())
 }
