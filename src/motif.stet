@@ -1,5 +1,7 @@
 // Reads the file in which the maker paints her motif. README.md describes it.
 import colors
+import printf
+import unicode
 
 // A position in a motif's palette.
 pub type ColorId = Size
@@ -94,9 +96,15 @@ fn Reader.read_setting(edit self, key: Str, value: Str) {
 
   // The printed checklist has only the name to tell one color from another.
   name = if value == word { word } else { value.trim_prefix(word).trim() }
-  if @motif.palette.any(paint => paint.name == name) { fail Problem.named_twice(name) }
+  if @motif.palette.any(paint => as_printed(paint.name) == as_printed(name)) {
+    fail Problem.named_twice(name)
+  }
+
   @motif.palette.push(Paint { letter, name, color })
 }
+
+// Every control character is printed as the same mark, and an accent can be typed in two ways.
+fn as_printed(name: Str) -> Text { unicode.nfc(printf.replace_control_chars(name)) }
 
 fn Reader.read_row(edit self, line: Str) {
   var place = 0

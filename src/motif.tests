@@ -38,6 +38,13 @@ test "says where each mistake is" {
   expect complaint(each("w = sky", "w = transparent")).contains("isn't a solid color")
 }
 
+test "two names that would be printed alike are one name" {
+  (first, second) = each(("jet\u{1}", "jet\u{2}"), ("ros\u{e9}", "rose\u{301}"))
+  expect complaint("a = red {first}\nb = blue {second}\na b")
+    == "line 2: another color is already called {second}"
+  expect complaint("a = red rose\nb = blue ros\u{e9}\nc = pink Rose\na b c") == "accepted"
+}
+
 test "a damaged file is refused, or has only colors from its palette" (at: u16, mark: Char) {
   text = "title = x\n{palette}w . R\n r w\n"
   cut = Int(at) % text.size
