@@ -52,14 +52,24 @@ pub fn MotifError.message(self) -> Text {
 // Where the maker will find this bead in her painting.
 pub fn Painted.address(self) -> Text { "row {@row + 1} bead {@place + 1}" }
 
+// Each row is shifted by half a bead from the one above, as the rounds of a rope are.
+pub spec fn is_in_step(beads: [Painted]) -> Bool {
+  every a in beads {
+    every b in beads { (a.row + a.column) % 2 == (b.row + b.column) % 2 }
+  }
+}
+
 type Reader {
   motif: Motif = Motif { title: "Bead rope", palette: [], beads: [] },
   row: Size = 0,
   // The parity of row + column, which the first bead sets and every other bead has to share.
   parity: Int? = none,
 }
+  claim every bead in @motif.beads { @parity == (bead.row + bead.column) % 2 }
 
 pub fn parse(text: Str) -> Motif {
+  claim if succeeds { is_in_step(result.beads) }
+
   var reader = Reader {}
   for index, line in text.trim_prefix("\u{feff}").lines() {
     reader.read_line(line) catch problem { fail MotifError { line_number: index + 1, problem } }

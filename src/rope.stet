@@ -2,7 +2,7 @@
 //
 // Beads are counted from 0, at the bottom of the rope. The string makes one turn in `around` and a
 // half beads, so bead i touches beads i ± 1, i ± around and i ± (around + 1).
-import ./motif { Motif, Painted }
+import ./motif { Motif, Painted, is_in_step }
 
 // Fewer than three beads don't make a tube.
 pub type Around = Int where 3 <= it <= 100
@@ -41,11 +41,26 @@ fn Rope.facing(self, column: Int, last_column: Int) -> Int {
   }
 }
 
+// Whether b lands where it's painted, as seen from a. A row up is `around` and a half beads further
+// along the string, and a column to the right is half a bead further, or back if it's clockwise.
+pub spec fn lands_as_painted(rope: Rope, a: Demand, b: Demand) -> Bool {
+  (up, right) = (a.bead.row - b.bead.row, b.bead.column - a.bead.column)
+  forward = if rope.direction == :clockwise { -right } else { right }
+  2 * (b.at - a.at) == up * (2 * rope.around + 1) + forward
+}
+
 // A motif that's wider than the rope goes on around it, so two beads may land on the same one.
 pub fn Rope.wrap(self, motif: Motif) -> List<Demand> {
   // Every painted bead lands somewhere, with its color and its pin.
   claim result.size == motif.beads.size
   claim every i, demand in result { demand.bead == motif.beads[i] }
+
+  // The motif keeps its shape: it isn't sheared, mirrored or upside down.
+  claim if is_in_step(motif.beads) {
+    every a in result {
+      every b in result { lands_as_painted(self, a, b) }
+    }
+  }
 
   columns = motif.beads.map(bead => bead.column)
   left = columns.min() else return []
@@ -60,4 +75,13 @@ pub fn Rope.wrap(self, motif: Motif) -> List<Demand> {
     lift = (round + column) % 2
     Demand { at: ((round + lift) * @half_beads_per_round() + column) / 2, bead }
   })
+}
+
+// The flat view keeps that shape too. If it shows one bead at some spot, it has each other bead as
+// many rounds up and columns across as it was painted.
+pub proof fn is_drawn_as_painted(rope: Rope, a: Demand, b: Demand, from: Spot, to: Spot) {
+  require lands_as_painted(rope, a, b), from == rope.spot(a.at)
+  require to.round - from.round == a.bead.row - b.bead.row
+  require to.column - from.column == b.bead.column - a.bead.column
+  claim rope.bead_at(to) is some(at) and at == b.at
 }
