@@ -57,6 +57,13 @@ fn sizes(closures: [Closure]) -> Text {
     .join(", and ")
 }
 
+// Whether the bracelet is as --sequence, --repeats and --changes ask, where they're given.
+pub spec fn obeys(wishes: Wishes, demands: [Demand], made: Bracelet) -> Bool {
+  (wishes.length is none or wishes.length == made.sequence.size)
+    and (wishes.repeats is none or wishes.repeats == made.repeats)
+    and (wishes.max_changes is not some(limit) or sequence.changes(demands, made.sequence) <= limit)
+}
+
 pub fn plan(painting: Motif, size: Fit, wishes: Wishes) -> Design {
   claim if succeeds {
     result.motif == painting and result.fit == size and result.demands == size.rope.wrap(painting)
@@ -73,11 +80,13 @@ pub fn plan(painting: Motif, size: Fit, wishes: Wishes) -> Design {
 
   claim if succeeds {
     every demand in result.demands {
-      if sequence.is_changed(demand, result.bracelet.sequence) {
+      if not sequence.keeps(demand, result.bracelet.sequence) {
         sequence.is_listed(demand, result.bracelet.sequence, result.conflicts)
       }
     }
   }
+
+  claim if succeeds { obeys(wishes, result.demands, result.bracelet) }
 
   if size.closures(1).is_empty() { fail Refusal.nothing_fits }
   demands = size.rope.wrap(painting)

@@ -15,7 +15,19 @@ pub fn is_changed(demand: Demand, sequence: Sequence) -> Bool {
 }
 
 pub fn count_changes(demands: [Demand], sequence: Sequence) -> Int {
+  claim result == changes(demands, sequence)
+
   demands.count(demand => is_changed(demand, sequence))
+}
+
+// Whether this painted bead is strung in its own color. The claims use this and not `is_changed`,
+// so that a slip there can't hide.
+pub spec fn keeps(demand: Demand, sequence: [ColorId]) -> Bool {
+  sequence.size > 0 and sequence[demand.at % sequence.size] == demand.bead.color
+}
+
+pub spec fn changes(demands: [Demand], sequence: [ColorId]) -> Int {
+  demands.count(demand => not keeps(demand, sequence))
 }
 
 pub spec fn keeps_pins(demands: [Demand], sequence: [ColorId]) -> Bool {
@@ -24,7 +36,7 @@ pub spec fn keeps_pins(demands: [Demand], sequence: [ColorId]) -> Bool {
   }
 }
 
-pub fn pins_clash(a: Demand, b: Demand, length: Length) -> Bool {
+pub spec fn pins_clash(a: Demand, b: Demand, length: Length) -> Bool {
   a.bead.is_pinned
     and b.bead.is_pinned
     and a.bead.color != b.bead.color
