@@ -36,7 +36,11 @@ pub fn Fit.rope_length(self, bead_count: Int) -> Int {
   2 * bead_count * @round_height / @rope.half_beads_per_round()
 }
 
-pub fn Fit.inside(self, bead_count: Int) -> Int { @rope_length(bead_count) - @girth() }
+pub fn Fit.inside(self, bead_count: Int) -> Int {
+  claim result == estimated_inside(self, bead_count)
+
+  @rope_length(bead_count) - @girth()
+}
 
 // No bracelet with more beads than this fits.
 pub fn Fit.max_beads(self) -> Int {
@@ -60,21 +64,48 @@ pub fn Fit.closure(self, length: Length, repeats: Int) -> Closure {
   Closure { repeats, inside: @inside(length * repeats), twist: @twist(length * repeats) }
 }
 
+// The rope's length, less its girth, as NOTES.md has it. A round is `around` and a half beads.
+pub spec fn estimated_inside(fit: Fit, bead_count: Int) -> Int {
+  half_beads = 2 * fit.rope.around + 1
+  girth = half_beads * fit.bead_width / 2 + fit.bead_width * 355 / 113
+  2 * bead_count * fit.round_height / half_beads - girth
+}
+
 // Whether this many repeats make a bracelet that the maker can wear.
-pub spec fn fits(fit: Fit, length: Length, repeats: Int) -> Bool {
-  repeats >= 1
-    and fit.inside(length * repeats) >= fit.wrist
-    and (fit.inside(length * repeats) - (fit.wrist + fit.ease)).abs() <= fit.tolerance
+pub spec fn fits(fit: Fit, length: Int, repeats: Int) -> Bool {
+  inside = estimated_inside(fit, length * repeats)
+  repeats >= 1 and inside >= fit.wrist and (inside - (fit.wrist + fit.ease)).abs() <= fit.tolerance
+}
+
+// No search needs to look past `max_beads`.
+pub proof fn fits_within_max_beads(fit: Fit, length: Length, repeats: Int) {
+  require fits(fit, length, repeats)
+  claim length * repeats <= fit.max_beads()
+  claim length <= fit.max_beads() and repeats <= fit.max_beads() / length
 }
 
 // Returns the closures that fit, with the least twist first, and then the nearest to the target.
 pub fn Fit.closures(self, length: Length) -> List<Closure> {
   claim every closure in result { fits(self, length, closure.repeats) }
+  claim every repeats: Int {
+    if fits(self, length, repeats) { result.any(closure => closure.repeats == repeats) }
+  }
 
   var found = List<Closure>()
   for repeats in 1..=@max_beads() / length {
+    invariant every closure in found { fits(self, length, closure.repeats) }
+    invariant every fewer in 1..repeats {
+      if fits(self, length, fewer) { found.any(closure => closure.repeats == fewer) }
+    }
+
     closure = @closure(length, repeats)
     if @accepts(closure.inside) { found.push(closure) }
+  }
+
+  prove every repeats: Int {
+    if fits(self, length, repeats) { found.any(closure => closure.repeats == repeats) }
+  } by {
+    fits_within_max_beads(self, length, repeats)
   }
 
   found.sorted_by(closure => (closure.twist, (closure.inside - @target()).abs()))
