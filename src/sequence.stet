@@ -1,4 +1,6 @@
 // Folds a wrapped motif into a stringing sequence of a given length.
+part proofs/sequence
+
 import ./motif { ColorId }
 import ./rope { Demand }
 
@@ -43,11 +45,21 @@ pub spec fn pins_clash(a: Demand, b: Demand, length: Length) -> Bool {
     and a.at % length == b.at % length
 }
 
+// No other sequence of this length keeps the pins and changes fewer beads.
+pub spec fn is_best_of_its_length(demands: [Demand], sequence: Sequence) -> Bool {
+  every other: Sequence {
+    if other.size == sequence.size and keeps_pins(demands, other) {
+      changes(demands, sequence) <= changes(demands, other)
+    }
+  }
+}
+
 pub data PinClash { first: Demand, second: Demand }
 
 // Returns the sequence of this length that changes the fewest painted beads and no pinned one.
 pub fn fold(demands: [Demand], length: Length) -> Sequence {
   claim if succeeds { result.size == length and keeps_pins(demands, result) }
+  claim if succeeds { is_best_of_its_length(demands, result) }
 
   // A length is only refused if two pins really can't both be kept.
   claim if fails {
@@ -57,6 +69,7 @@ pub fn fold(demands: [Demand], length: Length) -> Sequence {
   }
 
   var sequence = most_wanted(demands, length)
+  spec voted = sequence
   var pinned_by = List<Demand?>.filled(length, none)
   for index, demand in demands {
     invariant every done in demands[..index] {
@@ -65,6 +78,11 @@ pub fn fold(demands: [Demand], length: Length) -> Sequence {
           and pinned_by[done.at % length] is some(pin)
           and pin.bead.color == done.bead.color
       }
+    }
+
+    invariant every position in 0..length {
+      sequence[position] == voted[position]
+        or any pin in demands { pin.bead.is_pinned and pin.at % length == position }
     }
 
     if not demand.bead.is_pinned { continue }
@@ -77,6 +95,15 @@ pub fn fold(demands: [Demand], length: Length) -> Sequence {
     sequence[position] = demand.bead.color
   }
 
+  // At each position, either a pin gives both sequences one color, or this one won the vote.
+  prove every other: Sequence {
+    if other.size == length and keeps_pins(demands, other) {
+      changes(demands, sequence) <= changes(demands, other)
+    }
+  } by {
+    winner_changes_fewer(demands, sequence, other)
+  }
+
   sequence
 }
 
@@ -84,11 +111,24 @@ pub fn fold(demands: [Demand], length: Length) -> Sequence {
 // since a palette starts with the background, and a motif misses its details more.
 fn most_wanted(demands: [Demand], length: Length) -> List<ColorId> {
   claim result.size == length
+  claim every position in 0..length {
+    every color: ColorId {
+      votes_for(demands, length, position, color)
+        <= votes_for(demands, length, position, result[position])
+    }
+  }
 
   color_count = 1 + (demands.map(demand => demand.bead.color).max() else motif.background)
   var votes = List.filled(length * color_count, 0)
   var winners = List.filled(length, motif.background)
-  for demand in demands {
+  for index, demand in demands {
+    invariant every place in 0..length {
+      winners[place] < color_count and every rival in 0..color_count {
+        votes[place * color_count + rival] == votes_for(demands[..index], length, place, rival)
+          and votes[place * color_count + rival] <= votes[place * color_count + winners[place]]
+      }
+    }
+
     (position, color) = (demand.at % length, demand.bead.color)
     (ballot, winner) = (position * color_count, winners[position])
     votes[ballot + color] += 1
