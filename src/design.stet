@@ -1,4 +1,6 @@
 // Searches for short sequences, and settles on one and on a length for the bracelet.
+part proofs/design
+
 import ./bracelet { Bracelet }
 import ./distance
 import ./fit { Closure, Fit }
@@ -64,6 +66,32 @@ pub spec fn obeys(wishes: Wishes, demands: [Demand], made: Bracelet) -> Bool {
     and (wishes.max_changes is not some(limit) or sequence.changes(demands, made.sequence) <= limit)
 }
 
+// Whether the bracelet fits the wrist and keeps the pins. It needn't be one that the search tries.
+pub spec fn is_possible(size: Fit, demands: [Demand], made: Bracelet) -> Bool {
+  fit.fits(size, made.sequence.size, made.repeats) and sequence.keeps_pins(demands, made.sequence)
+}
+
+// Whether this many changes are few enough. Unless the maker says, that's the fewest that any
+// bracelet manages, and one more for every ten beads that aren't the background.
+pub spec fn is_allowed(changes: Int, max_changes: Size?, size: Fit, demands: [Demand]) -> Bool {
+  if max_changes is some(limit) { return changes <= limit }
+  colored = demands.count(demand => demand.bead.color != motif.background)
+  every rival: Bracelet {
+    if is_possible(size, demands, rival) {
+      10 * (changes - sequence.changes(demands, rival.sequence)) <= colored
+    }
+  }
+}
+
+// Whether every bracelet with a shorter sequence would change more beads than are allowed.
+pub spec fn is_shortest(length: Int, max_changes: Size?, size: Fit, demands: [Demand]) -> Bool {
+  every other: Bracelet {
+    if is_possible(size, demands, other) and other.sequence.size < length {
+      not is_allowed(sequence.changes(demands, other.sequence), max_changes, size, demands)
+    }
+  }
+}
+
 pub fn plan(painting: Motif, size: Fit, wishes: Wishes) -> Design {
   claim if succeeds {
     result.motif == painting and result.fit == size and result.demands == size.rope.wrap(painting)
@@ -87,6 +115,19 @@ pub fn plan(painting: Motif, size: Fit, wishes: Wishes) -> Design {
   }
 
   claim if succeeds { obeys(wishes, result.demands, result.bracelet) }
+
+  claim if succeeds {
+    sequence.is_best_of_its_length(result.demands, result.bracelet.sequence)
+  }
+
+  claim if succeeds and wishes.length is none {
+    is_allowed(
+      sequence.changes(result.demands, result.bracelet.sequence),
+      wishes.max_changes,
+      size,
+      result.demands,
+    ) and is_shortest(result.bracelet.sequence.size, wishes.max_changes, size, result.demands)
+  }
 
   if size.closures(1).is_empty() { fail Refusal.nothing_fits }
   demands = size.rope.wrap(painting)
@@ -113,6 +154,8 @@ pub fn plan(painting: Motif, size: Fit, wishes: Wishes) -> Design {
 
 // The shortest sequence that holds the whole motif without folding it.
 fn span(demands: [Demand]) -> Length {
+  claim sequence.all_within(demands, first_landing(demands), result)
+
   landings = demands.map(demand => demand.at)
   (landings.max() else 0) - (landings.min() else 0) + 1
 }
@@ -120,9 +163,22 @@ fn span(demands: [Demand]) -> Length {
 // Tries every length in turn. It keeps one that has fewer changes than all the shorter ones, and
 // one that fits with fewer changes than all the shorter ones that fit.
 fn search(demands: [Demand], size: Fit) -> List<Candidate> {
+  claim is_complete(result, size, demands)
+
   unfolded = span(demands)
   var found = List<Candidate>()
   for length in 1..=size.max_beads() {
+    invariant is_shortest_first(found)
+    invariant every candidate in found {
+      candidate.length < length and is_real(candidate, size, demands)
+    }
+
+    invariant every made: Bracelet {
+      if is_possible(size, demands, made) and made.sequence.size < length {
+        is_matched(made, found, demands)
+      }
+    }
+
     closure = size.closures(length).first()
 
     // Past the motif's end a sequence only gains background, which is no use unless it then fits.
@@ -130,12 +186,32 @@ fn search(demands: [Demand], size: Fit) -> List<Candidate> {
 
     colors = sequence.fold(demands, length) catch _ { continue }
     changes = sequence.count_changes(demands, colors)
+    prove if closure is some(best) {
+      is_possible(size, demands, Bracelet { sequence: colors, repeats: best.repeats })
+    }
+
     is_beaten = found.any(shorter => {
       shorter.changes <= changes and (shorter.closure is not none or closure is none)
     })
 
     if not is_beaten { found.push(Candidate { length, changes, closure }) }
-    if closure is not none and (changes == 0 or length >= unfolded) { break }
+    if closure is not none and (changes == 0 or length >= unfolded) {
+      prove every made: Bracelet {
+        if is_possible(size, demands, made) { changes <= sequence.changes(demands, made.sequence) }
+      } by {
+        if changes > 0 {
+          sequence.unfolded_is_best(demands, first_landing(demands), colors, made.sequence)
+        }
+      }
+
+      break
+    }
+  }
+
+  prove every made: Bracelet {
+    if is_possible(size, demands, made) { made.sequence.size <= size.max_beads() }
+  } by {
+    fit.fits_within_max_beads(size, made.sequence.size, made.repeats)
   }
 
   found
@@ -143,11 +219,25 @@ fn search(demands: [Demand], size: Fit) -> List<Candidate> {
 
 // The shortest candidate that fits and has few enough changes.
 fn choose_length(demands: [Demand], candidates: [Candidate], max_changes: Size?) -> Length {
+  claim every size: Fit {
+    if succeeds and is_complete(candidates, size, demands) {
+      is_right_length(result, max_changes, size, demands)
+    }
+  }
+
   fitting = candidates.filter(candidate => candidate.closure is not none)
   fewest = fitting.map(candidate => candidate.changes).min() else fail Refusal.pins_always_clash
   limit = max_changes else (fewest + usual_allowance(demands))
   chosen = fitting.first_where(candidate => candidate.changes <= limit)
     else fail Refusal.too_many_changes(fewest)
+  prove every size: Fit {
+    if is_complete(candidates, size, demands) {
+      is_right_length(chosen.length, max_changes, size, demands)
+    }
+  } by {
+    first_allowed_is_right(chosen, fewest, limit, candidates, max_changes, size, demands)
+  }
+
   chosen.length
 }
 

@@ -48,3 +48,31 @@ proof fn winner_changes_fewer(demands: [Demand], sequence: Sequence, other: Sequ
   kept_or_changed(demands, sequence)
   kept_or_changed(demands, other)
 }
+
+// Whether every painted bead is within `length` beads from `low`, so that none is folded.
+pub spec fn all_within(demands: [Demand], low: Int, length: Int) -> Bool {
+  low >= 0 and every demand in demands { low <= demand.at < low + length }
+}
+
+proof fn place_in_window(at: Int, low: Int, length: Int) {
+  require 0 <= low <= at < low + length
+  claim low + (at % length - low).floor_mod(length) == at
+}
+
+// Once a sequence holds the whole motif, no other does better, whatever its length. That's because
+// the other's beads, where the motif lies, would make a sequence of this length too.
+pub proof fn unfolded_is_best(demands: [Demand], low: Int, sequence: Sequence, other: Sequence) {
+  require all_within(demands, low, sequence.size), is_best_of_its_length(demands, sequence)
+  require keeps_pins(demands, other)
+  claim changes(demands, sequence) <= changes(demands, other)
+
+  length = sequence.size
+  copied: Sequence = range_list(0, length)
+    .map(position => other[(low + (position - low).floor_mod(length)) % other.size])
+  prove every demand in demands { copied[demand.at % length] == other[demand.at % other.size] } by {
+    place_in_window(demand.at, low, length)
+  }
+
+  prove keeps_pins(demands, copied)
+  prove changes(demands, copied) == changes(demands, other)
+}
