@@ -92,6 +92,12 @@ pub spec fn is_shortest(length: Int, max_changes: Size?, size: Fit, demands: [De
   }
 }
 
+pub spec fn is_hopeless(wishes: Wishes, size: Fit, demands: [Demand]) -> Bool {
+  every made: Bracelet {
+    not (is_possible(size, demands, made) and obeys(wishes, demands, made))
+  }
+}
+
 pub fn plan(painting: Motif, size: Fit, wishes: Wishes) -> Design {
   claim if succeeds {
     result.motif == painting and result.fit == size and result.demands == size.rope.wrap(painting)
@@ -129,9 +135,19 @@ pub fn plan(painting: Motif, size: Fit, wishes: Wishes) -> Design {
     ) and is_shortest(result.bracelet.sequence.size, wishes.max_changes, size, result.demands)
   }
 
+  // The maker is only refused if no bracelet would do. --repeats alone is left out, since it
+  // doesn't affect which sequence is chosen.
+  claim if fails and (wishes.repeats is none or wishes.length is not none) {
+    is_hopeless(wishes, size, size.rope.wrap(painting))
+  }
+
+  proof one_bead_repeats_fit(size)
   if size.closures(1).is_empty() { fail Refusal.nothing_fits }
   demands = size.rope.wrap(painting)
-  _ = sequence.fold(demands, span(demands)) catch clash { fail Refusal.pins_overlap(clash) }
+  _ = sequence.fold(demands, span(demands)) catch clash {
+    proof sequence.unfolded_clash_is_final(demands, first_landing(demands), span(demands))
+    fail Refusal.pins_overlap(clash)
+  }
 
   candidates = search(demands, size)
   length = wishes.length else choose_length(demands, candidates, wishes.max_changes)
@@ -225,6 +241,12 @@ fn choose_length(demands: [Demand], candidates: [Candidate], max_changes: Size?)
     }
   }
 
+  claim if fails {
+    every candidate in candidates {
+      candidate.closure is none or (max_changes is some(limit) and candidate.changes > limit)
+    }
+  }
+
   fitting = candidates.filter(candidate => candidate.closure is not none)
   fewest = fitting.map(candidate => candidate.changes).min() else fail Refusal.pins_always_clash
   limit = max_changes else (fewest + usual_allowance(demands))
@@ -247,7 +269,15 @@ fn usual_allowance(demands: [Demand]) -> Int {
 }
 
 fn choose_repeats(size: Fit, length: Length, wished: Int?) -> Int {
-  claim if succeeds { fit.fits(size, length, result) }
+  claim if succeeds {
+    fit.fits(size, length, result) and (wished is none or wished == result)
+  }
+
+  claim if fails {
+    every repeats: Int {
+      if fit.fits(size, length, repeats) { wished is not none and wished != repeats }
+    }
+  }
 
   closures = size.closures(length)
   best = closures.first() else fail Refusal.length_misses(size.near_misses(length))

@@ -74,3 +74,15 @@ proof fn first_allowed_is_right(
   prove is_real(chosen, size, demands)
   prove is_shortest(chosen.length, max_changes, size, demands)
 }
+
+// If any bracelet fits, so does one of as many beads whose sequence is a single bead.
+proof fn one_bead_repeats_fit(size: Fit) {
+  claim every made: Bracelet {
+    if fit.fits(size, made.sequence.size, made.repeats) {
+      any count: Int { fit.fits(size, 1, count) }
+    }
+  } by {
+    fit.fits_within_max_beads(size, made.sequence.size, made.repeats)
+    prove fit.fits(size, 1, made.sequence.size * made.repeats)
+  }
+}

@@ -76,3 +76,19 @@ pub proof fn unfolded_is_best(demands: [Demand], low: Int, sequence: Sequence, o
   prove keeps_pins(demands, copied)
   prove changes(demands, copied) == changes(demands, other)
 }
+
+// Pins that clash with nothing folded are on the same bead, so they clash at every length.
+pub proof fn unfolded_clash_is_final(demands: [Demand], low: Int, length: Length) {
+  require all_within(demands, low, length)
+  require any a in demands {
+    any b in demands { pins_clash(a, b, length) }
+  }
+
+  claim every sequence: Sequence { not keeps_pins(demands, sequence) }
+
+  prove every demand in demands {
+    low + (demand.at % length - low).floor_mod(length) == demand.at
+  } by {
+    place_in_window(demand.at, low, length)
+  }
+}
