@@ -135,6 +135,10 @@ pub fn plan(painting: Motif, size: Fit, wishes: Wishes) -> Design {
     ) and is_shortest(result.bracelet.sequence.size, wishes.max_changes, size, result.demands)
   }
 
+  claim if succeeds and wishes.repeats is none {
+    fit.closes_best(size, result.bracelet.sequence.size, result.bracelet.repeats)
+  }
+
   // The maker is only refused if no bracelet would do. --repeats alone is left out, since it
   // doesn't affect which sequence is chosen.
   claim if fails and (wishes.repeats is none or wishes.length is not none) {

@@ -55,6 +55,8 @@ pub fn Fit.accepts(self, inside: Int) -> Bool {
 // The ends meet with no twist after an even number of whole rounds. Otherwise the maker turns one
 // end the shorter way.
 fn Fit.twist(self, bead_count: Int) -> Int {
+  claim if bead_count >= 0 { result == estimated_twist(self, bead_count) }
+
   turn = @rope.half_beads_per_round()
   past = 2 * bead_count % turn
   360 * min(past, turn - past) / turn
@@ -71,10 +73,31 @@ pub spec fn estimated_inside(fit: Fit, bead_count: Int) -> Int {
   2 * bead_count * fit.round_height / half_beads - girth
 }
 
+// The degrees from the end of the string to the nearest whole turn.
+pub spec fn estimated_twist(fit: Fit, bead_count: Int) -> Int {
+  half_beads = 2 * fit.rope.around + 1
+  turns = (2 * bead_count + fit.rope.around) / half_beads
+  360 * (2 * bead_count - turns * half_beads).abs() / half_beads
+}
+
 // Whether this many repeats make a bracelet that the maker can wear.
 pub spec fn fits(fit: Fit, length: Int, repeats: Int) -> Bool {
   inside = estimated_inside(fit, length * repeats)
   repeats >= 1 and inside >= fit.wrist and (inside - (fit.wrist + fit.ease)).abs() <= fit.tolerance
+}
+
+// Whether no other number of repeats fits with less twist, or with as much and nearer the target.
+pub spec fn closes_best(fit: Fit, length: Int, repeats: Int) -> Bool {
+  every other: Int {
+    if fits(fit, length, other) { flaws(fit, length * repeats) <= flaws(fit, length * other) }
+  }
+}
+
+spec fn flaws(fit: Fit, bead_count: Int) -> (Int, Int) {
+  (
+    estimated_twist(fit, bead_count),
+    (estimated_inside(fit, bead_count) - (fit.wrist + fit.ease)).abs(),
+  )
 }
 
 // No search needs to look past `max_beads`.
@@ -91,9 +114,16 @@ pub fn Fit.closures(self, length: Length) -> List<Closure> {
     if fits(self, length, repeats) { result.any(closure => closure.repeats == repeats) }
   }
 
+  claim if result.first() is some(best) { closes_best(self, length, best.repeats) }
+
   var found = List<Closure>()
   for repeats in 1..=@max_beads() / length {
-    invariant every closure in found { fits(self, length, closure.repeats) }
+    invariant every closure in found {
+      fits(self, length, closure.repeats)
+        and closure.twist == estimated_twist(self, length * closure.repeats)
+        and closure.inside == estimated_inside(self, length * closure.repeats)
+    }
+
     invariant every fewer in 1..repeats {
       if fits(self, length, fewer) { found.any(closure => closure.repeats == fewer) }
     }
