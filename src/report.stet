@@ -108,6 +108,8 @@ pub fn choice(design: Design, conflict: Conflict) -> Text {
 
 // A line for each bead that a conflict changes, after a few of those that it keeps.
 pub fn sides(design: Design, conflict: Conflict) -> List<Text> {
+  claim every demand in conflict.changed { result.has("changes {describe(design, demand)}") }
+
   pins_first = conflict.kept.sorted_by(demand => not demand.bead.is_pinned)
   var lines =
     pins_first.first_items(named_keepers).map(demand => "keeps {describe(design, demand)}")
@@ -127,19 +129,51 @@ pub fn checklist_heading(design: Design) -> Text {
   "String this {design.bracelet.checklist().repeats.with_noun("time")}"
 }
 
+// The title and the names come from a file that someone else may have written.
 pub fn text(design: Design) -> Text {
+  claim every line in printed_lines(design) {
+    result.bytes.parts('\n').has(printf.replace_control_chars(line))
+  }
+
+  printed_lines(design).map(line => printf.replace_control_chars(line)).join("\n")
+}
+
+// Whether these lines say what was chosen at the conflict, and name each bead that it changes.
+spec fn tells_of(lines: [Text], design: Design, conflict: Conflict) -> Bool {
+  lines.has("  {choice(design, conflict)}")
+    and every demand in conflict.changed { lines.has("    changes {describe(design, demand)}") }
+}
+
+fn printed_lines(design: Design) -> List<Text> {
+  claim every conflict in design.conflicts { tells_of(result, design, conflict) }
+
+  overview_lines(design) + choice_lines(design) + checklist_lines(design)
+}
+
+fn overview_lines(design: Design) -> List<Text> {
   var lines: List<Text> = [design.motif.title]
   lines.extend(indented(summary(design)))
   lines.extend(["", "Sequences"] + indented(comparison_lines(sequences(design))))
   lines.extend(["", "Lengths that close"] + indented(comparison_lines(lengths(design))))
+  lines
+}
 
-  if not design.conflicts.is_empty() { lines.extend(["", "Choices"]) }
-  for conflict in design.conflicts {
-    lines.extend(indented([choice(design, conflict)] + indented(sides(design, conflict))))
-  }
+fn choice_lines(design: Design) -> List<Text> {
+  claim every conflict in design.conflicts { tells_of(result, design, conflict) }
 
+  if design.conflicts.is_empty() { return [] }
+  ["", "Choices"] + design.conflicts.flat_map(conflict => conflict_lines(design, conflict))
+}
+
+fn conflict_lines(design: Design, conflict: Conflict) -> List<Text> {
+  claim tells_of(result, design, conflict)
+
+  indented([choice(design, conflict)] + indented(sides(design, conflict)))
+}
+
+fn checklist_lines(design: Design) -> List<Text> {
   checklist = design.bracelet.checklist()
-  lines.extend(["", checklist_heading(design)])
+  var lines: List<Text> = ["", checklist_heading(design)]
   for run in checklist.runs {
     lines.push("  [ ] {run.count} {color_name(design, run.color)}")
   }
@@ -150,8 +184,7 @@ pub fn text(design: Design) -> Text {
     if total > 0 { lines.push("  {total.with_commas()} {paint.name}") }
   }
 
-  // The title and the names come from a file that someone else may have written.
-  lines.map(line => printf.replace_control_chars(line)).join("\n")
+  lines
 }
 
 fn comparison_lines(comparison: Comparison) -> List<Text> {
