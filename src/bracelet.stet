@@ -49,6 +49,10 @@ pub fn Bracelet.checklist(self) -> Checklist {
 
 // How many beads of this color the whole bracelet takes.
 pub fn Checklist.total(self, color: ColorId) -> Int {
+  claim result == repeated(strung(@runs), @repeats).count(bead => bead == color)
+
+  proof count_in_runs(@runs, color)
+  proof count_in_repeats(strung(@runs), @repeats, color)
   @repeats * @runs.filter(run => run.color == color).sum(run => run.count)
 }
 
@@ -72,4 +76,20 @@ pub proof fn checklist_expands_to_the_beads(bracelet: Bracelet) {
 pub proof fn join_is_invisible(bracelet: Bracelet, at: Size) {
   claim bracelet.beads()[at % bracelet.beads().size]
     == bracelet.sequence[at % bracelet.sequence.size]
+}
+
+proof fn count_in_repeats(beads: [ColorId], times: Int, color: ColorId) {
+  require times >= 0
+  claim repeated(beads, times).count(bead => bead == color)
+    == times * beads.count(bead => bead == color)
+}
+
+proof fn count_in_runs(runs: [Run], color: ColorId) {
+  claim strung(runs).count(bead => bead == color)
+    == runs.filter(run => run.color == color).sum(run => run.count)
+
+  if runs.last() is some(last) {
+    count_in_runs(runs[..runs.size - 1], color)
+    count_in_repeats([last.color], last.count, color)
+  }
 }
