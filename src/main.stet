@@ -60,7 +60,39 @@ fn Options.fit(self) -> Fit {
 
 type WouldReplaceMotif {}
 
+// The sheet is saved in `run` or not at all, so the claims there cover every write.
+claim never uses files except [files.read, run]
+
 fn run(options: Options) {
+  // The plan is made for the maker's own measurements and wishes.
+  claim before design.plan(painting, size, wishes) {
+    last motif.parse returned parsed
+      and parsed == painting
+      and size.rope.around == options.around
+      and size.rope.direction == options.direction
+      and size.wrist == options.wrist.microns
+      and size.ease == options.ease.microns
+      and size.tolerance == options.tolerance.microns
+      and size.bead_width == options.bead.microns
+      and (options.round_height is not some(height) or size.round_height == height.microns)
+      and wishes.max_changes == options.changes
+      and wishes.length == options.sequence
+      and wishes.repeats == options.repeats
+  }
+
+  // One plan is both printed and saved. A refusal saves nothing, and the motif is never replaced.
+  claim design.plan.calls.size <= 1
+  claim if succeeds {
+    any design.plan returned plan { io.printed() == "{report.text(plan)}\n".bytes }
+  }
+
+  claim before io.save(path, contents, _) {
+    (any design.plan returned plan { contents == sheet.svg(plan).bytes })
+      and last io.is_same_file(path, options.motif.path()) returned false
+  }
+
+  claim never uses files except [files.read, io.save]
+
   painting = motif.parse(io.read_text(options.motif.path()))
   wishes = Wishes {
     max_changes: options.changes,
