@@ -18,6 +18,54 @@ test "reads the title, the palette and the beads" {
   expect motif.beads[1].address() == "row 1 bead 3"
 }
 
+// Every letter has a color, and the palette runs from z to a.
+const alphabet = "zyxwvutsrqponmlkjihgfedcba"
+
+fn whole_palette() -> Text {
+  alphabet.char_list().map(letter => "{letter} = red shade {letter}\n").join("")
+}
+
+test "every capital letter is a pin, and no small one is" {
+  motif = parse(
+    "{whole_palette()}{"{alphabet}{alphabet.upper_ascii()}".char_list().map(it => "{it}").join(" ")}"
+  )
+  expect motif.beads.map(bead => (Int(bead.color), bead.is_pinned))
+    == List.filled_by(52, at => (at % 26, at >= 26))
+}
+
+type Letter = Int where 0 <= it < 26
+type Cell = dot | plain(Letter) | pinned(Letter)
+type Margin = Int where 0 <= it <= 3
+
+test "every bead is read where it's painted, with its color and its pin" (
+  rows: List<(Margin, List<Cell>)>,
+) {
+  var text = whole_palette(), expected = List<Painted>()
+  for row, (margin, cells) in rows {
+    // Each row starts with a dot, since a blank line isn't a row.
+    indent = 2 * margin + row % 2
+    text.add("{" ".repeat(indent)}.")
+    for index, cell in cells {
+      (:plain(color) | :pinned(color)) = cell else {
+        text.add(" .")
+        continue
+      }
+
+      (place, is_pinned, letter) = (index + 1, cell is :pinned(_), alphabet[color..color + 1])
+      text.add(" {if is_pinned { letter.upper_ascii() } else { copy letter }}")
+      expected.push(Painted { row, column: indent + 2 * place, place, color, is_pinned })
+    }
+
+    text.add("\n")
+  }
+
+  if expected.is_empty() {
+    expect complaint(text) == "no beads are painted"
+  } else {
+    expect parse(text).beads == expected
+  }
+}
+
 test "reads a file that was saved on Windows" {
   expect parse("\u{feff}w = white\r\nw w\r\n w\r\n").beads.size == 3
 }
