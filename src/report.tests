@@ -57,6 +57,8 @@ fn check_report(marks: [Mark], around: Narrow, length: Int) -> Int {
   changed = painting.beads.filter(bead => thread[bead.at % thread.size] != bead.color)
   expect printed.contains("\n  {changed.size} of {painting.beads.size} painted bead")
   expect changed.all(bead => not bead.is_pinned and printed.contains("changes {bead.address},"))
+  pins = painting.beads.count(bead => bead.is_pinned)
+  expect printed.contains(if pins == 0 { " changed\n" } else { ", {pins.with_noun("pin")} kept\n" })
   choices.size
 }
 
@@ -71,3 +73,71 @@ test "the report has every choice, the whole checklist and the right totals" (
 }
 
 test "the report has all of many choices" { expect check_report(model.busy, 5, 7) == 4 }
+
+// The degrees that this many beads stop short of a whole turn, or go past one.
+fn model_twist(bead_count: Int, around: Int) -> Int {
+  turns = F64(bead_count) / (F64(around) + 0.5)
+  ((turns - turns.round()).abs() * 360.0 + 0.001).floor().to_int() else panic("it's not a number")
+}
+
+fn first_number(row: [Text]) -> Int { row[0].to_int() else panic("a row starts with a number") }
+
+type Tolerance = Int where 600 <= it <= 3000
+
+test "each other sequence and length is what the maker gets if she asks for it" (
+  marks: Marks,
+  around: Narrow,
+  tolerance: Tolerance,
+) {
+  painting = model.paint(marks, around)
+  (source, size) = (motif.parse(painting.source), Fit { ..roomy(around), ease: 2000, tolerance })
+  plan = design.plan(source, size, Wishes {}) catch _ { return }
+  (length, offered) = (plan.bracelet.sequence.size, sequences(plan))
+  expect first_number(offered.rows[offered.chosen]) == length
+  for row in offered.rows {
+    other = design.plan(source, size, Wishes { length: first_number(row) }) catch _ {
+      expect row[2] == "doesn't fit"
+      continue
+    }
+
+    expect row[1] == "{other.changes()}" and summary(other)[1].starts_with("{row[2]} (")
+  }
+
+  counts = lengths(plan)
+  expect first_number(counts.rows[counts.chosen]) == plan.bracelet.repeats
+  for index, row in counts.rows {
+    repeats = first_number(row)
+    twist = model_twist(length * repeats, around)
+    expect row[1] == "{length * repeats}" and row[3] == "{twist}°"
+    other = design.plan(source, size, Wishes { repeats }) catch _ {
+      expect row[4] == if index < counts.chosen { "tight" } else { "loose" }
+      continue
+    }
+
+    expect row[4] == "fits" and summary(other)[1].starts_with("{row[2]} (")
+    expect summary(other)[2].ends_with(if twist == 0 { "no twist" } else { "about {twist}°" })
+  }
+}
+
+// The warnings for a bracelet of 132 beads, five around.
+fn warnings_for(rows: Str) -> List<Text> {
+  source = motif.parse("a = white\n{rows}")
+  summary(design.plan(source, roomy(5), Wishes { length: 1, repeats: 132 }))[4..].map(line => line)
+}
+
+test "warns from the first bead that's too wide or too long" {
+  expect warnings_for(" a\na a a a a a").is_empty()
+  expect warnings_for(" a\na a a a a a a")
+    == ["The motif is wider than the rope, so it overlaps itself"]
+
+  // Twenty-four rounds up from the first bead is the 133rd, and the bead before it ends round 24.
+  expect warnings_for(" . . . . a\n{".\n .\n".repeat(11)}a").is_empty()
+  expect warnings_for("a\n .\n{".\n .\n".repeat(11)}a")
+    == ["The motif is longer than the bracelet, so it overlaps itself"]
+}
+
+test "a title or a name can't send commands to the terminal" {
+  source = motif.parse("title = \u{1b}[2J\na = red \u{1b}[8m\na")
+  printed = text(design.plan(source, roomy(5), Wishes {}))
+  expect printed.starts_with("\u{fffd}[2J\n") and not printed.contains("\u{1b}")
+}
