@@ -180,6 +180,23 @@ test "the ring's two ends meet, with the twist that the maker is told" {
   }
 }
 
+test "the ring is drawn to scale, and hides the bead that it starts with at the back" {
+  design = every_length(Rope { around: 4, direction: each(Direction.all) })[0]
+  sheet = svg(design)
+  (ring, drawn) = (ring_beads(sheet), group(sheet, "ring"))
+  bead_width = 2.0 * number_after(drawn, " r=\"")
+
+  // A round is 1.8 mm high, and a bead is 2 mm wide.
+  circumference = ring.sum(bead => bead.reach) / F64(ring.size) * tau
+  expect (circumference / bead_width - F64(ring.size) / 4.5 * 0.9).abs() < 0.05
+
+  // The first bead is at the top of the ring, and is drawn before any that could cover it.
+  expect drawn_beads(drawn)
+        .find_where(bead => bead.x == column_width / 2.0 and bead.y < column_width / 2.0)
+      is some(order)
+    and order < ring.size / 4
+}
+
 test "the tube is the flat view rolled up, with its middle in front" {
   rope = Rope { around: each(3, 4, 7), direction: each(Direction.all) }
   forward = if rope.direction == :clockwise { -1.0 } else { 1.0 }
@@ -248,7 +265,14 @@ test "the sheet has the palette's colors, and is well formed whatever the names 
 }
 
 // A bead or a line of text, at its place on the whole page.
-data Item { x: F64, y: F64, color: Int? = none, words: Text = "", font_size: F64 = 0.0 }
+data Item {
+  x: F64,
+  y: F64,
+  color: Int? = none,
+  words: Text = "",
+  font_size: F64 = 0.0,
+  is_bold: Bool = false,
+}
 
 fn number_after(tag: Str, prefix: Str) -> F64 {
   rest = tag.cut_text(prefix).1 else panic("{tag} has no {prefix}")
@@ -276,6 +300,7 @@ fn items(sheet: Str) -> List<Item> {
         y: y + number_after(tag, " y=\""),
         words: content.replace("&#39;", "'"),
         font_size: number_after(tag, "font-size=\""),
+        is_bold: tag.contains("font-weight=\"700\""),
       })
       else => {}
     }
@@ -365,3 +390,72 @@ test "the sheet has every choice, a readable checklist and the right totals" (
 }
 
 test "the sheet has all of many choices" { expect check_lists(model.busy, 5, 7) == 4 }
+
+test "each bead is filled with its own color" {
+  sheet = svg(small_design("a = white\nb = #c00\nc = #0a0b0c\na b c", Rope { around: 4 }))
+  for color, fill in ["#ffffff", "#cc0000", "#0a0b0c"] {
+    expect sheet.contains("<g id=\"bead{color}\"><circle r=\"10\" fill=\"{fill}\"/>")
+  }
+}
+
+// The places of the tags that have this attribute, first in the motif as painted and then as
+// strung.
+fn marked_places(sheet: Str, attribute: Str) -> List<(F64, F64)> {
+  sheet.split('<').filter(tag => tag.contains(attribute)).map(tag => translation(tag))
+}
+
+test "the motif is shown as it's painted, with its pins and its changes marked" {
+  source = "a = white\nb = red\nc = blue\n b . C\na a b"
+  sheet = svg(small_design(source, Rope { around: 4 }, Wishes { length: 2 }))
+  places = drawn_beads(group(sheet, "painted")).map(bead => (bead.x, bead.y))
+  expect places == [(26.0, 13.0), (78.0, 13.0), (13.0, 35.5), (39.0, 35.5), (65.0, 35.5)]
+  expect drawn_beads(group(sheet, "strung")).map(bead => (bead.x, bead.y)) == places
+
+  // The pin takes the second position, and the first is a tie that goes to red.
+  expect marked_places(sheet, "points=\"0,-5 5,0 0,5 -5,0\"") == [places[1], places[1]]
+  changed = [places[0], places[2], places[3]]
+  expect marked_places(sheet, "fill=\"none\"") == changed[..] + changed
+}
+
+// A table's headings and cells, as they're read down each column.
+fn by_columns(options: Comparison) -> List<Text> {
+  var cells = List<Text>()
+  for column, heading in options.headings {
+    cells.extend([heading] + options.rows.map(row => row[column]))
+  }
+
+  cells
+}
+
+test "the sheet gives the same summary, sizes and alternatives as the report" {
+  design = small_design(model.paint(model.busy, 5).source, Rope { around: 5 }, Wishes { length: 7 })
+  sheet = svg(design)
+  (page, summary) = (items(sheet), report.summary(design))
+  expect lines_of(page)[1..=summary.size] == summary
+
+  tables = [("Sequences", report.sequences(design)), ("Lengths that close", report.lengths(design))]
+  for (heading, options) in tables {
+    cells = under(page, heading)
+    expect lines_of(cells) == by_columns(options)
+    expect lines_of(cells.filter(cell => cell.is_bold)) == options.rows[options.chosen]
+  }
+
+  expect lines_of(under(page, "Closed")) == ["join", "{summary[1].cut_text(" (").0} inside"]
+}
+
+test "each repeat has a numbered box of its own" {
+  design = small_design("a = white\na", Rope { around: 4 }, Wishes { length: 2, repeats: 45 })
+  boxes = items(group(svg(design), "repeats"))
+  expect lines_of(boxes) == List.filled_by(45, index => "{index + 1}")
+  expect Set.of(boxes.map(box => "{box.x} {box.y}")).size == 45
+}
+
+test "the flat view numbers its rounds, and marks the last as the join" {
+  // These 90 beads make twenty rounds.
+  design = small_design("a = white\na", Rope { around: 4 }, Wishes { length: 2, repeats: 45 })
+  view = flat.view(design.fit.rope, design.bracelet).body.xml()
+  rounds = drawn_beads(group(view, "flat")).chunks_by(bead => px(bead.y)).map(beads => beads[0].y)
+  labels = items(view).filter(item => item.color is none)
+  expect labels.map(item => (item.words, rounds.find_min_by(y => (y - item.y).abs()) else -1))
+    == [("1", 0), ("10", 9), ("join", 19)]
+}
