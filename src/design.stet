@@ -92,6 +92,7 @@ pub spec fn is_shortest(length: Int, max_changes: Size?, size: Fit, demands: [De
   }
 }
 
+// Whether no bracelet at all fits, keeps the pins and is as the maker asked.
 pub spec fn is_hopeless(wishes: Wishes, size: Fit, demands: [Demand]) -> Bool {
   every made: Bracelet {
     not (is_possible(size, demands, made) and obeys(wishes, demands, made))
@@ -126,6 +127,7 @@ pub fn plan(painting: Motif, size: Fit, wishes: Wishes) -> Design {
     sequence.is_best_of_its_length(result.demands, result.bracelet.sequence)
   }
 
+  // The sequence has few enough changes, and no shorter one would have.
   claim if succeeds and wishes.length is none {
     is_allowed(
       sequence.changes(result.demands, result.bracelet.sequence),
@@ -216,6 +218,7 @@ fn search(demands: [Demand], size: Fit) -> List<Candidate> {
 
     if not is_beaten { found.push(Candidate { length, changes, closure }) }
     if closure is not none and (changes == 0 or length >= unfolded) {
+      // No longer sequence can do better.
       prove every made: Bracelet {
         if is_possible(size, demands, made) { changes <= sequence.changes(demands, made.sequence) }
       } by {
@@ -228,6 +231,7 @@ fn search(demands: [Demand], size: Fit) -> List<Candidate> {
     }
   }
 
+  // No length that the loop didn't reach could fit.
   prove every made: Bracelet {
     if is_possible(size, demands, made) { made.sequence.size <= size.max_beads() }
   } by {

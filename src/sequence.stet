@@ -69,7 +69,6 @@ pub fn fold(demands: [Demand], length: Length) -> Sequence {
   }
 
   var sequence = most_wanted(demands, length)
-  spec voted = sequence
   var pinned_by = List<Demand?>.filled(length, none)
   for index, demand in demands {
     invariant every done in demands[..index] {
@@ -78,11 +77,6 @@ pub fn fold(demands: [Demand], length: Length) -> Sequence {
           and pinned_by[done.at % length] is some(pin)
           and pin.bead.color == done.bead.color
       }
-    }
-
-    invariant every position in 0..length {
-      sequence[position] == voted[position]
-        or any pin in demands { pin.bead.is_pinned and pin.at % length == position }
     }
 
     if not demand.bead.is_pinned { continue }

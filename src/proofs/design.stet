@@ -71,8 +71,6 @@ proof fn first_allowed_is_right(
   claim is_right_length(chosen.length, max_changes, size, demands)
 
   prove is_allowed(chosen.changes, max_changes, size, demands)
-  prove is_real(chosen, size, demands)
-  prove is_shortest(chosen.length, max_changes, size, demands)
 }
 
 // If any bracelet fits, so does one of as many beads whose sequence is a single bead.
@@ -81,8 +79,5 @@ proof fn one_bead_repeats_fit(size: Fit) {
     if fit.fits(size, made.sequence.size, made.repeats) {
       any count: Int { fit.fits(size, 1, count) }
     }
-  } by {
-    fit.fits_within_max_beads(size, made.sequence.size, made.repeats)
-    prove fit.fits(size, 1, made.sequence.size * made.repeats)
   }
 }

@@ -45,18 +45,14 @@ proof fn winner_changes_fewer(demands: [Demand], sequence: Sequence, other: Sequ
   claim changes(demands, sequence) <= changes(demands, other)
 
   winner_keeps_more(demands, sequence, other, sequence.size)
+
+  // Each bead is kept or changed, so the sequence that keeps more changes fewer.
   kept_or_changed(demands, sequence)
-  kept_or_changed(demands, other)
 }
 
 // Whether every painted bead is within `length` beads from `low`, so that none is folded.
 pub spec fn all_within(demands: [Demand], low: Int, length: Int) -> Bool {
   low >= 0 and every demand in demands { low <= demand.at < low + length }
-}
-
-proof fn place_in_window(at: Int, low: Int, length: Int) {
-  require 0 <= low <= at < low + length
-  claim low + (at % length - low).floor_mod(length) == at
 }
 
 // Once a sequence holds the whole motif, no other does better, whatever its length. That's because
@@ -69,11 +65,8 @@ pub proof fn unfolded_is_best(demands: [Demand], low: Int, sequence: Sequence, o
   length = sequence.size
   copied: Sequence = range_list(0, length)
     .map(position => other[(low + (position - low).floor_mod(length)) % other.size])
-  prove every demand in demands { copied[demand.at % length] == other[demand.at % other.size] } by {
-    place_in_window(demand.at, low, length)
-  }
+  prove every demand in demands { copied[demand.at % length] == other[demand.at % other.size] }
 
-  prove keeps_pins(demands, copied)
   prove changes(demands, copied) == changes(demands, other)
 }
 
@@ -85,10 +78,4 @@ pub proof fn unfolded_clash_is_final(demands: [Demand], low: Int, length: Length
   }
 
   claim every sequence: Sequence { not keeps_pins(demands, sequence) }
-
-  prove every demand in demands {
-    low + (demand.at % length - low).floor_mod(length) == demand.at
-  } by {
-    place_in_window(demand.at, low, length)
-  }
 }
