@@ -50,16 +50,28 @@ It exits with 1 if no bracelet meets your wishes, and with 2 for a bad option or
 
 ## What's proved, and what's tested
 
-These are proved of every plan that the program makes:
+A proof covers every motif and every option, in a run that finishes. "Fits" always means by the
+estimate of size that NOTES.md gives.
 
-- The bracelet holds a whole number of repeats, and the sequence runs on unbroken across the join.
-- The checklist expands to exactly the list of beads that the views are drawn from.
-- A pinned bead has its painted color in every repeat.
-- Every painted bead that changes is in the list of choices, with its position and its new color.
-- The estimated inside size is within the tolerance, and is never smaller than the wrist.
+| Proved | Where the proof stops |
+|-|-|
+| The bracelet holds a whole number of repeats, and the sequence runs on unbroken across the join. | At the list of beads. That the pictures show no break is only tested. |
+| The checklist expands to exactly the beads that the views are drawn from, and the totals to buy count those beads. | At the numbers. Printing and drawing them is only tested. |
+| A pinned bead has its painted color in every repeat. | It starts from the motif as it was read. Reading its colors and pins is only tested. |
+| The motif keeps its shape on the rope and on the flat view's grid. It isn't sheared, mirrored or upside down. | Where on the rope it starts, and turning that grid into pixels, are only tested. |
+| Every painted bead that changes is in the list of choices, with its position and its new color. The printed report has a line for each choice, and one for each bead that it changes. | The words in those lines, that no other bead is listed as changed, and the choices on the sheet are only tested. |
+| The inside is within the tolerance, and is never smaller than the wrist. | The estimate is only tested against a formula, and never against a real rope. |
+| `--changes`, `--sequence` and `--repeats` are obeyed. | Reading the command line, with its units and defaults, is only tested. |
+| No other sequence of that length keeps the pins with fewer changes. | Which color wins a tie is only tested. |
+| Without `--sequence`, the changes are within `--changes` or else the usual allowance, and no shorter sequence that fits and keeps the pins would have been. | The other sequences that are listed beside it are only tested. |
+| Without `--repeats`, no other number of repeats of that sequence fits with less twist, or with as much and nearer to wrist plus ease. | The twist is an estimate too. |
+| A plan is only refused if no bracelet fits, keeps the pins and is as you asked. | This leaves out `--repeats` without `--sequence`, where another sequence might have done. The reason that's given is only tested. |
+| The report and the sheet come from one plan, made with your options. Nothing is saved after a refusal, or without first checking that `--out` isn't the motif. | That a crash leaves the old sheet or the new one is only tested. |
 
-The rest is only tested: reading the motif, where its beads land on the spiral, the estimates of
-size and twist, the totals to buy, and turning the plan into text and SVG. The tests read the SVG
-back and compare its checklist with all three views. That the sequence is the shortest that will do,
-and has the fewest changes for its length, is tested against slow models. No size has been checked
-against a real rope.
+The tests plan generated paintings, and compare the results with slow models. They read the report
+and the SVG back as a maker would: the checklist against all three views, each choice, the totals,
+the pale beads across the join, and the two ends of the ring. They read the SVG's text, and no test
+renders it.
+
+The program isn't proved never to panic. Indexes and arithmetic that the compiler can't prove safe
+are checked at run time, so a slip there would stop it, and not give a wrong bracelet.
