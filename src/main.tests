@@ -97,6 +97,20 @@ test "each option reaches the design" with scenarios {
   })
 }
 
+// Asks for 130 rounds of 1.8 mm, whose inside is (6.5 + pi) * 2 mm less than that, or 214.717 mm.
+fn exit_code_for(wrist: Str) -> Int {
+  rope = "-a 6 --bead 2mm --round-height 1.8mm --sequence 13 --repeats 65"
+  run_command("motif.txt {rope} -w {wrist}").exit_code
+}
+
+test "unless the maker says, the inside is 20 mm more than her wrist, to within 4 mm"
+    with scenarios {
+  with_motif(stripe, () => {
+    expect exit_code_for("190.716mm") == 1 and exit_code_for("190.717mm") == 0
+    expect exit_code_for("198.717mm") == 0 and exit_code_for("198.718mm") == 1
+  })
+}
+
 test "a bracelet that can't be made exits with 1" with scenarios {
   with_motif(stripe, () => {
     expect run_command("motif.txt -a 6 -w 16cm --sequence 3 --changes 0")
