@@ -269,14 +269,20 @@ data Item {
   x: F64,
   y: F64,
   color: Int? = none,
+  radius: F64 = 0.0,
   words: Text = "",
   font_size: F64 = 0.0,
   is_bold: Bool = false,
+  anchor: Text = "",
 }
 
-fn number_after(tag: Str, prefix: Str) -> F64 {
+fn text_after(tag: Str, prefix: Str, end: Str = "\"") -> Text {
   rest = tag.cut_text(prefix).1 else panic("{tag} has no {prefix}")
-  rest.cut('"').0.to_float() else panic("{prefix} isn't a number")
+  rest.cut_text(end).0
+}
+
+fn number_after(tag: Str, prefix: Str, end: Str = "\"") -> F64 {
+  text_after(tag, prefix, end).to_float() else panic("{prefix} isn't a number")
 }
 
 fn translation(tag: Str) -> (F64, F64) {
@@ -294,13 +300,19 @@ fn items(sheet: Str) -> List<Item> {
     match tag.cut(' ').0 {
       "g" => origins.push((x, y))
       "/g" => origins.truncate(origins.size - 1)
-      "use" => found.push(Item { x, y, color: drawn_beads(tag)[0].color })
+      "use" => found.push(Item {
+        x,
+        y,
+        color: drawn_beads(tag)[0].color,
+        radius: 10.0 * number_after(tag, "scale(", end: ")"),
+      })
       "text" => found.push(Item {
         x: x + number_after(tag, " x=\""),
         y: y + number_after(tag, " y=\""),
         words: content.replace("&#39;", "'"),
         font_size: number_after(tag, "font-size=\""),
         is_bold: tag.contains("font-weight=\"700\""),
+        anchor: text_after(tag, "text-anchor=\""),
       })
       else => {}
     }
@@ -458,4 +470,84 @@ test "the flat view numbers its rounds, and marks the last as the join" {
   labels = items(view).filter(item => item.color is none)
   expect labels.map(item => (item.words, rounds.find_min_by(y => (y - item.y).abs()) else -1))
     == [("1", 0), ("10", 9), ("join", 19)]
+}
+
+data Area { left: F64, top: F64, right: F64, bottom: F64 }
+
+// A letter is taken to be half as wide as its font is high.
+fn Item.area(self) -> Area {
+  if @color is not none {
+    return Area { left: @x - @radius, top: @y - @radius, right: @x + @radius, bottom: @y + @radius }
+  }
+
+  width = F64(@words.char_count()) * @font_size / 2.0
+  left = match @anchor {
+    "end" => @x - width
+    "middle" => @x - width / 2.0
+    else => @x
+  }
+
+  Area { left, top: @y - @font_size, right: left + width, bottom: @y }
+}
+
+fn Area.overlaps(self, other: Area) -> Bool {
+  @left < other.right and other.left < @right and @top < other.bottom and other.top < @bottom
+}
+
+fn Area.stretch_over(edit self, other: Area) {
+  @left = min(@left, other.left)
+  @top = min(@top, other.top)
+  @right = max(@right, other.right)
+  @bottom = max(@bottom, other.bottom)
+}
+
+// The area of the title and the summary, and then that of each heading and all that's under it.
+fn section_areas(page: [Item]) -> List<Area> {
+  var areas: List<Area> = [page[0].area()]
+  for item in page {
+    if item.font_size == 16.0 { areas.push(item.area()) }
+    areas[areas.size - 1].stretch_over(item.area())
+  }
+
+  areas
+}
+
+fn expect_apart(areas: [Area]) {
+  for index, area in areas {
+    expect areas[..index].filter(earlier => earlier.overlaps(area)) == []
+  }
+}
+
+test "no section or line covers another, and none is cut off" {
+  source = model.paint(model.busy, 5).source
+  sheet = svg(small_design(source, Rope { around: each(3, 5, 12) }, Wishes { length: each(1, 7) }))
+  page = items(sheet)
+  expect_apart(section_areas(page))
+  expect_apart(page.filter(item => item.color is none).map(line => line.area()))
+  for heading in ["String this", "Beads needed", "Choices"] {
+    expect_apart(under(page, heading).map(item => item.area()))
+  }
+
+  (width, height) = (number_after(sheet, " width=\""), number_after(sheet, " height=\""))
+  expect text_after(sheet, "viewBox=\"") == "0 0 {width} {height}"
+  for area in section_areas(page) {
+    expect 0.0 < area.left and area.right < width and 0.0 < area.top and area.bottom < height
+  }
+}
+
+test "each bead in the flat view touches the next, and is hidden by nothing" {
+  sheet = svg(every_length(Rope { around: 4, direction: each(Direction.all) })[0])
+  beads = under(items(sheet), "Flat").filter(item => item.color is not none)
+  for bead in beads {
+    gaps = beads
+      .filter(other => other != bead)
+      .map(other => (other.x - bead.x).hypot(other.y - bead.y) - other.radius - bead.radius)
+    expect gaps.min() is some(nearest) and nearest.abs() < 0.1
+  }
+
+  // The paper and the dark ground are drawn first.
+  (earlier, some(later)) = sheet.cut_text("<g id='flat'>") else panic("there's no flat view")
+  for ground in ["<rect width=", "<line "] {
+    expect earlier.contains(ground) and not later.contains(ground)
+  }
 }
