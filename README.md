@@ -66,7 +66,7 @@ estimate of size that NOTES.md gives.
 | Without `--sequence`, the changes are within `--changes` or else the usual allowance, and no shorter sequence that fits and keeps the pins would have been. | The other sequences that are listed beside it are only tested. |
 | Without `--repeats`, no other number of repeats of that sequence fits with less twist, or with as much and nearer to wrist plus ease. | The twist is an estimate too. |
 | A plan is only refused if no bracelet fits, keeps the pins and is as you asked. | This leaves out `--repeats` without `--sequence`, where another sequence might have done. The reason that's given is only tested. |
-| The report and the sheet come from one plan, made with your options. Nothing is saved after a refusal, or without first checking that `--out` isn't the motif. | That a crash leaves the old sheet or the new one is only tested. |
+| The report and the sheet come from one plan, made with your options. A run that succeeds has saved the sheet, if you gave `--out`. Nothing is saved after a refusal, or without first checking that `--out` isn't the motif. | The exit codes, and that a crash leaves the old sheet or the new one, are only tested. |
 
 The tests plan generated paintings, and compare the results with slow models. They read the report
 and the SVG back as a maker would: the checklist against all three views, each choice, the totals,

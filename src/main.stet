@@ -91,6 +91,9 @@ fn run(options: Options) {
       and last io.is_same_file(path, options.motif.path()) returned false
   }
 
+  // A run that ends well has saved the sheet that was asked for.
+  claim if succeeds and options.out is some(out) { io.save(out.path(), _, _) returned _ }
+
   claim never uses files except [files.read, io.save]
 
   painting = motif.parse(io.read_text(options.motif.path()))
