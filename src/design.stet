@@ -235,6 +235,7 @@ fn search(demands: [Demand], size: Fit) -> List<Candidate> {
   prove every made: Bracelet {
     if is_possible(size, demands, made) { made.sequence.size <= size.max_beads() }
   } by {
+    // Even one repeat of a longer sequence would be too loose.
     fit.fits_within_max_beads(size, made.sequence.size, made.repeats)
   }
 
