@@ -93,6 +93,16 @@ test "two names that would be printed alike are one name" {
   expect complaint("a = red rose\nb = blue ros\u{e9}\nc = pink Rose\na b c") == "accepted"
 }
 
+test "spaces and invisible marks don't tell two names apart" {
+  second = each("sky  blue", "sky\u{a0}blue", "sky blue\u{200b}")
+  expect complaint("a = red sky blue\nb = blue {second}\na b")
+    .starts_with("line 2: another color is already called sky blue")
+}
+
+test "a color is never left with a name that can't be seen" {
+  expect parse("a = red {each("\u{a0}", "\u{200b}")}\na").palette[0].name == "red"
+}
+
 test "a damaged file is refused, or has only colors from its palette" (at: u16, mark: Char) {
   text = "title = x\n{palette}w . R\n r w\n"
   cut = Int(at) % text.size
