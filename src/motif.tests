@@ -103,6 +103,48 @@ test "a color is never left with a name that can't be seen" {
   expect parse("a = red {each("\u{a0}", "\u{200b}")}\na").palette[0].name == "red"
 }
 
+// Something that may be typed in a name, and what a reader sees of it.
+table Piece        | typed: Str | seen: Str {
+  letter           | "e"        | "e"
+  accented         | "\u{e9}"   | "\u{e9}"
+  with_accent      | "e\u{301}" | "\u{e9}"
+  space            | " "        | " "
+  tab              | "\t"       | " "
+  no_break_space   | "\u{a0}"   | " "
+  wide_space       | "\u{3000}" | " "
+  zero_width_space | "\u{200b}" | ""
+  soft_hyphen      | "\u{ad}"   | ""
+  joiner           | "\u{2060}" | ""
+}
+
+fn typed(name: [Piece]) -> Text { name.map(piece => piece.typed).join("") }
+
+fn seen_words(name: [Piece]) -> Text {
+  name.map(piece => piece.seen).join("").words().list().join(" ")
+}
+
+type Name = List<Piece> where it.size <= 4
+
+test "two colors are accepted just when a reader can tell their names apart" (
+  first: Name,
+  second: Name,
+) {
+  // A color that has no name to see goes by what it is, which is red for both of these.
+  source = "a = red {typed(first)}\nb = red {typed(second)}\na b"
+  if seen_words(first) == seen_words(second) {
+    expect complaint(source).starts_with("line 2: another color is already called")
+    return
+  }
+
+  for index, paint in parse(source).palette {
+    seen = seen_words(if index == 0 { first } else { second })
+    shown =
+      unicode.nfc(paint.name).replace("\u{200b}", "").replace("\u{ad}", "").replace("\u{2060}", "")
+    expect shown.words().list().join(" ") == if seen.is_empty() { "red" } else { seen }
+    expect printf.replace_control_chars(paint.name) == paint.name
+  }
+}
+
 test "a damaged file is refused, or has only colors from its palette" (at: u16, mark: Char) {
   text = "title = x\n{palette}w . R\n r w\n"
   cut = Int(at) % text.size
