@@ -35,6 +35,9 @@
 - Of two lengths with the same twist, the one nearer to wrist plus ease is chosen.
 - `--sequence` and `--repeats` are refused if they don't fit, or need more than `--changes` allows.
   `--repeats` chooses among the lengths of the chosen sequence, and doesn't affect that choice.
-- No two colors may share a name, and a color can't be transparent. Names that differ only in which
-  control characters they hold, or in how an accent was typed, count as the same.
+- No two colors may share a name, and a color can't be transparent. Names that differ only in their
+  spacing, in invisible marks, in which control characters they hold, or in how an accent was typed,
+  count as the same.
+- In a name or the title, any run of spaces or tabs is one space. A name that can't be seen is no
+  name, so that color goes by its CSS.
 - A refusal leaves the `--out` file as it was, and `--out` never replaces the motif.

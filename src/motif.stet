@@ -85,7 +85,7 @@ pub fn parse(text: Str) -> Motif {
 fn Reader.read_line(edit self, line: Str) {
   if line.is_blank() or line.trim().starts_with("#") { return }
   match line.cut('=') {
-    (key, some(value)) => @read_setting(key.trim(), value.trim())
+    (key, some(value)) => @read_setting(key.trim(), single_spaced(value))
     (_, none) => @read_row(line.trim_end())
   }
 }
@@ -105,7 +105,8 @@ fn Reader.read_setting(edit self, key: Str, value: Str) {
   if color.alpha() != 255 { fail Problem.bad_color(word) }
 
   // The printed checklist has only the name to tell one color from another.
-  name = if value == word { word } else { value.trim_prefix(word).trim() }
+  given = value.trim_prefix(word).trim()
+  name = if as_printed(given).is_empty() { word } else { given }
   if @motif.palette.any(paint => as_printed(paint.name) == as_printed(name)) {
     fail Problem.named_twice(name)
   }
@@ -113,8 +114,16 @@ fn Reader.read_setting(edit self, key: Str, value: Str) {
   @motif.palette.push(Paint { letter, name, color })
 }
 
-// Every control character is printed as the same mark, and an accent can be typed in two ways.
-fn as_printed(name: Str) -> Text { unicode.nfc(printf.replace_control_chars(name)) }
+// Text that's pasted from a shop's page or a spreadsheet may have tabs or no-break spaces.
+fn single_spaced(text: Str) -> Text { unicode.words(text).join(" ") }
+
+// Every control character is printed as the same mark, some other characters can't be seen at all,
+// and an accent can be typed in two ways.
+fn as_printed(name: Str) -> Text {
+  printed = printf.replace_control_chars(name)
+  visible = unicode.split_where(printed, unicode.is_default_ignorable).join("")
+  unicode.nfc(single_spaced(visible))
+}
 
 fn Reader.read_row(edit self, line: Str) {
   var place = 0
