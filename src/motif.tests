@@ -18,6 +18,12 @@ test "reads the title, the palette and the beads" {
   expect motif.beads[1].address() == "row 1 bead 3"
 }
 
+test "reads a CSS color that has spaces in it" {
+  motif = parse("r = rgb(204, 0, 0) poppy (matte)\nb = hsl(240 100% 50%)\nr b")
+  expect motif.palette.map(paint => paint.color) == [colors.rgb(204, 0, 0), colors.rgb(0, 0, 255)]
+  expect motif.palette.map(paint => paint.name) == ["poppy (matte)", "hsl(240 100% 50%)"]
+}
+
 // Every letter has a color, and the palette runs from z to a.
 const alphabet = "zyxwvutsrqponmlkjihgfedcba"
 
