@@ -24,6 +24,32 @@ test "reads a CSS color that has spaces in it" {
   expect motif.palette.map(paint => paint.name) == ["poppy (matte)", "hsl(240 100% 50%)"]
 }
 
+fn spellings(red: u8, green: u8, blue: u8) -> List<Text> {
+  [
+    "#{red.hex(2)}{green.hex(2)}{blue.hex(2)}",
+    "rgb({red},{green},{blue})",
+    "rgb({red}, {green}, {blue})",
+    "RGB( {red} {green} {blue} )",
+    "rgba({red}, {green}, {blue}, 1)",
+    "rgb({red} {green} {blue} / 100%)",
+    "color(srgb {F64(red) / 255.0} {F64(green) / 255.0} {F64(blue) / 255.0})",
+  ]
+}
+
+test "a color is read however CSS spells it, and the rest of the line is its name" (
+  red: u8,
+  green: u8,
+  blue: u8,
+) {
+  for css in spellings(red, green, blue) {
+    for name in ["", "poppy", "poppy red (11/0)", "(matte) #402"] {
+      paint = parse("a = {css} {name}\na").palette[0]
+      expect paint.color == colors.rgb(red, green, blue)
+      expect paint.name == if name.is_empty() { css } else { name }
+    }
+  }
+}
+
 // Every letter has a color, and the palette runs from z to a.
 const alphabet = "zyxwvutsrqponmlkjihgfedcba"
 
