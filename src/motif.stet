@@ -100,18 +100,24 @@ fn Reader.read_setting(edit self, key: Str, value: Str) {
   letter = Char(key[0])
   if @motif.palette.any(paint => paint.letter == letter) { fail Problem.listed_twice(letter) }
 
-  word = value.words().first() else fail Problem.bad_setting
-  color = colors.parse(word) else fail Problem.bad_color(word)
-  if color.alpha() != 255 { fail Problem.bad_color(word) }
+  css = leading_color(value) else fail Problem.bad_setting
+  color = colors.parse(css) else fail Problem.bad_color(css)
+  if color.alpha() != 255 { fail Problem.bad_color(css) }
 
   // The printed checklist has only the name to tell one color from another.
-  given = value.trim_prefix(word).trim()
-  name = if as_printed(given).is_empty() { word } else { given }
+  given = value.trim_prefix(css).trim()
+  name = if as_printed(given).is_empty() { css } else { given }
   if @motif.palette.any(paint => as_printed(paint.name) == as_printed(name)) {
     fail Problem.named_twice(name)
   }
 
   @motif.palette.push(Paint { letter, name, color })
+}
+
+// A CSS color is one word, unless it has parentheses, as in `rgb(204, 0, 0)`.
+fn leading_color(value: Str) -> Str? {
+  word = try value.words().first()
+  if word.has('(') and value.find(')') is some(close) { value[..=close] } else { word }
 }
 
 // Text that's pasted from a shop's page or a spreadsheet may have tabs or no-break spaces.

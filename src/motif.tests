@@ -116,6 +116,7 @@ test "says where each mistake is" {
   expect complaint("{palette}w r\nw r").starts_with("line 4: the bead in column 1 is out of step")
   expect complaint(each("W = red", "ww = red", "w =", "= red")).starts_with("line 1: expected")
   expect complaint(each("w = sky", "w = transparent")).contains("isn't a solid color")
+  expect complaint(each("w = rgb(1 2 3 / 50%)", "w = rgb(1, 2, 3")).contains("isn't a solid color")
 }
 
 test "two names that would be printed alike are one name" {
