@@ -97,6 +97,13 @@ test "each option reaches the design" with scenarios {
   })
 }
 
+test "a wrist may be measured in sixteenths of an inch" with scenarios {
+  with_motif(stripe, () => {
+    outcome = run_command("motif.txt -a 6 -w 6.3125in")
+    expect outcome.stderr == "" and outcome.stdout.contains("for a wrist of 160.3 mm")
+  })
+}
+
 // Asks for 130 rounds of 1.8 mm, whose inside is (6.5 + pi) * 2 mm less than that, or 214.717 mm.
 fn exit_code_for(wrist: Str) -> Int {
   rope = "-a 6 --bead 2mm --round-height 1.8mm --sequence 13 --repeats 65"
