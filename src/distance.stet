@@ -43,3 +43,16 @@ expect in_millimeters(165_140) == "165.1 mm" and in_inches(165_140) == "6.50 in"
 test "a distance reads back as it's printed" (distance: Distance) {
   expect Distance.read("{distance}") == distance
 }
+
+type Whole = Int where 0 <= it < 39
+type Billionths = Int where 0 <= it < 1_000_000_000
+
+test "a distance is read to the nearest micron, however many places it has" (
+  whole: Whole,
+  fraction: Billionths,
+) {
+  (suffix, microns) = each(("mm", 1000), ("cm", 10_000), ("in", 25_400))
+  read = Distance.read("{whole}.{fraction.zero_pad(9)}{suffix}")
+  exact = (whole * 1_000_000_000 + fraction) * microns
+  expect read is some(distance) and (distance.microns * 1_000_000_000 - exact).abs() <= 500_000_000
+}
