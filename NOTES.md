@@ -32,6 +32,7 @@
   sequence, the program refuses.
 - A round is 0.866 of a bead's width high, unless it's given. The inside of the bracelet is shorter
   than the rope by pi times the rope's thickness.
+- A length may have any number of decimal places, and is rounded to a thousandth of a millimeter.
 - Of two lengths with the same twist, the one nearer to wrist plus ease is chosen.
 - `--sequence` and `--repeats` are refused if they don't fit, or need more than `--changes` allows.
   `--repeats` chooses among the lengths of the chosen sequence, and doesn't affect that choice.

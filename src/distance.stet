@@ -26,8 +26,8 @@ pub Distance is FromText {
 
   fn read(text: Str) -> Distance? {
     unit = try Unit.all.first_where(unit => text.ends_with(unit.suffix))
-    amount = try Thousandths.read(text.trim_suffix(unit.suffix).trim())
-    microns = (try amount.units.checked_mul(unit.microns)).floor_div(1000)
+    amount = try text.trim_suffix(unit.suffix).trim().to_float()
+    microns = try (amount * F64(unit.microns)).round().to_int()
     Distance { microns: try Microns.of(microns) }
   }
 }
