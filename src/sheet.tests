@@ -2,6 +2,7 @@
 import math { tau }
 import ./design { Wishes }
 import ./fit { Fit }
+import ./font
 import ./model { Mark, Marks }
 import ./motif
 import ./rope { Direction, Rope }
@@ -474,13 +475,12 @@ test "the flat view numbers its rounds, and marks the last as the join" {
 
 data Area { left: F64, top: F64, right: F64, bottom: F64 }
 
-// A letter is taken to be half as wide as its font is high.
 fn Item.area(self) -> Area {
   if @color is not none {
     return Area { left: @x - @radius, top: @y - @radius, right: @x + @radius, bottom: @y + @radius }
   }
 
-  width = F64(@words.char_count()) * @font_size / 2.0
+  width = font.width(@words, @font_size, @is_bold)
   left = match @anchor {
     "end" => @x - width
     "middle" => @x - width / 2.0
@@ -518,9 +518,7 @@ fn expect_apart(areas: [Area]) {
   }
 }
 
-test "no section or line covers another, and none is cut off" {
-  source = model.paint(model.busy, 5).source
-  sheet = svg(small_design(source, Rope { around: each(3, 5, 12) }, Wishes { length: each(1, 7) }))
+fn expect_nothing_hidden(sheet: Str) {
   page = items(sheet)
   expect_apart(section_areas(page))
   expect_apart(page.filter(item => item.color is none).map(line => line.area()))
@@ -533,6 +531,17 @@ test "no section or line covers another, and none is cut off" {
   for area in section_areas(page) {
     expect 0.0 < area.left and area.right < width and 0.0 < area.top and area.bottom < height
   }
+}
+
+test "no section or line covers another, and none is cut off" {
+  source = model.paint(model.busy, 5).source
+  design = small_design(source, Rope { around: each(3, 5, 12) }, Wishes { length: each(1, 7) })
+  expect_nothing_hidden(svg(design))
+}
+
+test "a name in capitals isn't covered by the checklist's next column" {
+  source = "a = white\nb = red TOHO ROUND OPAQUE RAINBOW MAHOGANY\nb a a b b a b a"
+  expect_nothing_hidden(svg(small_design(source, Rope { around: 8 }, Wishes { length: 8 })))
 }
 
 test "each bead in the flat view touches the next, and is hidden by nothing" {
