@@ -71,7 +71,8 @@ estimate of size that NOTES.md gives.
 The tests plan generated paintings, and compare the results with slow models. They read the report
 and the SVG back as a maker would: the checklist against all three views, each choice, the totals,
 the pale beads across the join, the two ends of the ring, and that no part covers another or is cut
-off. They read the SVG's text and guess how wide its words are, since no test renders it.
+off. No test renders the SVG. They read its text, and measure its words by Helvetica's widths, so
+another font may be wider.
 
 The program isn't proved never to panic. Indexes and arithmetic that the compiler can't prove safe
 are checked at run time, so a slip there would stop it, and not give a wrong bracelet.

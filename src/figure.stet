@@ -47,11 +47,19 @@ pub fn beside(figures: [Figure], gap: F64) -> Figure {
   Figure { width: x, height, body: "{parts}" }
 }
 
-// The viewer chooses the font, so the width is a generous guess.
+// The viewer chooses the font, so this allows for the widest of each kind in bold Helvetica.
+fn width_in_ems(character: Char) -> F64 {
+  match character {
+    'M' | 'W' | 'm' | 'w' | '@' | '%' => 1.02
+    'A'..='Z' | '&' => 0.78
+    ' '..='~' => 0.62
+    else => if unicode.char_width(character) == 0 { 0.0 } else { 1.2 }
+  }
+}
+
 pub fn text(words: Str, style: Style = :plain) -> Figure {
-  em_per_column = if style.weight > 400 { 0.64 } else { 0.55 }
   Figure {
-    width: F64(unicode.display_width(words)) * style.size * em_per_column,
+    width: words.char_list().sum(width_in_ems) * style.size,
     height: style.size * 1.4,
     body: label(words, style, 0.0, style.size),
   }
