@@ -72,6 +72,12 @@ test "says why there's no bracelet" {
     == "that many repeats don't fit, but 8 repeats would be 180.1 mm inside"
 }
 
+test "a count of repeats that another sequence would fit isn't said never to fit" {
+  expect plan(painted(spiral), usual, Wishes { length: 6, repeats: 120 }).changes() == 0
+  expect refusal(spiral, usual, Wishes { repeats: 120 })
+    .starts_with("that many repeats of a 3-bead sequence don't fit, but 236 repeats would be")
+}
+
 test "a motif that's longer than the bracelet may have no way to keep its pins" {
   tiny = Fit { ..usual, wrist: 10_000, ease: 0, tolerance: 300 }
   rows = "B\n" + " A A A A A A\nA A A A A A A\n".repeat(10)
