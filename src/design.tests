@@ -201,3 +201,26 @@ test "does what each mix of wishes asks, and refuses only if that can't be done"
     expect_as_modeled(marks, size, Wishes { ..wishes, repeats })
   }
 }
+
+test "a refusal of --repeats names the sequence that it's true of, and counts that fit it" (
+  marks: Marks,
+  around: Narrow,
+  tolerance: Tolerance,
+  length: Short?,
+  repeats: Short,
+) {
+  (painting, size) = (model.paint(marks, around), small(around, tolerance))
+  (chosen, _) = model_plan(painting, size, Wishes { length }) else return
+  counts = model_counts(size)
+  source = motif.parse(painting.source)
+  _ = plan(source, size, Wishes { length, repeats }) catch refused {
+    message = refused.message()
+    (reason, some(advice)) = message.cut_text(", but ") else panic("no count is offered")
+    expect reason.contains(" {chosen}-bead sequence") and not counts.has(chosen * repeats)
+    for offer in advice.split_text(", and ") {
+      expect offer.cut(' ').0.to_int() is some(offered) and counts.has(chosen * offered)
+    }
+
+    return
+  }
+}
