@@ -30,7 +30,7 @@ pub type Refusal =
   | pins_always_clash
   | too_many_changes(fewest: Int)
   | length_misses(near_misses: List<Closure>)
-  | repeats_miss(fitting: List<Closure>)
+  | repeats_miss(length: Length, fitting: List<Closure>)
 
 pub fn Refusal.message(self) -> Text {
   match self {
@@ -42,7 +42,8 @@ pub fn Refusal.message(self) -> Text {
     :too_many_changes(fewest) =>
       "that takes at least {fewest.with_noun("change")}, " + "which is more than --changes allows"
     :length_misses(near_misses) => "no whole number of that sequence fits: {sizes(near_misses)}"
-    :repeats_miss(fitting) => "that many repeats don't fit, but {sizes(fitting.first_items(3))}"
+    :repeats_miss(length, fitting) => "that many repeats of the {length}-bead sequence don't fit, "
+      + "but {sizes(fitting.first_items(3))}"
   }
 }
 
@@ -291,7 +292,10 @@ fn choose_repeats(size: Fit, length: Length, wished: Int?) -> Int {
   closures = size.closures(length)
   best = closures.first() else fail Refusal.length_misses(size.near_misses(length))
   repeats = wished else return best.repeats
-  if not closures.any(closure => closure.repeats == repeats) { fail Refusal.repeats_miss(closures) }
+  if not closures.any(closure => closure.repeats == repeats) {
+    fail Refusal.repeats_miss(length, closures)
+  }
+
   repeats
 }
 

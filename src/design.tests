@@ -69,13 +69,13 @@ test "says why there's no bracelet" {
     == "no whole number of that sequence fits: 7 repeats would be 174.6 mm inside, "
       + "and 8 repeats would be 202.3 mm inside"
   expect refusal("a", usual, Wishes { length: 90, repeats: 9 })
-    == "that many repeats don't fit, but 8 repeats would be 180.1 mm inside"
+    == "that many repeats of the 90-bead sequence don't fit, but 8 repeats would be 180.1 mm inside"
 }
 
 test "a count of repeats that another sequence would fit isn't said never to fit" {
   expect plan(painted(spiral), usual, Wishes { length: 6, repeats: 120 }).changes() == 0
   expect refusal(spiral, usual, Wishes { repeats: 120 })
-    .starts_with("that many repeats of a 3-bead sequence don't fit, but 236 repeats would be")
+    .starts_with("that many repeats of the 3-bead sequence don't fit, but 236 repeats would be")
 }
 
 test "a motif that's longer than the bracelet may have no way to keep its pins" {
