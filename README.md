@@ -55,7 +55,7 @@ estimate of size that NOTES.md gives.
 
 | Proved | Where the proof stops |
 |-|-|
-| The bracelet holds a whole number of repeats, and the sequence runs on unbroken across the join. | At the list of beads. That the pictures show no break is only tested. |
+| The bracelet holds a whole number of repeats, and the sequence runs on unbroken across the join. | At the list of beads. The ends may need up to half a turn of twist to meet. That the pictures show no break is only tested. |
 | The checklist expands to exactly the beads that the views are drawn from, and the totals to buy count those beads. | At the numbers. Printing and drawing them is only tested. |
 | A pinned bead has its painted color in every repeat. | It starts from the motif as it was read. Reading its colors and pins is only tested. |
 | The motif keeps its shape on the rope and on the flat view's grid. It isn't sheared, mirrored or upside down. | Where on the rope it starts, and turning that grid into pixels, are only tested. |
@@ -64,7 +64,7 @@ estimate of size that NOTES.md gives.
 | `--changes`, `--sequence` and `--repeats` are obeyed. | Reading the command line, with its units and defaults, is only tested. |
 | No other sequence of that length keeps the pins with fewer changes. | Which color wins a tie is only tested. |
 | Without `--sequence`, the changes are within `--changes` or else the usual allowance, and no shorter sequence that fits and keeps the pins would have been. | The other sequences that are listed beside it are only tested. |
-| Without `--repeats`, no other number of repeats of that sequence fits with less twist, or with as much and nearer to wrist plus ease. | The twist is an estimate too. |
+| Without `--repeats`, no other number of repeats of that sequence fits with less twist, or with as much and nearer to wrist plus ease. | The twist is an estimate too, and another sequence may need much less. |
 | A plan is only refused if no bracelet fits, keeps the pins and is as you asked. | This leaves out `--repeats` without `--sequence`, where another sequence might have done. The reason that's given is only tested. |
 | The report and the sheet come from one plan, made with your options. A run that succeeds has saved the sheet, if you gave `--out`. Nothing is saved after a refusal, or without first checking that `--out` isn't the motif. | The exit codes, and that a crash leaves the old sheet or the new one, are only tested. |
 
