@@ -60,7 +60,7 @@ estimate of size that NOTES.md gives.
 | A pinned bead has its painted color in every repeat. | It starts from the motif as it was read. Reading its colors and pins is only tested. |
 | The motif keeps its shape on the rope and on the flat view's grid. It isn't sheared, mirrored or upside down. | Where on the rope it starts, and turning that grid into pixels, are only tested. |
 | Every painted bead that changes is in the list of choices, with its position and its new color. The printed report has a line for each choice, and one for each bead that it changes. | The words in those lines, that no other bead is listed as changed, and the choices on the sheet are only tested. |
-| The inside is within the tolerance, and is never smaller than the wrist. | The estimate is only tested against a formula, and never against a real rope. |
+| The inside is within the tolerance, and is never smaller than the wrist. Without `--round-height`, a round is taken to be 0.866 of your bead's width. | The estimate is only tested against a formula, and never against a real rope. |
 | `--changes`, `--sequence` and `--repeats` are obeyed. | Reading the command line, with its units and defaults, is only tested. |
 | No other sequence of that length keeps the pins with fewer changes. | Which color wins a tie is only tested. |
 | Without `--sequence`, the changes are within `--changes` or else the usual allowance, and no shorter sequence that fits and keeps the pins would have been. | The other sequences that are listed beside it are only tested. |

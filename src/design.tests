@@ -63,6 +63,8 @@ test "says why there's no bracelet" {
     .starts_with("in a sequence of that length, row 1 bead 1 and row 1 bead 3 are pinned")
   expect refusal(" b\na . . . . . . c", usual, Wishes { max_changes: 0 })
     .starts_with("that takes at least 1 change,")
+  expect refusal(" b b b\na . . . . . . c c c", usual, Wishes { max_changes: 0 })
+    .starts_with("that takes at least 3 changes,")
   expect refusal("a b c", usual, Wishes { length: 1, max_changes: 1 })
     .starts_with("that takes at least 2 changes,")
   expect refusal("a", usual, Wishes { length: 100 })

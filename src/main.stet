@@ -75,6 +75,8 @@ fn run(options: Options) {
       and size.tolerance == options.tolerance.microns
       and size.bead_width == options.bead.microns
       and (options.round_height is not some(height) or size.round_height == height.microns)
+      and (options.round_height is not none
+        or (1000 * size.round_height - 866 * size.bead_width).abs() < 1000)
       and wishes.max_changes == options.changes
       and wishes.length == options.sequence
       and wishes.repeats == options.repeats

@@ -97,6 +97,14 @@ test "each option reaches the design" with scenarios {
   })
 }
 
+test "unless it's given, a round's height follows the width of the beads" with scenarios {
+  with_motif(stripe, () => {
+    // These are 80 rounds, each 0.866 of 3 mm high.
+    printed = run_command("motif.txt -a 6 -w 16cm --bead 3mm --sequence 13 --repeats 40").stdout
+    expect printed.contains("The rope is 207.8 mm long")
+  })
+}
+
 test "a wrist may be measured in sixteenths of an inch" with scenarios {
   with_motif(stripe, () => {
     outcome = run_command("motif.txt -a 6 -w 6.3125in")
