@@ -1,27 +1,7 @@
 # Notes
 
 ## Open questions about the spec
-- **How many beads is a round?** A rope of N around is taken to turn once in N and a half beads, so
-  that each round sits half a bead out of step. Flat rounds then hold N + 1 and N beads by turns.
-- **What closes properly?** Any whole number of repeats, since the rope can be twisted until its
-  ends meet. Of the lengths that fit, the one that needs the least twist is chosen. But the twist
-  has no limit, and has no say in which sequence is chosen. At 15.5 cm, the forget-me-nots get 49
-  beads with a twist of 166°, though 54 beads need none. Should a large twist rule a sequence out?
-- **How few are "few changes"?** Unless the maker says, the fewest that any sequence manages, and
-  one more for every ten beads painted in a color other than the background. That can remove a
-  detail that isn't pinned: one gold bead among 18 red ones gives a plain red rope, with the choice
-  shown. Should every painted color have to survive?
-- **Should `--repeats` alone choose the sequence?** It doesn't, so that taking another length never
-  changes the pattern. At 16 cm, the forget-me-nots are refused `--repeats 13`, though that fits
-  with `--sequence 54`. It could look for the shortest sequence that fits that count instead.
-- **Which end is crocheted first?** The flat view numbers its rounds from the first bead that's
-  strung. But the hook reaches the last bead first, so a maker who follows the chart as she works
-  starts at the round marked "join". The bracelet is the same either way. The checklist could run
-  backward instead.
-- **How large may things be?** The spec gives no limits. To catch slips and keep a sheet drawable,
-  a rope is 3 to 100 around, a length is at most 100 cm, a bead is 1 to 50 mm wide, and a round is
-  from half to twice as high as a bead is wide. A motif has no limit, and the time grows as the
-  square of its size: about half a second for 5,000 painted beads, and 90 seconds for 60,000.
+None.
 
 ## Rules that must always hold
 1. My bracelet holds a whole number of repeats, so the pattern runs on across the join.
@@ -30,10 +10,28 @@
 4. Where two beads that I painted want different colors at one position, I'm shown the choice. No
    bead changes without my being told.
 5. The bracelet is within my tolerance of the size that I asked for, and never smaller than my wrist.
-6. Unless I chose its length, no shorter sequence would have fitted my wrist within the changes that
-   I allow.
+6. My bracelet never needs more twist than I allow.
+7. Unless I chose the sequence's length, no color that I painted is lost while an allowed length
+   keeps them all. I'm always told of one that's lost.
+8. Unless I chose its length, no shorter sequence would have fitted within the changes and twist
+   that I allow, except at a length that loses a color.
 
 ## Other rules
+- A rope of N around turns once in N and a half beads, so that each round sits half a bead out of
+  step. Flat rounds hold N + 1 and N beads by turns.
+- A bracelet fits if it's the right size, and its twist, in whole degrees as printed, is at most
+  `--twist`. That's a whole number from 0 to 180, and 90 unless it's given.
+- Unless `--changes` is given, the changes allowed are the fewest that any sequence that fits
+  manages, and one more for every ten beads painted in a color other than the background. Lost
+  colors don't affect that.
+- A color is lost when it's painted, and every bead painted in it changes. That goes for the
+  background too, even if it still fills positions that aren't painted.
+- Without `--sequence`, the allowed lengths are those that fit, keep the pins and are within the
+  changes allowed. The shortest that loses no color is chosen, or the shortest if they all lose one.
+  A lost color never causes a refusal, and never affects which color a position takes.
+- The summary ends with a line for each lost color, in the order that the colors are listed.
+- In both tables, `twisted` marks what's the right size only with more twist than is allowed.
+  "Sequences" has the same rows whether the maker or the search chose the length.
 - A blank line or a comment isn't a row of the motif. A comment takes a whole line, since all that
   follows a color is its name. So `navy blue` is the color navy, named "blue".
 - The string starts at the bottom of the motif and of the flat view. It runs to the right if it's
@@ -48,9 +46,19 @@
 - A round is 0.866 of a bead's width high, unless it's given. The inside of the bracelet is shorter
   than the rope by pi times the rope's thickness.
 - A length may have any number of decimal places, and is rounded to a thousandth of a millimeter.
-- Of two lengths with the same twist, the one nearer to wrist plus ease is chosen.
+- Of the numbers of repeats that fit, the one with the least twist is chosen. Of two with the same
+  twist, it's the one nearer to wrist plus ease.
 - `--sequence` and `--repeats` are refused if they don't fit, or need more than `--changes` allows.
-  `--repeats` chooses among the lengths of the chosen sequence, which its refusal names.
+- `--repeats` alone never chooses the sequence. It chooses among the lengths of the chosen sequence,
+  which its refusal names.
+- If twist alone rules out the given `--repeats`, the given `--sequence` or every number of beads,
+  the refusal names `--twist` and gives the least twist that would make it fit. It doesn't blame the
+  size.
+- The checklist and the flat view's rounds start from the first bead that's strung, though the hook
+  reaches it last.
+- A rope is 3 to 100 around, a length is at most 100 cm, a bead is 1 to 50 mm wide, and a round is
+  from half to twice as high as a bead is wide. A motif has no limit, and the time grows as the
+  square of its size: about half a second for 5,000 painted beads, and 90 seconds for 60,000.
 - No two colors may share a name, and a color can't be transparent. Names that differ only in their
   spacing, in invisible marks, in which control characters they hold, or in how an accent was typed,
   count as the same.
