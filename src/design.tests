@@ -1,3 +1,4 @@
+import ./fit { Twist }
 import ./model { Mark, Marks, Narrow, Painting }
 import ./rope { Rope }
 
@@ -9,6 +10,7 @@ const usual = Fit {
   wrist: 160_000,
   ease: 20_000,
   tolerance: 4000,
+  max_twist: 180,
 }
 
 fn painted(rows: Str) -> Motif { motif.parse("a = white\nb = red\nc = blue\n{rows}") }
@@ -90,17 +92,22 @@ type Few = Int where 0 <= it <= 5
 type Tolerance = Int where 300 <= it <= 3000
 
 // A bracelet of fewer than 150 beads, so that a model can try every one.
-fn small(around: Narrow, tolerance: Tolerance) -> Fit {
-  Fit { ..usual, rope: Rope { around }, wrist: 15_000, ease: 2000, tolerance }
+fn small(around: Narrow, tolerance: Tolerance, max_twist: Twist) -> Fit {
+  Fit { ..usual, rope: Rope { around }, wrist: 15_000, ease: 2000, tolerance, max_twist }
 }
 
 const up_to_150 = List.filled_by(150, i => i + 1)
 
-// Every number of beads that fits.
-fn model_counts(size: Fit) -> List<Int> {
+// Every number of beads that's the right size.
+fn model_sizes(size: Fit) -> List<Int> {
   up_to_150.filter(count => {
     size.inside(count) >= 15_000 and (size.inside(count) - 17_000).abs() <= size.tolerance
   })
+}
+
+// Every number of beads that fits.
+fn model_counts(size: Fit) -> List<Int> {
+  model_sizes(size).filter(count => model.twist(count, size.rope.around) <= size.max_twist)
 }
 
 // The shortest length that fits, within the changes that are allowed or else the usual ones.
@@ -156,17 +163,19 @@ test "chooses the shortest sequence that fits within the changes allowed" (
   marks: Marks,
   around: Narrow,
   tolerance: Tolerance,
+  max_twist: Twist,
   max_changes: Few,
 ) {
-  expect_as_modeled(marks, small(around, tolerance), Wishes { max_changes })
+  expect_as_modeled(marks, small(around, tolerance, max_twist), Wishes { max_changes })
 }
 
 test "chooses the shortest sequence that fits within the usual changes" (
   marks: Marks,
   around: Narrow,
   tolerance: Tolerance,
+  max_twist: Twist,
 ) {
-  expect_as_modeled(marks, small(around, tolerance), Wishes {})
+  expect_as_modeled(marks, small(around, tolerance, max_twist), Wishes {})
 }
 
 // A stripe, with this many stray beads and this many in all that aren't the background.
@@ -190,10 +199,11 @@ test "does what each mix of wishes asks, and refuses only if that can't be done"
   marks: Marks,
   around: Narrow,
   tolerance: Tolerance,
+  max_twist: Twist,
   max_changes: Few?,
   length: Short?,
 ) {
-  size = small(around, tolerance)
+  size = small(around, tolerance, max_twist)
   wishes = Wishes { max_changes, length }
   expect_as_modeled(marks, size, wishes)
 
@@ -208,10 +218,11 @@ test "a refusal of --repeats names the sequence that it's true of, and counts th
   marks: Marks,
   around: Narrow,
   tolerance: Tolerance,
+  max_twist: Twist,
   length: Short?,
   repeats: Short,
 ) {
-  (painting, size) = (model.paint(marks, around), small(around, tolerance))
+  (painting, size) = (model.paint(marks, around), small(around, tolerance, max_twist))
   (chosen, _) = model_plan(painting, size, Wishes { length }) else return
   counts = model_counts(size)
   source = motif.parse(painting.source)

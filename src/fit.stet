@@ -5,6 +5,9 @@ import ./sequence { Length }
 
 pub type Positive = Microns where it > 0
 
+// In degrees. Half a turn, one way or the other, closes any rope.
+pub type Twist = Int where 0 <= it <= 180
+
 pub data Fit {
   rope: Rope,
   bead_width: Positive,
@@ -12,6 +15,7 @@ pub data Fit {
   wrist: Microns,
   ease: Microns,  // How much larger than the wrist the inside of the bracelet should be.
   tolerance: Microns,
+  max_twist: Twist,
 }
 
 // One way to close the rope.
@@ -48,9 +52,11 @@ pub fn Fit.max_beads(self) -> Int {
   too_long * @rope.half_beads_per_round() / (2 * @round_height)
 }
 
-pub fn Fit.accepts(self, inside: Int) -> Bool {
+pub fn Fit.accepts_size(self, inside: Int) -> Bool {
   inside >= @wrist and (inside - @target()).abs() <= @tolerance
 }
+
+pub fn Fit.accepts_twist(self, twist: Int) -> Bool { twist <= @max_twist }
 
 // The ends meet with no twist after an even number of whole rounds. Otherwise the maker turns one
 // end the shorter way.
@@ -81,15 +87,23 @@ pub spec fn estimated_twist(fit: Fit, bead_count: Int) -> Int {
 }
 
 // Whether this many repeats make a bracelet that the maker can wear.
-pub spec fn fits(fit: Fit, length: Int, repeats: Int) -> Bool {
+pub spec fn is_right_size(fit: Fit, length: Int, repeats: Int) -> Bool {
   inside = estimated_inside(fit, length * repeats)
   repeats >= 1 and inside >= fit.wrist and (inside - (fit.wrist + fit.ease)).abs() <= fit.tolerance
 }
 
-// Whether no other number of repeats fits with less twist, or with as much and nearer the target.
+// Whether she can wear it, and can close it without more twist than she allows.
+pub spec fn fits(fit: Fit, length: Int, repeats: Int) -> Bool {
+  is_right_size(fit, length, repeats) and estimated_twist(fit, length * repeats) <= fit.max_twist
+}
+
+// Whether no other number of repeats is the right size with less twist, or with as much and nearer
+// the target.
 pub spec fn closes_best(fit: Fit, length: Int, repeats: Int) -> Bool {
   every other: Int {
-    if fits(fit, length, other) { flaws(fit, length * repeats) <= flaws(fit, length * other) }
+    if is_right_size(fit, length, other) {
+      flaws(fit, length * repeats) <= flaws(fit, length * other)
+    }
   }
 }
 
@@ -102,12 +116,47 @@ spec fn flaws(fit: Fit, bead_count: Int) -> (Int, Int) {
 
 // No search needs to look past `max_beads`.
 pub proof fn fits_within_max_beads(fit: Fit, length: Length, repeats: Int) {
-  require fits(fit, length, repeats)
+  require is_right_size(fit, length, repeats)
   claim length * repeats <= fit.max_beads()
   claim length <= fit.max_beads() and repeats <= fit.max_beads() / length
 }
 
-// Returns the closures that fit, with the least twist first, and then the nearest to the target.
+// Returns the closures that are the right size, however twisted. The least twist comes first, and
+// then the nearest to the target.
+pub fn Fit.right_sized(self, length: Length) -> List<Closure> {
+  claim every closure in result { is_right_size(self, length, closure.repeats) }
+  claim every repeats: Int {
+    if is_right_size(self, length, repeats) { result.any(closure => closure.repeats == repeats) }
+  }
+
+  claim if result.first() is some(best) { closes_best(self, length, best.repeats) }
+
+  var found = List<Closure>()
+  for repeats in 1..=@max_beads() / length {
+    invariant every closure in found {
+      is_right_size(self, length, closure.repeats)
+        and closure.twist == estimated_twist(self, length * closure.repeats)
+        and closure.inside == estimated_inside(self, length * closure.repeats)
+    }
+
+    invariant every fewer in 1..repeats {
+      if is_right_size(self, length, fewer) { found.any(closure => closure.repeats == fewer) }
+    }
+
+    closure = @closure(length, repeats)
+    if @accepts_size(closure.inside) { found.push(closure) }
+  }
+
+  prove every repeats: Int {
+    if is_right_size(self, length, repeats) { found.any(closure => closure.repeats == repeats) }
+  } by {
+    fits_within_max_beads(self, length, repeats)
+  }
+
+  found.sorted_by(closure => (closure.twist, (closure.inside - @target()).abs()))
+}
+
+// Returns the closures that fit, with the best first.
 pub fn Fit.closures(self, length: Length) -> List<Closure> {
   claim every closure in result { fits(self, length, closure.repeats) }
   claim every repeats: Int {
@@ -116,36 +165,14 @@ pub fn Fit.closures(self, length: Length) -> List<Closure> {
 
   claim if result.first() is some(best) { closes_best(self, length, best.repeats) }
 
-  var found = List<Closure>()
-  for repeats in 1..=@max_beads() / length {
-    invariant every closure in found {
-      fits(self, length, closure.repeats)
-        and closure.twist == estimated_twist(self, length * closure.repeats)
-        and closure.inside == estimated_inside(self, length * closure.repeats)
-    }
-
-    invariant every fewer in 1..repeats {
-      if fits(self, length, fewer) { found.any(closure => closure.repeats == fewer) }
-    }
-
-    closure = @closure(length, repeats)
-    if @accepts(closure.inside) { found.push(closure) }
-  }
-
-  prove every repeats: Int {
-    if fits(self, length, repeats) { found.any(closure => closure.repeats == repeats) }
-  } by {
-    fits_within_max_beads(self, length, repeats)
-  }
-
-  found.sorted_by(closure => (closure.twist, (closure.inside - @target()).abs()))
+  @right_sized(length).filter(closure => @accepts_twist(closure.twist))
 }
 
 // Returns the largest closure that's too tight, if there is one, and the smallest that's too loose.
 pub fn Fit.near_misses(self, length: Length) -> List<Closure> {
   misses = List
     .filled_by(@max_beads() / length + 1, index => @closure(length, index + 1))
-    .filter(closure => closure.inside > 0 and not @accepts(closure.inside))
+    .filter(closure => closure.inside > 0 and not @accepts_size(closure.inside))
   first_loose = misses.partition_point(closure => closure.inside < @target())
   misses[..first_loose].last_items(1) + misses[first_loose..].first_items(1)
 }

@@ -8,6 +8,7 @@ const usual = Fit {
   wrist: 160_000,
   ease: 20_000,
   tolerance: 4000,
+  max_twist: 180,
 }
 
 test "the inside is shorter than the rope, because of its thickness" {
@@ -26,6 +27,12 @@ test "of the closures with no twist, the nearest comes first" {
 test "less twist comes before a nearer size" {
   expect usual.closures(8).map(closure => (closure.repeats, closure.twist))
     == [(91, 0), (90, 83), (89, 166)]
+}
+
+test "a twist fits up to the limit, in whole degrees" {
+  // Ninety repeats need a little over 83 degrees.
+  expect Fit { ..usual, max_twist: 83 }.closures(8).map(closure => closure.repeats) == [91, 90]
+  expect Fit { ..usual, max_twist: each(0, 82) }.closures(8).map(closure => closure.repeats) == [91]
 }
 
 test "a long sequence may have no closure that fits" {

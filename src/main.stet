@@ -4,7 +4,7 @@ import io
 import system
 import ./design { Wishes }
 import ./distance { Distance, millimeter }
-import ./fit { Fit }
+import ./fit { Fit, Twist }
 import ./motif
 import ./report
 import ./rope { Around, Direction, Rope }
@@ -24,6 +24,7 @@ data Options {
   out: cli.File?,  // where to save the pattern sheet, as SVG
   ease: Distance = Distance { microns: 20_000 },  // extra room, to roll the bracelet on
   tolerance: Distance = Distance { microns: 4000 },  // how far from wrist plus ease will do
+  twist: Twist = 90,  // the most that you'll twist the rope for its ends to meet
   bead: BeadWidth = Distance { microns: 2100 },  // a bead's width: 11/0 is about 2.1mm, 8/0 3mm
   round_height: Distance?,  // a tenth of ten rounds of your own work, if you've measured it
   direction: Direction = :counterclockwise,  // the way that you work around the tube
@@ -41,6 +42,7 @@ Options is cli.Cli {
   out as "-o --out FILE",
   ease as "--ease LENGTH",
   tolerance as "--tolerance LENGTH",
+  twist as "--twist DEGREES",
   bead as "--bead LENGTH",
   round_height as "--round-height LENGTH",
   direction as "--direction",
@@ -55,6 +57,7 @@ fn Options.fit(self) -> Fit {
     wrist: @wrist.microns,
     ease: @ease.microns,
     tolerance: @tolerance.microns,
+    max_twist: @twist,
   }
 }
 
@@ -73,6 +76,7 @@ fn run(options: Options) {
       and size.wrist == options.wrist.microns
       and size.ease == options.ease.microns
       and size.tolerance == options.tolerance.microns
+      and size.max_twist == options.twist
       and size.bead_width == options.bead.microns
       and (options.round_height is not some(height) or size.round_height == height.microns)
       and (options.round_height is not none

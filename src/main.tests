@@ -35,12 +35,12 @@ const stripe_report = """
           13        0  179.8 mm
 
   Lengths that close
-       repeats  beads    inside  twist    fit
-           233    699  175.4 mm   166°  tight
-    >      234    702  176.2 mm     0°   fits
-           235    705  177.0 mm   166°   fits
-           236    708  177.9 mm    27°   fits
-           237    711  178.7 mm   138°   fits
+       repeats  beads    inside  twist      fit
+           233    699  175.4 mm   166°    tight
+    >      234    702  176.2 mm     0°     fits
+           235    705  177.0 mm   166°  twisted
+           236    708  177.9 mm    27°     fits
+           237    711  178.7 mm   138°  twisted
 
   Choices
     Position 1 is white, because more beads want it
@@ -88,7 +88,7 @@ test "each option reaches the design" with scenarios {
   with_motif(stripe, () => {
     printed = run_command(
       "motif.txt -a 4 -w 6in --ease 1cm --tolerance 9mm --bead 3mm --round-height 2.7mm "
-        + "--direction clockwise --sequence 15 --repeats 20"
+        + "--direction clockwise --sequence 15 --repeats 20 --twist 120"
     ).stdout
     expect printed.contains("20 repeats of 15 beads, 300 in all, 4 around, worked clockwise")
 
@@ -140,6 +140,9 @@ table BadOption | arguments: Str                     | complaint: Str {
   no_wrist      | "-a 6 -w 0cm"                      | "can't be 0"
   tiny_bead     | "-a 6 -w 16cm --bead 0.5mm"        | "must be 1mm to 50mm"
   ten_rounds    | "-a 6 -w 16cm --round-height 18mm" | "from half to twice"
+  over_half     | "-a 6 -w 16cm --twist 181"         | "--twist"
+  backward      | "-a 6 -w 16cm --twist -1"          | "--twist"
+  part_degree   | "-a 6 -w 16cm --twist 22.5"        | "--twist"
 }
 
 test "an option that's out of range exits with 2" with scenarios {
@@ -177,5 +180,173 @@ test "whatever fails, the sheet is the old one or the new one" with scenarios {
   with_motif(stripe, () => {
     write_file("out.svg", "the old sheet")
     check_all_or_nothing("motif.txt -a 3 -w 1cm --ease 0mm -o out.svg")
+  })
+}
+
+const flowers = """
+  # Two flowers and their leaves. The capital letters pin the flowers' eyes.
+  title = Forget-me-nots
+
+  n = #1d2b53 midnight
+  b = #7fb8f0 sky blue
+  g = #4fa56b leaf green
+  y = #ffd23f yellow
+
+   n n n n n n
+  n n b b n n n
+   n b Y b n n
+  n n b b n g n
+   n g n n g n
+  n g n b b n n
+   n n b Y b n
+  n n n b b n n
+   n n n n g n
+  """
+
+const untwisted_flowers_report = """
+  Forget-me-nots
+    13 repeats of 53 beads, 689 in all, 6 around, worked counterclockwise
+    172.6 mm (6.79 in) inside, for a wrist of 155.0 mm with 20.0 mm of ease
+    The rope is 192.8 mm long, and closes with no twist
+    1 of 58 painted beads changed, 2 pins kept
+
+  Sequences
+       beads  changes       inside
+          43        4     172.3 mm
+          48        3  doesn't fit
+          49        1      twisted
+    >     53        1     172.6 mm
+          54        0     176.2 mm
+
+  Lengths that close
+       repeats  beads    inside  twist    fit
+            12    636  157.7 mm    55°  tight
+    >       13    689  172.6 mm     0°   fits
+            14    742  187.4 mm    55°  loose
+
+  Choices
+    Position 12 is leaf green, because it ties, and is listed later
+      keeps row 9 bead 5, painted leaf green
+      changes row 1 bead 6, painted midnight
+
+  String this 13 times
+    [ ] 1 midnight
+    [ ] 2 sky blue
+    [ ] 8 midnight
+    [ ] 1 leaf green
+    [ ] 4 midnight
+    [ ] 2 sky blue
+    [ ] 4 midnight
+    [ ] 1 sky blue
+    [ ] 1 yellow
+    [ ] 1 sky blue
+    [ ] 2 midnight
+    [ ] 1 leaf green
+    [ ] 1 midnight
+    [ ] 2 sky blue
+    [ ] 3 midnight
+    [ ] 1 leaf green
+    [ ] 2 midnight
+    [ ] 1 leaf green
+    [ ] 3 midnight
+    [ ] 2 sky blue
+    [ ] 1 midnight
+    [ ] 1 leaf green
+    [ ] 2 midnight
+    [ ] 1 sky blue
+    [ ] 1 yellow
+    [ ] 1 sky blue
+    [ ] 3 midnight
+
+  Beads needed
+    442 midnight
+    156 sky blue
+    65 leaf green
+    26 yellow
+  """
+
+test "passes over a shorter sequence that needs too much twist" with scenarios {
+  with_motif(flowers, () => {
+    expect run_command("motif.txt --around 6 --wrist 15.5cm")
+      == CommandResult { stdout: "{untwisted_flowers_report}\n" }
+  })
+}
+
+const twisted_flowers_report = """
+  Forget-me-nots
+    14 repeats of 49 beads, 686 in all, 6 around, worked counterclockwise
+    171.7 mm (6.76 in) inside, for a wrist of 155.0 mm with 20.0 mm of ease
+    The rope is 192.0 mm long, and closes with a twist of about 166°
+    1 of 58 painted beads changed, 2 pins kept
+
+  Sequences
+       beads  changes       inside
+          25        5     175.6 mm
+          43        4     172.3 mm
+          48        3  doesn't fit
+    >     49        1     171.7 mm
+          54        0     176.2 mm
+
+  Lengths that close
+       repeats  beads    inside  twist    fit
+            13    637  158.0 mm     0°  tight
+    >       14    686  171.7 mm   166°   fits
+            15    735  185.4 mm    27°  loose
+
+  Choices
+    Position 12 is leaf green, because it ties, and is listed later
+      keeps row 9 bead 5, painted leaf green
+      changes row 1 bead 2, painted midnight
+
+  String this 14 times
+    [ ] 1 sky blue
+    [ ] 4 midnight
+    [ ] 2 sky blue
+    [ ] 4 midnight
+    [ ] 1 leaf green
+    [ ] 4 midnight
+    [ ] 2 sky blue
+    [ ] 4 midnight
+    [ ] 1 sky blue
+    [ ] 1 yellow
+    [ ] 1 sky blue
+    [ ] 2 midnight
+    [ ] 1 leaf green
+    [ ] 1 midnight
+    [ ] 2 sky blue
+    [ ] 3 midnight
+    [ ] 1 leaf green
+    [ ] 2 midnight
+    [ ] 1 leaf green
+    [ ] 3 midnight
+    [ ] 2 sky blue
+    [ ] 1 midnight
+    [ ] 1 leaf green
+    [ ] 2 midnight
+    [ ] 1 sky blue
+    [ ] 1 yellow
+
+  Beads needed
+    420 midnight
+    168 sky blue
+    70 leaf green
+    28 yellow
+  """
+
+test "takes a sequence whose twist is just what the maker allows" with scenarios {
+  with_motif(flowers, () => {
+    for wish in ["", " --sequence 49", " --repeats 14"] {
+      expect run_command("motif.txt --around 6 --wrist 15.5cm --twist 166{wish}")
+        == CommandResult { stdout: "{twisted_flowers_report}\n" }
+    }
+  })
+}
+
+test "unless the maker says, the twist may be 90 degrees and no more" with scenarios {
+  with_motif("w = white\nw", () => {
+    rope = "motif.txt -w 16cm --tolerance 20mm --sequence 1"
+    expect run_command("{rope} -a 47 --repeats 7612").stdout.contains("a twist of about 90°")
+    expect run_command("{rope} -a 43 --repeats 6797").exit_code == 1
+    expect run_command("{rope} -a 43 --repeats 6797 --twist 91").stdout.contains("about 91°")
   })
 }

@@ -93,6 +93,12 @@ fn Bead.description(self) -> Text {
   "{@address}, {if @is_pinned { "pinned" } else { "painted" }} {color_names[@color]}"
 }
 
+// The degrees that this many beads stop short of a whole turn, or go past one.
+pub fn twist(bead_count: Int, around: Int) -> Int {
+  turns = F64(bead_count) / (F64(around) + 0.5)
+  ((turns - turns.round()).abs() * 360.0 + 0.001).floor().to_int() else panic("it's not a number")
+}
+
 // A line for each color on the thread, with the number to buy.
 pub fn supplies(thread: [Int]) -> List<Text> {
   [0, 1, 2]

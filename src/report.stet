@@ -53,7 +53,7 @@ pub fn sequences(design: Design) -> Comparison {
   longer = design.candidates.filter(candidate => candidate.length > length).first_items(neighbors)
   chosen = Candidate { length, changes: design.changes(), closure: design.closure() }
   rows = (shorter + [chosen] + longer).map(candidate => {
-    inside = candidate.closure.map(closure => in_millimeters(closure.inside)) else "doesn't fit"
+    inside = inside_cell(design, candidate)
     cells: List<Text> = ["{candidate.length}", "{candidate.changes}", inside]
     cells
   })
@@ -61,9 +61,16 @@ pub fn sequences(design: Design) -> Comparison {
   Comparison { headings: ["beads", "changes", "inside"], rows, chosen: shorter.size }
 }
 
+fn inside_cell(design: Design, candidate: Candidate) -> Text {
+  if candidate.closure is some(closure) { return in_millimeters(closure.inside) }
+  if design.fit.right_sized(candidate.length).is_empty() { "doesn't fit" } else { "twisted" }
+}
+
 pub fn lengths(design: Design) -> Comparison {
   (length, chosen) = (design.bracelet.sequence.size, design.closure())
-  all = (design.fit.closures(length) + design.fit.near_misses(length)).sorted_by(it => it.repeats)
+  all = (design.fit.right_sized(length) + design.fit.near_misses(length)).sorted_by(
+    it => it.repeats
+  )
   shorter = all.filter(closure => closure.repeats < chosen.repeats).last_items(neighbors)
   longer = all.filter(closure => closure.repeats > chosen.repeats).first_items(neighbors)
   Comparison {
@@ -74,8 +81,8 @@ pub fn lengths(design: Design) -> Comparison {
 }
 
 fn length_row(design: Design, closure: Closure) -> List<Text> {
-  verdict = if design.fit.accepts(closure.inside) {
-    "fits"
+  verdict = if design.fit.accepts_size(closure.inside) {
+    if design.fit.accepts_twist(closure.twist) { "fits" } else { "twisted" }
   } else if closure.inside < design.fit.target() {
     "tight"
   } else {

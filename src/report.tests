@@ -1,6 +1,6 @@
 // These tests read the printed report back, as the maker would.
 import ./design { Wishes }
-import ./fit { Fit }
+import ./fit { Fit, Twist }
 import ./model { Mark, Marks, Narrow }
 import ./motif
 import ./rope { Rope }
@@ -13,6 +13,7 @@ fn roomy(around: Narrow) -> Fit {
     wrist: 20_000,
     ease: 0,
     tolerance: 9000,
+    max_twist: 180,
   }
 }
 
@@ -74,12 +75,6 @@ test "the report has every choice, the whole checklist and the right totals" (
 
 test "the report has all of many choices" { expect check_report(model.busy, 5, 7) == 4 }
 
-// The degrees that this many beads stop short of a whole turn, or go past one.
-fn model_twist(bead_count: Int, around: Int) -> Int {
-  turns = F64(bead_count) / (F64(around) + 0.5)
-  ((turns - turns.round()).abs() * 360.0 + 0.001).floor().to_int() else panic("it's not a number")
-}
-
 fn first_number(row: [Text]) -> Int { row[0].to_int() else panic("a row starts with a number") }
 
 type Tolerance = Int where 600 <= it <= 3000
@@ -88,15 +83,25 @@ test "each other sequence and length is what the maker gets if she asks for it" 
   marks: Marks,
   around: Narrow,
   tolerance: Tolerance,
+  max_twist: Twist,
 ) {
   painting = model.paint(marks, around)
-  (source, size) = (motif.parse(painting.source), Fit { ..roomy(around), ease: 2000, tolerance })
+  source = motif.parse(painting.source)
+  size = Fit { ..roomy(around), ease: 2000, tolerance, max_twist }
+  right_counts = List.filled_by(200, count => count).filter(count => {
+    size.inside(count) >= 20_000 and (size.inside(count) - 22_000).abs() <= tolerance
+  })
+
   plan = design.plan(source, size, Wishes {}) catch _ { return }
   (length, offered) = (plan.bracelet.sequence.size, sequences(plan))
   expect first_number(offered.rows[offered.chosen]) == length
   for row in offered.rows {
     other = design.plan(source, size, Wishes { length: first_number(row) }) catch _ {
-      expect row[2] == "doesn't fit"
+      twists = right_counts
+        .filter(count => count % first_number(row) == 0)
+        .map(count => model.twist(count, around))
+      expect twists.all(twist => twist > max_twist)
+      expect row[2] == if twists.is_empty() { "doesn't fit" } else { "twisted" }
       continue
     }
 
@@ -107,13 +112,19 @@ test "each other sequence and length is what the maker gets if she asks for it" 
   expect first_number(counts.rows[counts.chosen]) == plan.bracelet.repeats
   for index, row in counts.rows {
     repeats = first_number(row)
-    twist = model_twist(length * repeats, around)
+    twist = model.twist(length * repeats, around)
     expect row[1] == "{length * repeats}" and row[3] == "{twist}°"
     other = design.plan(source, size, Wishes { repeats }) catch _ {
-      expect row[4] == if index < counts.chosen { "tight" } else { "loose" }
+      if right_counts.has(length * repeats) {
+        expect row[4] == "twisted" and twist > max_twist
+      } else {
+        expect row[4] == if index < counts.chosen { "tight" } else { "loose" }
+      }
+
       continue
     }
 
+    expect twist <= max_twist
     expect row[4] == "fits" and summary(other)[1].starts_with("{row[2]} (")
     expect summary(other)[2].ends_with(if twist == 0 { "no twist" } else { "about {twist}°" })
   }

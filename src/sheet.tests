@@ -1,14 +1,28 @@
 // These tests read the finished SVG back, as the maker would.
 import math { tau }
 import ./design { Wishes }
-import ./fit { Fit }
+import ./fit { Fit, Twist }
 import ./font
 import ./model { Mark, Marks }
 import ./motif
 import ./rope { Direction, Rope }
 
-fn small_design(source: Str, rope: Rope, wishes: Wishes = Wishes {}) -> Design {
-  size = Fit { rope, bead_width: 2000, round_height: 1800, wrist: 20_000, ease: 0, tolerance: 9000 }
+fn small_design(
+  source: Str,
+  rope: Rope,
+  wishes: Wishes = Wishes {},
+  max_twist: Twist = 180,
+) -> Design {
+  size = Fit {
+    rope,
+    bead_width: 2000,
+    round_height: 1800,
+    wrist: 20_000,
+    ease: 0,
+    tolerance: 9000,
+    max_twist,
+  }
+
   design.plan(motif.parse(source), size, wishes)
 }
 
@@ -441,7 +455,8 @@ fn by_columns(options: Comparison) -> List<Text> {
 }
 
 test "the sheet gives the same summary, sizes and alternatives as the report" {
-  design = small_design(model.paint(model.busy, 5).source, Rope { around: 5 }, Wishes { length: 7 })
+  (source, max_twist) = (model.paint(model.busy, 5).source, each(32, 180))
+  design = small_design(source, Rope { around: 5 }, Wishes { length: 7 }, max_twist)
   sheet = svg(design)
   (page, summary) = (items(sheet), report.summary(design))
   expect lines_of(page)[1..=summary.size] == summary
@@ -450,6 +465,7 @@ test "the sheet gives the same summary, sizes and alternatives as the report" {
   for (heading, options) in tables {
     cells = under(page, heading)
     expect lines_of(cells) == by_columns(options)
+    expect lines_of(cells).has("twisted") == (max_twist == 32)
     expect lines_of(cells.filter(cell => cell.is_bold)) == options.rows[options.chosen]
   }
 
