@@ -53,7 +53,9 @@ None.
   which its refusal names.
 - If twist alone rules out the given `--repeats`, the given `--sequence` or every number of beads,
   the refusal names `--twist` and gives the least twist that would make it fit. It doesn't blame the
-  size.
+  size. If twist rules out several of those, the refusal is about the first.
+- A `--sequence` or `--repeats` that no twist would make fit is refused for its size. The counts
+  that are offered in place of `--repeats` fit, or else come with the `--twist` that they need.
 - The checklist and the flat view's rounds start from the first bead that's strung, though the hook
   reaches it last.
 - A rope is 3 to 100 around, a length is at most 100 cm, a bead is 1 to 50 mm wide, and a round is

@@ -31,6 +31,10 @@ pub type Refusal =
   | too_many_changes(fewest: Int)
   | length_misses(near_misses: List<Closure>)
   | repeats_miss(length: Length, fitting: List<Closure>)
+  | always_twisted(least: Int)
+  | length_twisted(least: Int)
+  | repeats_twisted(length: Length, wished: Closure)
+  | repeats_miss_and_length_twisted(length: Length, best: Closure)
 
 pub fn Refusal.message(self) -> Text {
   match self {
@@ -44,7 +48,18 @@ pub fn Refusal.message(self) -> Text {
     :length_misses(near_misses) => "no whole number of that sequence fits: {sizes(near_misses)}"
     :repeats_miss(length, fitting) => "that many repeats of the {length}-bead sequence don't fit, "
       + "but {sizes(fitting.first_items(3))}"
+    :always_twisted(least) => "any bracelet would need {too_much_twist(least)}"
+    :length_twisted(least) => "that sequence would need {too_much_twist(least)}"
+    :repeats_twisted(length, wished) => "{wished.repeats.with_noun("repeat")} of the {length}-bead "
+      + "sequence would need {too_much_twist(wished.twist)}"
+    :repeats_miss_and_length_twisted(length, best) =>
+      "that many repeats of the {length}-bead sequence don't fit, "
+        + "but {best.repeats.with_noun("repeat")} would with --twist {best.twist}"
   }
+}
+
+fn too_much_twist(least: Int) -> Text {
+  "a twist of at least {least}°, which is more than --twist allows"
 }
 
 fn both(clash: PinClash) -> Text {
@@ -149,7 +164,13 @@ pub fn plan(painting: Motif, size: Fit, wishes: Wishes) -> Design {
   }
 
   proof one_bead_repeats_fit(size)
-  if size.closures(1).is_empty() { fail Refusal.nothing_fits }
+  straightest = size.right_sized(1).first() else fail Refusal.nothing_fits
+
+  // A sequence that the maker chose may need more twist than this, so it gets its own refusal.
+  if wishes.length is none and not size.accepts_twist(straightest.twist) {
+    fail Refusal.always_twisted(straightest.twist)
+  }
+
   demands = size.rope.wrap(painting)
   _ = sequence.fold(demands, span(demands)) catch clash {
     proof sequence.unfolded_clash_is_final(demands, first_landing(demands), span(demands))
@@ -289,13 +310,19 @@ fn choose_repeats(size: Fit, length: Length, wished: Int?) -> Int {
     }
   }
 
-  closures = size.closures(length)
-  best = closures.first() else fail Refusal.length_misses(size.near_misses(length))
-  repeats = wished else return best.repeats
-  if not closures.any(closure => closure.repeats == repeats) {
-    fail Refusal.repeats_miss(length, closures)
+  right_sized = size.right_sized(length)
+  best = right_sized.first() else fail Refusal.length_misses(size.near_misses(length))
+  repeats = wished else {
+    if not size.accepts_twist(best.twist) { fail Refusal.length_twisted(best.twist) }
+    return best.repeats
   }
 
+  chosen = right_sized.first_where(closure => closure.repeats == repeats) else {
+    if size.accepts_twist(best.twist) { fail Refusal.repeats_miss(length, size.closures(length)) }
+    fail Refusal.repeats_miss_and_length_twisted(length, best)
+  }
+
+  if not size.accepts_twist(chosen.twist) { fail Refusal.repeats_twisted(length, chosen) }
   repeats
 }
 

@@ -88,6 +88,30 @@ test "a motif that's longer than the bracelet may have no way to keep its pins" 
   expect refusal(rows, tiny).starts_with("the motif is longer than the bracelet")
 }
 
+fn needs(twist: Int) -> Text {
+  "would need a twist of at least {twist}°, which is more than --twist allows"
+}
+
+test "says how much twist it would take, for just what the maker asked" {
+  // Only 718, 719 and 720 beads are the right size. They need 166, 138 and 83 degrees.
+  size = Fit { ..usual, ease: 19_800, tolerance: 400, max_twist: 82 }
+  expect refusal("a", size) == "any bracelet {needs(83)}"
+  expect refusal("a", size, Wishes { length: 2 }) == "that sequence {needs(83)}"
+  expect refusal("a", size, Wishes { length: 719 }) == "that sequence {needs(138)}"
+  expect refusal("a", size, Wishes { length: 2, repeats: 359 })
+    == "359 repeats of the 2-bead sequence {needs(166)}"
+  expect refusal("a", Fit { ..size, max_twist: 137 }, Wishes { repeats: 719 })
+    == "719 repeats of the 1-bead sequence {needs(138)}"
+
+  expect refusal("a", Fit { ..size, max_twist: 83 }) == "accepted"
+  expect refusal("a", Fit { ..size, max_twist: 138 }, Wishes { repeats: 719 }) == "accepted"
+
+  // No twist would make these fit.
+  expect refusal("a", size, Wishes { length: 100 }).starts_with("no whole number of that sequence")
+  expect refusal("a", size, Wishes { length: 2, repeats: 9 })
+    == "that many repeats of the 2-bead sequence don't fit, but 360 repeats would with --twist 83"
+}
+
 type Few = Int where 0 <= it <= 5
 type Tolerance = Int where 300 <= it <= 3000
 
@@ -220,20 +244,47 @@ test "a refusal of --repeats names the sequence that it's true of, and counts th
   tolerance: Tolerance,
   max_twist: Twist,
   length: Short?,
-  repeats: Short,
+  drawn: Short,
 ) {
   (painting, size) = (model.paint(marks, around), small(around, tolerance, max_twist))
-  (chosen, _) = model_plan(painting, size, Wishes { length }) else return
+  (chosen, best) = model_plan(painting, size, Wishes { length }) else return
   counts = model_counts(size)
   source = motif.parse(painting.source)
-  _ = plan(source, size, Wishes { length, repeats }) catch refused {
-    message = refused.message()
-    (reason, some(advice)) = message.cut_text(", but ") else panic("no count is offered")
-    expect reason.contains(" {chosen}-bead sequence") and not counts.has(chosen * repeats)
-    for offer in advice.split_text(", and ") {
-      expect offer.cut(' ').0.to_int() is some(offered) and counts.has(chosen * offered)
-    }
 
+  // A count that's drawn is seldom the right size, but the one after the best often is.
+  for repeats in [drawn, best + 1] {
+    _ = plan(source, size, Wishes { length, repeats }) catch refused {
+      message = refused.message()
+      if model_sizes(size).has(chosen * repeats) {
+        twist = model.twist(chosen * repeats, around)
+        expect twist > max_twist and message.ends_with(" {chosen}-bead sequence {needs(twist)}")
+        continue
+      }
+
+      (reason, some(advice)) = message.cut_text(", but ") else panic("no count is offered")
+      expect reason.contains(" {chosen}-bead sequence") and not counts.has(chosen * repeats)
+      for offer in advice.split_text(", and ") {
+        expect offer.cut(' ').0.to_int() is some(offered) and counts.has(chosen * offered)
+      }
+    }
+  }
+}
+
+test "a refusal gives the least twist that would fit, and blames the size only if none would" (
+  around: Narrow,
+  tolerance: Tolerance,
+  max_twist: Twist,
+  length: Short?,
+) {
+  (size, wishes) = (small(around, tolerance, max_twist), Wishes { length })
+  message = refusal("a", size, wishes)
+  counts = model_sizes(size).filter(count => count % (length else 1) == 0)
+  least = counts.map(count => model.twist(count, around)).min() else {
+    expect message.starts_with("no whole number") and not message.contains("twist")
     return
   }
+
+  subject = if length is none { "any bracelet" } else { "that sequence" }
+  expect message == if least <= max_twist { "accepted" } else { "{subject} {needs(least)}" }
+  expect refusal("a", Fit { ..size, max_twist: least }, wishes) == "accepted"
 }

@@ -350,3 +350,25 @@ test "unless the maker says, the twist may be 90 degrees and no more" with scena
     expect run_command("{rope} -a 43 --repeats 6797 --twist 91").stdout.contains("about 91°")
   })
 }
+
+const gold = """
+  w = white
+  r = red
+  g = gold
+
+  r r r r r r
+   r r g r r r
+  r r r r r r
+  """
+
+test "a bracelet that needs too much twist exits with 1" with scenarios {
+  over = "which is more than --twist allows"
+  with_motif(flowers, () => {
+    expect run_command("motif.txt --around 6 --wrist 15.5cm --sequence 49 --twist 165")
+      == refusal(1, "that sequence would need a twist of at least 166°, {over}")
+
+    write_file("gold.txt", gold)
+    expect run_command("gold.txt --around 6 --wrist 160.7mm --tolerance 0.1mm")
+      == refusal(1, "any bracelet would need a twist of at least 166°, {over}")
+  })
+}
