@@ -4,7 +4,7 @@ part proofs/design
 import ./bracelet { Bracelet }
 import ./distance
 import ./fit { Closure, Fit }
-import ./motif { Motif }
+import ./motif { ColorId, Motif }
 import ./rope { Demand }
 import ./sequence { Conflict, Length, PinClash, Sequence }
 
@@ -21,6 +21,7 @@ pub data Design {
   candidates: List<Candidate>,
   bracelet: Bracelet,
   conflicts: List<Conflict>,
+  lost_colors: List<ColorId>,
 }
 
 pub type Refusal =
@@ -137,6 +138,13 @@ pub fn plan(painting: Motif, size: Fit, wishes: Wishes) -> Design {
     }
   }
 
+  claim if succeeds {
+    every color: ColorId {
+      result.lost_colors.has(color)
+        == sequence.is_lost(color, result.demands, result.bracelet.sequence)
+    }
+  }
+
   claim if succeeds { obeys(wishes, result.demands, result.bracelet) }
 
   claim if succeeds {
@@ -193,6 +201,7 @@ pub fn plan(painting: Motif, size: Fit, wishes: Wishes) -> Design {
     candidates,
     bracelet: Bracelet { sequence: colors, repeats },
     conflicts: sequence.conflicts(demands, colors),
+    lost_colors: sequence.lost_colors(demands, colors),
   }
 }
 

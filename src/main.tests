@@ -26,6 +26,7 @@ const stripe_report = """
     176.2 mm (6.94 in) inside, for a wrist of 160.0 mm with 20.0 mm of ease
     The rope is 196.5 mm long, and closes with no twist
     1 of 13 painted beads changed, 1 pin kept
+    Every bead painted blue has changed
 
   Sequences
        beads  changes    inside
@@ -370,5 +371,106 @@ test "a bracelet that needs too much twist exits with 1" with scenarios {
     write_file("gold.txt", gold)
     expect run_command("gold.txt --around 6 --wrist 160.7mm --tolerance 0.1mm")
       == refusal(1, "any bracelet would need a twist of at least 166°, {over}")
+  })
+}
+
+const plain_red_report = """
+  Bead rope
+    715 repeats of 1 bead, 715 in all, 6 around, worked counterclockwise
+    179.8 mm (7.08 in) inside, for a wrist of 160.0 mm with 20.0 mm of ease
+    The rope is 200.1 mm long, and closes with no twist
+    1 of 18 painted beads changed
+    Every bead painted gold has changed
+
+  Sequences
+       beads  changes    inside
+    >      1        1  179.8 mm
+          10        0  181.2 mm
+
+  Lengths that close
+       repeats  beads    inside  twist      fit
+           712    712  179.0 mm   166°  twisted
+           713    713  179.3 mm   110°  twisted
+           714    714  179.6 mm    55°     fits
+    >      715    715  179.8 mm     0°     fits
+           716    716  180.1 mm    55°     fits
+           717    717  180.4 mm   110°  twisted
+           718    718  180.7 mm   166°  twisted
+
+  Choices
+    Position 1 is red, because more beads want it
+      keeps row 1 bead 1, painted red
+      keeps row 1 bead 2, painted red
+      keeps row 1 bead 3, painted red
+      keeps 14 more like those
+      changes row 2 bead 3, painted gold
+
+  String this 715 times
+    [ ] 1 red
+
+  Beads needed
+    715 red
+  """
+
+test "warns of a color that the maker's own sequence loses" with scenarios {
+  with_motif(gold, () => {
+    expect run_command("motif.txt --around 6 --wrist 16cm --sequence 1")
+      == CommandResult { stdout: "{plain_red_report}\n" }
+  })
+}
+
+// At three around, the gold bead lands on the pin.
+const wide = """
+  w = white
+  r = red
+  g = gold
+
+   R w w
+  r w w r g
+  """
+
+const wide_report = """
+  Bead rope
+    53 repeats of 7 beads, 371 in all, 3 around, worked counterclockwise
+    178.9 mm (7.04 in) inside, for a wrist of 160.0 mm with 20.0 mm of ease
+    The rope is 192.8 mm long, and closes with no twist
+    1 of 8 painted beads changed, 1 pin kept
+    The motif is wider than the rope, so it overlaps itself
+    Every bead painted gold has changed
+
+  Sequences
+       beads  changes    inside
+           3        3  182.5 mm
+           4        1   twisted
+           6        2  182.5 mm
+    >      7        1  178.9 mm
+
+  Lengths that close
+       repeats  beads    inside  twist    fit
+            52    364  175.2 mm     0°  tight
+    >       53    371  178.9 mm     0°   fits
+            54    378  182.5 mm     0°   fits
+            55    385  186.1 mm     0°  loose
+
+  Choices
+    Position 5 is red, because it's pinned
+      keeps row 1 bead 1, pinned red
+      changes row 2 bead 5, painted gold
+
+  String this 53 times
+    [ ] 1 red
+    [ ] 2 white
+    [ ] 2 red
+    [ ] 2 white
+
+  Beads needed
+    212 white
+    159 red
+  """
+
+test "a color that every sequence loses gets a warning, and no refusal" with scenarios {
+  with_motif(wide, () => {
+    expect run_command("motif.txt --around 3 --wrist 16cm --twist 0")
+      == CommandResult { stdout: "{wide_report}\n" }
   })
 }

@@ -55,6 +55,19 @@ pub fn Painting.fewest_changes(self, length: Int) -> Int? {
   total
 }
 
+// The colors that are painted, but of which no bead is kept if she strings this for one repeat.
+pub fn Painting.lost_colors(self, repeat: [Int]) -> List<Int> {
+  [0, 1, 2].filter(color => {
+    painted = @beads.filter(bead => bead.color == color)
+    not painted.is_empty() and painted.all(bead => repeat[bead.at % repeat.size] != color)
+  })
+}
+
+// The lines that the summary has to end with.
+pub fn Painting.losses(self, repeat: [Int]) -> List<Text> {
+  @lost_colors(repeat).map(color => "Every bead painted {color_names[color]} has changed")
+}
+
 // A position at which painted beads want different colors, and the lines that tell the maker so.
 pub data Choice { chosen: Int, lines: List<Text> }
 

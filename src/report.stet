@@ -18,6 +18,8 @@ const named_keepers = 3
 pub data Comparison { headings: List<Text>, rows: List<List<Text>>, chosen: Size }
 
 pub fn summary(design: Design) -> List<Text> {
+  claim every color in design.lost_colors { result.has(loss(design, color)) }
+
   (bracelet, size, closure) = (design.bracelet, design.fit, design.closure())
   pins = design.demands.count(demand => demand.bead.is_pinned)
   [
@@ -30,7 +32,13 @@ pub fn summary(design: Design) -> List<Text> {
       + if closure.twist == 0 { "no twist" } else { "a twist of about {closure.twist}°" },
     "{design.changes()} of {design.demands.size.with_noun("painted bead")} changed"
       + if pins == 0 { "" } else { ", {pins.with_noun("pin")} kept" },
-  ] + warnings(design)
+  ]
+    + warnings(design)
+    + design.lost_colors.map(color => loss(design, color))
+}
+
+fn loss(design: Design, color: ColorId) -> Text {
+  "Every bead painted {color_name(design, color)} has changed"
 }
 
 // These cause changes that no choice of sequence can avoid.
@@ -153,6 +161,7 @@ spec fn tells_of(lines: [Text], design: Design, conflict: Conflict) -> Bool {
 
 fn printed_lines(design: Design) -> List<Text> {
   claim every conflict in design.conflicts { tells_of(result, design, conflict) }
+  claim every color in design.lost_colors { result.has("  {loss(design, color)}") }
 
   overview_lines(design) + choice_lines(design) + checklist_lines(design)
 }

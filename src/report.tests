@@ -51,6 +51,10 @@ fn check_report(marks: [Mark], around: Narrow, length: Int) -> Int {
   expect thread == plan.bracelet.beads().map(color => Int(color))
   expect section(printed, "Beads needed") == model.supplies(thread)
 
+  losses = painting.losses(repeat)
+  expect section(printed, "Bead rope").last_items(losses.size) == losses
+  expect printed.count("Every bead painted") == losses.size
+
   choices = painting.choices(repeat)
   expect section(printed, "Choices") == choices.flat_map(choice => choice.lines)
 
@@ -145,6 +149,23 @@ test "warns from the first bead that's too wide or too long" {
   expect warnings_for(" . . . . a\n{".\n .\n".repeat(11)}a").is_empty()
   expect warnings_for("a\n .\n{".\n .\n".repeat(11)}a")
     == ["The motif is longer than the bracelet, so it overlaps itself"]
+}
+
+test "lost colors come last, as they're listed, and the background may be one" {
+  source = motif.parse("a = white\nb = red\nc = blue\nd = gold\ne = teal\n b\nd c a b b b b")
+  expect summary(design.plan(source, roomy(5), Wishes { length: 1 }))[4..] == [
+    "The motif is wider than the rope, so it overlaps itself",
+    "Every bead painted white has changed",
+    "Every bead painted blue has changed",
+    "Every bead painted gold has changed",
+  ]
+}
+
+test "a painted background is lost even if it still fills the gaps" {
+  source = motif.parse("a = white\nb = red\na . b")
+  plan = design.plan(source, roomy(5), Wishes { length: 2 })
+  expect plan.bracelet.sequence == [1, 0]
+  expect summary(plan)[4..] == ["Every bead painted white has changed"]
 }
 
 test "a title or a name can't send commands to the terminal" {

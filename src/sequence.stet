@@ -32,6 +32,35 @@ pub spec fn changes(demands: [Demand], sequence: [ColorId]) -> Int {
   demands.count(demand => not keeps(demand, sequence))
 }
 
+// Whether the color is painted, and every bead that's painted in it changes.
+pub spec fn is_lost(color: ColorId, demands: [Demand], sequence: [ColorId]) -> Bool {
+  (any demand in demands { demand.bead.color == color })
+    and not any demand in demands { demand.bead.color == color and keeps(demand, sequence) }
+}
+
+type Fate = unpainted | lost | kept
+
+// Returns the lost colors in the order that they're listed.
+pub fn lost_colors(demands: [Demand], sequence: Sequence) -> List<ColorId> {
+  claim every color: ColorId { result.has(color) == is_lost(color, demands, sequence) }
+
+  var fates = List<Fate>()
+  for demand in demands {
+    color = demand.bead.color
+    fates.grow_to(color + 1, :unpainted)
+    if fates[color] is not :kept {
+      fates[color] = if is_changed(demand, sequence) { :lost } else { :kept }
+    }
+  }
+
+  var lost = List<ColorId>()
+  for color, fate in fates {
+    if fate is :lost { lost.push(color) }
+  }
+
+  lost
+}
+
 pub spec fn keeps_pins(demands: [Demand], sequence: [ColorId]) -> Bool {
   sequence.size > 0 and every demand in demands {
     if demand.bead.is_pinned { sequence[demand.at % sequence.size] == demand.bead.color }

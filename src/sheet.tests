@@ -372,6 +372,13 @@ fn check_lists(marks: [Mark], around: model.Narrow, length: Int) -> Int {
   sheet = svg(small_design(painting.source, Rope { around }, Wishes { length }))
   (page, thread) = (items(sheet), follow_checklist(sheet))
 
+  // The summary is all that comes before the first heading.
+  header =
+    lines_of(page[..page.find_where(item => item.font_size == 16.0) else panic("no heading")])
+  losses = painting.losses(thread[..length])
+  expect header.last_items(losses.size) == losses
+  expect sheet.count("Every bead painted") == losses.size
+
   // The steps are read down each column, and then the next.
   steps = counted_colors(under(page, "String this"))
   expect steps == steps.sorted_by(step => (step.x, step.y))
@@ -417,6 +424,14 @@ test "the sheet has every choice, a readable checklist and the right totals" (
 }
 
 test "the sheet has all of many choices" { expect check_lists(model.busy, 5, 7) == 4 }
+
+test "the sheet warns of each color that's lost" {
+  source = "a = white\nb = red\nc = blue\nc b b a"
+  sheet = svg(small_design(source, Rope { around: 4 }, Wishes { length: 1 }))
+  expect lines_of(items(sheet))[5..8]
+    == ["Every bead painted white has changed", "Every bead painted blue has changed", "Flat"]
+  expect_nothing_hidden(sheet)
+}
 
 test "each bead is filled with its own color" {
   sheet = svg(small_design("a = white\nb = #c00\nc = #0a0b0c\na b c", Rope { around: 4 }))
