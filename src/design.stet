@@ -11,8 +11,8 @@ import ./sequence { Conflict, Length, PinClash, Sequence }
 // The choices that the maker has made herself. The search makes the rest.
 pub data Wishes { max_changes: Size? = none, length: Length? = none, repeats: Int? = none }
 
-// A length of sequence that's worth a look. `closure` is its best, or none if it doesn't fit.
-pub data Candidate { length: Length, changes: Int, closure: Closure? }
+// A length of sequence that keeps the pins. `closure` is its best, or none if it doesn't fit.
+pub data Candidate { length: Length, changes: Int, loses_color: Bool, closure: Closure? }
 
 pub data Design {
   motif: Motif,
@@ -198,7 +198,7 @@ pub fn plan(painting: Motif, size: Fit, wishes: Wishes) -> Design {
     motif: painting,
     fit: size,
     demands,
-    candidates,
+    candidates: worth_listing(candidates),
     bracelet: Bracelet { sequence: colors, repeats },
     conflicts: sequence.conflicts(demands, colors),
     lost_colors: sequence.lost_colors(demands, colors),
@@ -213,8 +213,7 @@ fn span(demands: [Demand]) -> Length {
   (landings.max() else 0) - (landings.min() else 0) + 1
 }
 
-// Tries every length in turn. It keeps one that has fewer changes than all the shorter ones, and
-// one that fits with fewer changes than all the shorter ones that fit.
+// Tries every length in turn, until no longer one could have fewer changes or keep more colors.
 fn search(demands: [Demand], size: Fit) -> List<Candidate> {
   claim is_complete(result, size, demands)
 
@@ -243,11 +242,8 @@ fn search(demands: [Demand], size: Fit) -> List<Candidate> {
       is_possible(size, demands, Bracelet { sequence: colors, repeats: best.repeats })
     }
 
-    is_beaten = found.any(shorter => {
-      shorter.changes <= changes and (shorter.closure is not none or closure is none)
-    })
-
-    if not is_beaten { found.push(Candidate { length, changes, closure }) }
+    loses_color = not sequence.lost_colors(demands, colors).is_empty()
+    found.push(Candidate { length, changes, loses_color, closure })
     if closure is not none and (changes == 0 or length >= unfolded) {
       // No longer sequence can do better.
       prove every made: Bracelet {
@@ -273,7 +269,24 @@ fn search(demands: [Demand], size: Fit) -> List<Candidate> {
   found
 }
 
-// The shortest candidate that fits and has few enough changes.
+// Keeps a candidate that has fewer changes than all the shorter ones, and one that fits with fewer
+// changes than all the shorter ones that fit.
+fn worth_listing(candidates: [Candidate]) -> List<Candidate> {
+  var listed = List<Candidate>()
+  for candidate in candidates {
+    is_beaten = listed.any(shorter => {
+      shorter.changes <= candidate.changes
+        and (shorter.closure is not none or candidate.closure is none)
+    })
+
+    if not is_beaten { listed.push(candidate) }
+  }
+
+  listed
+}
+
+// Of the candidates that fit and have few enough changes, the shortest that loses no color, or else
+// the shortest.
 fn choose_length(demands: [Demand], candidates: [Candidate], max_changes: Size?) -> Length {
   claim every size: Fit {
     if succeeds and is_complete(candidates, size, demands) {
@@ -290,8 +303,11 @@ fn choose_length(demands: [Demand], candidates: [Candidate], max_changes: Size?)
   fitting = candidates.filter(candidate => candidate.closure is not none)
   fewest = fitting.map(candidate => candidate.changes).min() else fail Refusal.pins_always_clash
   limit = max_changes else (fewest + usual_allowance(demands))
-  chosen = fitting.first_where(candidate => candidate.changes <= limit)
+  shortest = fitting.first_where(candidate => candidate.changes <= limit)
     else fail Refusal.too_many_changes(fewest)
+  chosen = fitting.first_where(
+    candidate => candidate.changes <= limit and not candidate.loses_color
+  ) else shortest
   prove every size: Fit {
     if is_complete(candidates, size, demands) {
       is_right_length(chosen.length, max_changes, size, demands)

@@ -31,15 +31,19 @@ test "finds the short sequence behind a spiral stripe" {
   expect design.conflicts.is_empty()
 }
 
-test "trades a change for a shorter sequence, unless that bead is pinned" {
+test "trades a change for a shorter sequence, unless that bead is pinned or its color's last" {
   wishes = Wishes { max_changes: 1 }
-  design = plan(painted(" b a a b a c\na b a a b a a"), usual, wishes)
+  design = plan(painted(" b a a b a b\na b a a b a a"), usual, wishes)
   expect design.bracelet.sequence == [0, 1, 0]
   expect design.conflicts.flat_map(conflict => conflict.changed).map(it => it.bead.address())
     == ["row 1 bead 6"]
 
   pinned = plan(painted(" b a a b a C\na b a a b a a"), usual, wishes)
   expect pinned.bracelet.sequence.size > 3 and pinned.bracelet.sequence.has(2)
+  expect plan(painted(" b a a b a B\na b a a b a a"), usual, wishes).bracelet.sequence.size > 3
+
+  last_blue = plan(painted(" b a a b a c\na b a a b a a"), usual, wishes)
+  expect last_blue.bracelet.sequence == [0, 1, 0, 2, 1, 0, 0, 1, 0]
 }
 
 test "a lone dot on a wide ground isn't changed away" {
@@ -88,6 +92,22 @@ test "a motif that's longer than the bracelet may have no way to keep its pins" 
   expect refusal(rows, tiny).starts_with("the motif is longer than the bracelet")
 }
 
+test "takes a longer sequence that keeps every color, though it changes no fewer beads" {
+  // Sequences of one and two both change one bead, so the second isn't among those that are listed.
+  tied = plan(painted("b b c"), usual, Wishes { max_changes: 1 })
+  expect tied.bracelet.sequence == [2, 1] and tied.changes() == 1
+  expect tied.candidates.map(it => (it.length, it.changes)) == [(1, 1), (3, 0)]
+  expect tied == plan(painted("b b c"), usual, Wishes { length: 2 })
+}
+
+test "takes the shortest sequence if they all lose a color, though a longer one loses fewer" {
+  // The red bead lands on the pin. The blue one would survive in a sequence of two.
+  painting = painted(" b c\n. . . . . . . A")
+  design = plan(painting, usual, Wishes { max_changes: 2 })
+  expect design.bracelet.sequence == [0] and design.lost_colors == [1, 2]
+  expect plan(painting, usual, Wishes { length: 2 }).lost_colors == [1]
+}
+
 fn needs(twist: Int) -> Text {
   "would need a twist of at least {twist}°, which is more than --twist allows"
 }
@@ -134,14 +154,16 @@ fn model_counts(size: Fit) -> List<Int> {
   model_sizes(size).filter(count => model.twist(count, size.rope.around) <= size.max_twist)
 }
 
-// The shortest length that fits, within the changes that are allowed or else the usual ones.
+// Of the lengths that fit, within the changes that are allowed or else the usual ones, the shortest
+// that loses no color, or else the shortest.
 fn model_length(painting: Painting, counts: [Int], max_changes: Int?) -> Int? {
   fitting = up_to_150
     .filter(length => counts.any(count => count % length == 0))
     .filter_map(length => painting.fewest_changes(length).map(changes => (length, changes)))
   fewest = try fitting.map(((_, changes)) => changes).min()
   limit = max_changes else (fewest + painting.beads.count(bead => bead.color != 0) / 10)
-  fitting.first_where(((_, changes)) => changes <= limit)?.0
+  allowed = fitting.filter(((_, changes)) => changes <= limit).map(((length, _)) => length)
+  allowed.min_by(length => (not painting.lost_colors(painting.settle(length)).is_empty(), length))
 }
 
 // Of the counts that hold whole repeats, the one with the least twist, and then the nearest.
@@ -174,6 +196,9 @@ fn expect_as_modeled(marks: [Mark], size: Fit, wishes: Wishes) {
 
   expect (design.bracelet.sequence.size, design.bracelet.repeats) == expected
   expect design.changes() == painting.fewest_changes(design.bracelet.sequence.size)
+  settled = painting.settle(design.bracelet.sequence.size)
+  expect design.bracelet.sequence.map(color => Int(color)) == settled
+  expect design.lost_colors.map(color => Int(color)) == painting.lost_colors(settled)
 
   // The other sequences that she's offered are as they're described.
   for other in design.candidates {

@@ -63,7 +63,7 @@ const stripe_report = """
 
 test "prints the choices and the checklist" with scenarios {
   with_motif(stripe, () => {
-    expect run_command("motif.txt -a 6 -w 16cm --changes 1")
+    expect run_command("motif.txt -a 6 -w 16cm --changes 1 --sequence 3")
       == CommandResult { stdout: "{stripe_report}\n" }
   })
 }
@@ -171,7 +171,7 @@ test "saves the sheet, but never over the motif, nor when it refuses" with scena
     expect run_command("motif.txt -a 6 -w 16cm --tolerance 0mm -o out.svg").exit_code == 1
     expect read_file("out.svg") is none
 
-    expect run_command("motif.txt -a 6 -w 16cm --changes 1 -o out.svg")
+    expect run_command("motif.txt -a 6 -w 16cm --changes 1 --sequence 3 -o out.svg")
       == CommandResult { stdout: "{stripe_report}\n" }
     expect read_file("out.svg") is some(saved) and saved.contains("String this 234 times")
   })
@@ -472,5 +472,40 @@ test "a color that every sequence loses gets a warning, and no refusal" with sce
   with_motif(wide, () => {
     expect run_command("motif.txt --around 3 --wrist 16cm --twist 0")
       == CommandResult { stdout: "{wide_report}\n" }
+  })
+}
+
+const gold_report = """
+  Bead rope
+    72 repeats of 10 beads, 720 in all, 6 around, worked counterclockwise
+    181.2 mm (7.14 in) inside, for a wrist of 160.0 mm with 20.0 mm of ease
+    The rope is 201.5 mm long, and closes with a twist of about 83°
+    0 of 18 painted beads changed
+
+  Sequences
+       beads  changes    inside
+           1        1  179.8 mm
+    >     10        0  181.2 mm
+
+  Lengths that close
+       repeats  beads    inside  twist    fit
+            70    700  175.6 mm   110°  tight
+            71    710  178.4 mm    83°   fits
+    >       72    720  181.2 mm    83°   fits
+            73    730  184.0 mm   110°  loose
+
+  String this 72 times
+    [ ] 9 red
+    [ ] 1 gold
+
+  Beads needed
+    648 red
+    72 gold
+  """
+
+test "one gold bead among 17 red ones is kept" with scenarios {
+  with_motif(gold, () => {
+    expect run_command("motif.txt --around 6 --wrist 16cm")
+      == CommandResult { stdout: "{gold_report}\n" }
   })
 }

@@ -55,6 +55,19 @@ pub fn Painting.fewest_changes(self, length: Int) -> Int? {
   total
 }
 
+// The sequence of this length. At each position a pin wins, then the color that most beads want,
+// and then the one that's listed later. A position that no bead lands on is the background.
+pub fn Painting.settle(self, length: Int) -> List<Int> {
+  List.filled_by(length, position => {
+    here = @beads.filter(bead => bead.at % length == position)
+    winner = here.max_by(bead => {
+      (bead.is_pinned, here.count(other => other.color == bead.color), bead.color)
+    })
+
+    winner?.color else 0
+  })
+}
+
 // The colors that are painted, but of which no bead is kept if she strings this for one repeat.
 pub fn Painting.lost_colors(self, repeat: [Int]) -> List<Int> {
   [0, 1, 2].filter(color => {

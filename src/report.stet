@@ -59,7 +59,13 @@ pub fn sequences(design: Design) -> Comparison {
   length = design.bracelet.sequence.size
   shorter = design.candidates.filter(candidate => candidate.length < length).last_items(neighbors)
   longer = design.candidates.filter(candidate => candidate.length > length).first_items(neighbors)
-  chosen = Candidate { length, changes: design.changes(), closure: design.closure() }
+  chosen = Candidate {
+    length,
+    changes: design.changes(),
+    loses_color: not design.lost_colors.is_empty(),
+    closure: design.closure(),
+  }
+
   rows = (shorter + [chosen] + longer).map(candidate => {
     inside = inside_cell(design, candidate)
     cells: List<Text> = ["{candidate.length}", "{candidate.changes}", inside]
