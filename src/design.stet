@@ -201,7 +201,7 @@ pub fn plan(painting: Motif, size: Fit, wishes: Wishes) -> Design {
     candidates: worth_listing(candidates),
     bracelet: Bracelet { sequence: colors, repeats },
     conflicts: sequence.conflicts(demands, colors),
-    lost_colors: sequence.lost_colors(demands, colors),
+    lost_colors: sequence.lost_colors(sequence.by_color(demands), colors),
   }
 }
 
@@ -218,6 +218,7 @@ fn search(demands: [Demand], size: Fit) -> List<Candidate> {
   claim is_complete(result, size, demands)
 
   unfolded = span(demands)
+  groups = sequence.by_color(demands)
   var found = List<Candidate>()
   for length in 1..=size.max_beads() {
     invariant is_shortest_first(found)
@@ -242,7 +243,7 @@ fn search(demands: [Demand], size: Fit) -> List<Candidate> {
       is_possible(size, demands, Bracelet { sequence: colors, repeats: best.repeats })
     }
 
-    loses_color = not sequence.lost_colors(demands, colors).is_empty()
+    loses_color = not sequence.lost_colors(groups, colors).is_empty()
     found.push(Candidate { length, changes, loses_color, closure })
     if closure is not none and (changes == 0 or length >= unfolded) {
       // No longer sequence can do better.

@@ -38,24 +38,44 @@ pub spec fn is_lost(color: ColorId, demands: [Demand], sequence: [ColorId]) -> B
     and not any demand in demands { demand.bead.color == color and keeps(demand, sequence) }
 }
 
-type Fate = unpainted | lost | kept
+// Whether each color's group has just the beads that are painted in it.
+pub spec fn is_by_color(groups: [List<Demand>], demands: [Demand]) -> Bool {
+  (every demand in demands {
+    demand.bead.color < groups.size and groups[demand.bead.color].has(demand)
+  })
+    and every color, group in groups {
+      every demand in group { demand.bead.color == color and demands.has(demand) }
+    }
+}
 
-// Returns the lost colors in the order that they're listed.
-pub fn lost_colors(demands: [Demand], sequence: Sequence) -> List<ColorId> {
-  claim every color: ColorId { result.has(color) == is_lost(color, demands, sequence) }
+pub fn by_color(demands: [Demand]) -> List<List<Demand>> {
+  claim is_by_color(result, demands)
 
-  var fates = List<Fate>()
-  for demand in demands {
-    color = demand.bead.color
-    fates.grow_to(color + 1, :unpainted)
-    if fates[color] is not :kept {
-      fates[color] = if is_changed(demand, sequence) { :lost } else { :kept }
+  List.filled_by(
+    count_colors(demands),
+    color => demands.filter(demand => demand.bead.color == color),
+  )
+}
+
+// The size of the palette, as far as the last color that's painted.
+fn count_colors(demands: [Demand]) -> Int {
+  1 + (demands.map(demand => demand.bead.color).max() else motif.background)
+}
+
+// Returns the lost colors in the order that they're listed. The search asks this of every length,
+// so it takes the beads by color, and stops at the first of each that's kept.
+pub fn lost_colors(groups: [List<Demand>], sequence: Sequence) -> List<ColorId> {
+  claim every demands: List<Demand> {
+    if is_by_color(groups, demands) {
+      every color: ColorId { result.has(color) == is_lost(color, demands, sequence) }
     }
   }
 
   var lost = List<ColorId>()
-  for color, fate in fates {
-    if fate is :lost { lost.push(color) }
+  for color, group in groups {
+    if not group.is_empty() and group.all(demand => is_changed(demand, sequence)) {
+      lost.push(color)
+    }
   }
 
   lost
@@ -141,7 +161,7 @@ fn most_wanted(demands: [Demand], length: Length) -> List<ColorId> {
     }
   }
 
-  color_count = 1 + (demands.map(demand => demand.bead.color).max() else motif.background)
+  color_count = count_colors(demands)
   var votes = List.filled(length * color_count, 0)
   var winners = List.filled(length, motif.background)
   for index, demand in demands {
