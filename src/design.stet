@@ -100,11 +100,27 @@ pub spec fn is_allowed(changes: Int, max_changes: Size?, size: Fit, demands: [De
   }
 }
 
-// Whether every bracelet with a shorter sequence would change more beads than are allowed.
-pub spec fn is_shortest(length: Int, max_changes: Size?, size: Fit, demands: [Demand]) -> Bool {
+// Whether the bracelet fits, keeps the pins and has few enough changes.
+pub spec fn is_eligible(made: Bracelet, max_changes: Size?, size: Fit, demands: [Demand]) -> Bool {
+  is_possible(size, demands, made)
+    and is_allowed(sequence.changes(demands, made.sequence), max_changes, size, demands)
+}
+
+// Whether a shorter sequence was only passed over if it loses a color, and this one loses none.
+pub spec fn is_shortest(length: Length, max_changes: Size?, size: Fit, demands: [Demand]) -> Bool {
   every other: Bracelet {
-    if is_possible(size, demands, other) and other.sequence.size < length {
-      not is_allowed(sequence.changes(demands, other.sequence), max_changes, size, demands)
+    if is_eligible(other, max_changes, size, demands) and other.sequence.size < length {
+      sequence.loses_color(demands, other.sequence.size)
+        and not sequence.loses_color(demands, length)
+    }
+  }
+}
+
+// Whether every length that's allowed loses a color.
+pub spec fn must_lose_color(max_changes: Size?, size: Fit, demands: [Demand]) -> Bool {
+  every other: Bracelet {
+    if is_eligible(other, max_changes, size, demands) {
+      sequence.loses_color(demands, other.sequence.size)
     }
   }
 }
@@ -130,6 +146,9 @@ pub fn plan(painting: Motif, size: Fit, wishes: Wishes) -> Design {
     fit.fits(size, result.bracelet.sequence.size, result.bracelet.repeats)
   }
 
+  // The twist that the maker is told is one that she allows.
+  claim if succeeds { result.closure().twist <= size.max_twist }
+
   claim if succeeds {
     every demand in result.demands {
       if not sequence.keeps(demand, result.bracelet.sequence) {
@@ -151,7 +170,7 @@ pub fn plan(painting: Motif, size: Fit, wishes: Wishes) -> Design {
     sequence.is_best_of_its_length(result.demands, result.bracelet.sequence)
   }
 
-  // The sequence has few enough changes, and no shorter one would have.
+  // The sequence has few enough changes, and no shorter one would have, unless it loses a color.
   claim if succeeds and wishes.length is none {
     is_allowed(
       sequence.changes(result.demands, result.bracelet.sequence),
@@ -159,6 +178,16 @@ pub fn plan(painting: Motif, size: Fit, wishes: Wishes) -> Design {
       size,
       result.demands,
     ) and is_shortest(result.bracelet.sequence.size, wishes.max_changes, size, result.demands)
+  }
+
+  // No color is lost while an allowed length keeps them all.
+  claim if succeeds {
+    result.lost_colors.is_empty()
+      != sequence.loses_color(result.demands, result.bracelet.sequence.size)
+  }
+
+  claim if succeeds and wishes.length is none and not result.lost_colors.is_empty() {
+    must_lose_color(wishes.max_changes, size, result.demands)
   }
 
   claim if succeeds and wishes.repeats is none {
@@ -194,6 +223,8 @@ pub fn plan(painting: Motif, size: Fit, wishes: Wishes) -> Design {
     fail Refusal.too_many_changes(changes)
   }
 
+  lost_colors = sequence.lost_colors(sequence.by_color(demands), colors)
+  proof sequence.lost_at_its_length(lost_colors, demands, colors)
   Design {
     motif: painting,
     fit: size,
@@ -201,7 +232,7 @@ pub fn plan(painting: Motif, size: Fit, wishes: Wishes) -> Design {
     candidates: worth_listing(candidates),
     bracelet: Bracelet { sequence: colors, repeats },
     conflicts: sequence.conflicts(demands, colors),
-    lost_colors: sequence.lost_colors(sequence.by_color(demands), colors),
+    lost_colors,
   }
 }
 
@@ -221,10 +252,7 @@ fn search(demands: [Demand], size: Fit) -> List<Candidate> {
   groups = sequence.by_color(demands)
   var found = List<Candidate>()
   for length in 1..=size.max_beads() {
-    invariant is_shortest_first(found)
-    invariant every candidate in found {
-      candidate.length < length and is_real(candidate, size, demands)
-    }
+    invariant every candidate in found { is_real(candidate, size, demands) }
 
     invariant every made: Bracelet {
       if is_possible(size, demands, made) and made.sequence.size < length {
@@ -241,9 +269,13 @@ fn search(demands: [Demand], size: Fit) -> List<Candidate> {
     changes = sequence.count_changes(demands, colors)
     prove if closure is some(best) {
       is_possible(size, demands, Bracelet { sequence: colors, repeats: best.repeats })
+    } by {
+      if closure is some(best) { fit.fits_within_max_beads(size, length, best.repeats) }
     }
 
-    loses_color = not sequence.lost_colors(groups, colors).is_empty()
+    lost = sequence.lost_colors(groups, colors)
+    proof sequence.lost_at_its_length(lost, demands, colors)
+    loses_color = not lost.is_empty()
     found.push(Candidate { length, changes, loses_color, closure })
     if closure is not none and (changes == 0 or length >= unfolded) {
       // No longer sequence can do better.
@@ -253,6 +285,12 @@ fn search(demands: [Demand], size: Fit) -> List<Candidate> {
         if changes > 0 {
           sequence.unfolded_is_best(demands, first_landing(demands), colors, made.sequence)
         }
+      }
+
+      prove every longer: Length {
+        if loses_color and longer >= length { sequence.loses_color(demands, longer) }
+      } by {
+        sequence.unfolded_loses_alike(demands, first_landing(demands), length, longer)
       }
 
       break
@@ -304,11 +342,9 @@ fn choose_length(demands: [Demand], candidates: [Candidate], max_changes: Size?)
   fitting = candidates.filter(candidate => candidate.closure is not none)
   fewest = fitting.map(candidate => candidate.changes).min() else fail Refusal.pins_always_clash
   limit = max_changes else (fewest + usual_allowance(demands))
-  shortest = fitting.first_where(candidate => candidate.changes <= limit)
+  allowed = fitting.filter(candidate => candidate.changes <= limit)
+  chosen = allowed.min_by(candidate => (candidate.loses_color, candidate.length))
     else fail Refusal.too_many_changes(fewest)
-  chosen = fitting.first_where(
-    candidate => candidate.changes <= limit and not candidate.loses_color
-  ) else shortest
   prove every size: Fit {
     if is_complete(candidates, size, demands) {
       is_right_length(chosen.length, max_changes, size, demands)
@@ -329,6 +365,8 @@ fn choose_repeats(size: Fit, length: Length, wished: Int?) -> Int {
   claim if succeeds {
     fit.fits(size, length, result) and (wished is none or wished == result)
   }
+
+  claim if succeeds and wished is none { fit.closes_best(size, length, result) }
 
   claim if fails {
     every repeats: Int {

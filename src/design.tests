@@ -163,7 +163,8 @@ fn model_length(painting: Painting, counts: [Int], max_changes: Int?) -> Int? {
   fewest = try fitting.map(((_, changes)) => changes).min()
   limit = max_changes else (fewest + painting.beads.count(bead => bead.color != 0) / 10)
   allowed = fitting.filter(((_, changes)) => changes <= limit).map(((length, _)) => length)
-  allowed.min_by(length => (not painting.lost_colors(painting.settle(length)).is_empty(), length))
+  allowed.first_where(length => painting.lost_colors(painting.settle(length)).is_empty())
+    else allowed.first()
 }
 
 // Of the counts that hold whole repeats, the one with the least twist, and then the nearest.

@@ -124,7 +124,11 @@ pub proof fn fits_within_max_beads(fit: Fit, length: Length, repeats: Int) {
 // Returns the closures that are the right size, however twisted. The least twist comes first, and
 // then the nearest to the target.
 pub fn Fit.right_sized(self, length: Length) -> List<Closure> {
-  claim every closure in result { is_right_size(self, length, closure.repeats) }
+  claim every closure in result {
+    is_right_size(self, length, closure.repeats)
+      and closure.twist == estimated_twist(self, length * closure.repeats)
+  }
+
   claim every repeats: Int {
     if is_right_size(self, length, repeats) { result.any(closure => closure.repeats == repeats) }
   }

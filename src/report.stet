@@ -173,6 +173,8 @@ fn printed_lines(design: Design) -> List<Text> {
 }
 
 fn overview_lines(design: Design) -> List<Text> {
+  claim every color in design.lost_colors { result.has("  {loss(design, color)}") }
+
   var lines: List<Text> = [design.motif.title]
   lines.extend(indented(summary(design)))
   lines.extend(["", "Sequences"] + indented(comparison_lines(sequences(design))))

@@ -73,6 +73,13 @@ pub fn lost_colors(groups: [List<Demand>], sequence: Sequence) -> List<ColorId> 
 
   var lost = List<ColorId>()
   for color, group in groups {
+    invariant every done: ColorId {
+      lost.has(done)
+        == (done < color
+          and groups[done].size > 0
+          and every demand in groups[done] { not keeps(demand, sequence) })
+    }
+
     if not group.is_empty() and group.all(demand => is_changed(demand, sequence)) {
       lost.push(color)
     }
@@ -103,12 +110,41 @@ pub spec fn is_best_of_its_length(demands: [Demand], sequence: Sequence) -> Bool
   }
 }
 
+// Whether this bead gets its color in a sequence of this length. A pin wins, then the color that
+// most beads want, and then the one that's listed later.
+pub spec fn wins(demand: Demand, demands: [Demand], length: Length) -> Bool {
+  position = demand.at % length
+  if any pin in demands { pin.bead.is_pinned and pin.at % length == position } {
+    return any pin in demands {
+      pin.bead.is_pinned and pin.at % length == position and pin.bead.color == demand.bead.color
+    }
+  }
+
+  leads_vote(demand.bead.color, demands, length, position)
+}
+
+pub spec fn keeps_just_winners(demands: [Demand], sequence: Sequence) -> Bool {
+  every demand in demands {
+    keeps(demand, sequence) == wins(demand, demands, sequence.size)
+  }
+}
+
+// Whether a sequence of this length has a painted color of which no bead wins.
+pub spec fn loses_color(demands: [Demand], length: Length) -> Bool {
+  any painted in demands {
+    not any demand in demands {
+      demand.bead.color == painted.bead.color and wins(demand, demands, length)
+    }
+  }
+}
+
 pub data PinClash { first: Demand, second: Demand }
 
 // Returns the sequence of this length that changes the fewest painted beads and no pinned one.
 pub fn fold(demands: [Demand], length: Length) -> Sequence {
   claim if succeeds { result.size == length and keeps_pins(demands, result) }
   claim if succeeds { is_best_of_its_length(demands, result) }
+  claim if succeeds { keeps_just_winners(demands, result) }
 
   // A length is only refused if two pins really can't both be kept.
   claim if fails {
@@ -125,6 +161,14 @@ pub fn fold(demands: [Demand], length: Length) -> Sequence {
         sequence[done.at % length] == done.bead.color
           and pinned_by[done.at % length] is some(pin)
           and pin.bead.color == done.bead.color
+      }
+    }
+
+    invariant every place in 0..length {
+      if pinned_by[place] is some(pin) {
+        demands.has(pin) and pin.bead.is_pinned and pin.at % length == place
+      } else {
+        is_voted_in(sequence[place], demands, length, place)
       }
     }
 
@@ -147,6 +191,10 @@ pub fn fold(demands: [Demand], length: Length) -> Sequence {
     winner_changes_fewer(demands, sequence, other)
   }
 
+  prove every demand in demands { keeps(demand, sequence) == wins(demand, demands, length) } by {
+    kept_if_it_wins(demand, demands, sequence)
+  }
+
   sequence
 }
 
@@ -161,6 +209,8 @@ fn most_wanted(demands: [Demand], length: Length) -> List<ColorId> {
     }
   }
 
+  claim every position in 0..length { is_voted_in(result[position], demands, length, position) }
+
   color_count = count_colors(demands)
   var votes = List.filled(length * color_count, 0)
   var winners = List.filled(length, motif.background)
@@ -169,6 +219,9 @@ fn most_wanted(demands: [Demand], length: Length) -> List<ColorId> {
       winners[place] < color_count and every rival in 0..color_count {
         votes[place * color_count + rival] == votes_for(demands[..index], length, place, rival)
           and votes[place * color_count + rival] <= votes[place * color_count + winners[place]]
+          and (rival <= winners[place]
+            or votes[place * color_count + rival] == 0
+            or votes[place * color_count + rival] < votes[place * color_count + winners[place]])
       }
     }
 

@@ -1,49 +1,45 @@
-// What the search knows about its candidates, from which it follows that the chosen one is
-// shortest.
+// What the search knows about its candidates, from which it follows that the chosen one is right.
 part of design
 
 spec fn first_landing(demands: [Demand]) -> Int { demands.map(demand => demand.at).min() else 0 }
 
-// Whether some bracelet has this candidate's length and changes, if it's said to fit.
+// Whether some bracelet has this candidate's length, changes and loss, if it's said to fit.
 spec fn is_real(candidate: Candidate, size: Fit, demands: [Demand]) -> Bool {
   candidate.closure is none or any made: Bracelet {
     is_possible(size, demands, made)
       and made.sequence.size == candidate.length
       and sequence.changes(demands, made.sequence) == candidate.changes
+      and sequence.loses_color(demands, candidate.length) == candidate.loses_color
   }
 }
 
-// Whether a candidate that fits is as short as this bracelet's sequence, with as few changes.
+// Whether a candidate that fits is as short as this bracelet's sequence, with as few changes, and
+// only loses a color if that length does.
 spec fn is_matched(made: Bracelet, candidates: [Candidate], demands: [Demand]) -> Bool {
   any candidate in candidates {
     candidate.closure is not none
       and candidate.length <= made.sequence.size
       and candidate.changes <= sequence.changes(demands, made.sequence)
-  }
-}
-
-spec fn is_shortest_first(candidates: [Candidate]) -> Bool {
-  every i in 0..candidates.size {
-    every j in 0..i { candidates[j].length < candidates[i].length }
+      and (not candidate.loses_color or sequence.loses_color(demands, made.sequence.size))
   }
 }
 
 // Whether choosing among these candidates is as good as choosing among all bracelets.
 spec fn is_complete(candidates: [Candidate], size: Fit, demands: [Demand]) -> Bool {
-  is_shortest_first(candidates)
-    and (every candidate in candidates { is_real(candidate, size, demands) })
-    and every made: Bracelet {
-      if is_possible(size, demands, made) { is_matched(made, candidates, demands) }
-    }
+  (every candidate in candidates { is_real(candidate, size, demands) }) and every made: Bracelet {
+    if is_possible(size, demands, made) { is_matched(made, candidates, demands) }
+  }
 }
 
-// Whether some bracelet of this length has few enough changes, and no shorter one has.
-spec fn is_right_length(length: Int, max_changes: Size?, size: Fit, demands: [Demand]) -> Bool {
-  is_shortest(length, max_changes, size, demands) and any made: Bracelet {
-    is_possible(size, demands, made)
-      and made.sequence.size == length
-      and is_allowed(sequence.changes(demands, made.sequence), max_changes, size, demands)
-  }
+// Whether some bracelet of this length has few enough changes, and no other length comes before it.
+spec fn is_right_length(length: Length, max_changes: Size?, size: Fit, demands: [Demand]) -> Bool {
+  is_shortest(length, max_changes, size, demands)
+    and (not sequence.loses_color(demands, length) or must_lose_color(max_changes, size, demands))
+    and any made: Bracelet {
+      is_possible(size, demands, made)
+        and made.sequence.size == length
+        and is_allowed(sequence.changes(demands, made.sequence), max_changes, size, demands)
+    }
 }
 
 proof fn first_allowed_is_right(
@@ -64,7 +60,8 @@ proof fn first_allowed_is_right(
   require every candidate in candidates {
     if candidate.closure is not none {
       candidate.changes >= fewest
-        and (candidate.length >= chosen.length or candidate.changes > limit)
+        and (candidate.changes > limit
+          or (chosen.loses_color, chosen.length) <= (candidate.loses_color, candidate.length))
     }
   }
 

@@ -6,6 +6,21 @@ spec fn votes_for(demands: [Demand], length: Length, position: Int, color: Int) 
   demands.count(demand => demand.at % length == position and demand.bead.color == color)
 }
 
+// Whether each other color has fewer votes at this position, or as many and is listed earlier.
+spec fn leads_vote(color: Int, demands: [Demand], length: Length, position: Int) -> Bool {
+  votes = votes_for(demands, length, position, color)
+  every rival: ColorId {
+    votes_for(demands, length, position, rival) < votes
+      or (votes_for(demands, length, position, rival) == votes and rival <= color)
+  }
+}
+
+// Whether the color leads at this position, unless no bead lands there.
+spec fn is_voted_in(color: Int, demands: [Demand], length: Length, position: Int) -> Bool {
+  leads_vote(color, demands, length, position)
+    or every rival: ColorId { votes_for(demands, length, position, rival) == 0 }
+}
+
 spec fn kept_before(demands: [Demand], sequence: Sequence, position: Int) -> Int {
   demands.count(demand => demand.at % sequence.size < position and keeps(demand, sequence))
 }
@@ -50,6 +65,31 @@ proof fn winner_changes_fewer(demands: [Demand], sequence: Sequence, other: Sequ
   kept_or_changed(demands, sequence)
 }
 
+proof fn kept_if_it_wins(demand: Demand, demands: [Demand], sequence: Sequence) {
+  spec length = sequence.size
+  spec position = demand.at % length
+
+  require demands.has(demand), keeps_pins(demands, sequence)
+  require (any pin in demands { pin.bead.is_pinned and pin.at % length == position })
+    or is_voted_in(sequence[position], demands, length, position)
+
+  claim keeps(demand, sequence) == wins(demand, demands, length)
+
+  prove votes_for(demands, length, position, demand.bead.color) > 0
+}
+
+// A list of the lost colors is empty just if that length loses none.
+pub proof fn lost_at_its_length(lost: [ColorId], demands: [Demand], sequence: Sequence) {
+  require keeps_just_winners(demands, sequence)
+  require every color: ColorId { lost.has(color) == is_lost(color, demands, sequence) }
+  claim lost.is_empty() != loses_color(demands, sequence.size)
+
+  prove if lost.size > 0 { is_lost(lost[0], demands, sequence) }
+  prove if lost.is_empty() {
+    every painted in demands { not is_lost(painted.bead.color, demands, sequence) }
+  }
+}
+
 // Whether every painted bead is within `length` beads from `low`, so that none is folded.
 pub spec fn all_within(demands: [Demand], low: Int, length: Int) -> Bool {
   low >= 0 and every demand in demands { low <= demand.at < low + length }
@@ -68,6 +108,42 @@ pub proof fn unfolded_is_best(demands: [Demand], low: Int, sequence: Sequence, o
   prove every demand in demands { copied[demand.at % length] == other[demand.at % other.size] }
 
   prove changes(demands, copied) == changes(demands, other)
+}
+
+// Once a sequence holds the whole motif, a longer one has the same contests, with the same winners.
+pub proof fn unfolded_loses_alike(demands: [Demand], low: Int, length: Length, longer: Length) {
+  require all_within(demands, low, length), length <= longer
+  claim loses_color(demands, length) == loses_color(demands, longer)
+
+  prove every demand in demands {
+    wins(demand, demands, length) == wins(demand, demands, longer)
+  } by {
+    unfolded_wins_alike(demand, demands, low, length, longer)
+  }
+}
+
+proof fn unfolded_wins_alike(
+  demand: Demand,
+  demands: [Demand],
+  low: Int,
+  length: Length,
+  longer: Length,
+) {
+  require all_within(demands, low, length), length <= longer, demands.has(demand)
+  claim wins(demand, demands, length) == wins(demand, demands, longer)
+
+  prove every other in demands {
+    (other.at % length == demand.at % length) == (other.at == demand.at)
+  }
+
+  prove every other in demands {
+    (other.at % longer == demand.at % longer) == (other.at == demand.at)
+  }
+
+  prove every color: ColorId {
+    votes_for(demands, length, demand.at % length, color)
+      == votes_for(demands, longer, demand.at % longer, color)
+  }
 }
 
 // Pins that clash with nothing folded are on the same bead, so they clash at every length.
