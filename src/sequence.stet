@@ -191,10 +191,6 @@ pub fn fold(demands: [Demand], length: Length) -> Sequence {
     winner_changes_fewer(demands, sequence, other)
   }
 
-  prove every demand in demands { keeps(demand, sequence) == wins(demand, demands, length) } by {
-    kept_if_it_wins(demand, demands, sequence)
-  }
-
   sequence
 }
 

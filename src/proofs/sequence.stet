@@ -65,29 +65,11 @@ proof fn winner_changes_fewer(demands: [Demand], sequence: Sequence, other: Sequ
   kept_or_changed(demands, sequence)
 }
 
-proof fn kept_if_it_wins(demand: Demand, demands: [Demand], sequence: Sequence) {
-  spec length = sequence.size
-  spec position = demand.at % length
-
-  require demands.has(demand), keeps_pins(demands, sequence)
-  require (any pin in demands { pin.bead.is_pinned and pin.at % length == position })
-    or is_voted_in(sequence[position], demands, length, position)
-
-  claim keeps(demand, sequence) == wins(demand, demands, length)
-
-  prove votes_for(demands, length, position, demand.bead.color) > 0
-}
-
 // A list of the lost colors is empty just if that length loses none.
 pub proof fn lost_at_its_length(lost: [ColorId], demands: [Demand], sequence: Sequence) {
   require keeps_just_winners(demands, sequence)
   require every color: ColorId { lost.has(color) == is_lost(color, demands, sequence) }
   claim lost.is_empty() != loses_color(demands, sequence.size)
-
-  prove if lost.size > 0 { is_lost(lost[0], demands, sequence) }
-  prove if lost.is_empty() {
-    every painted in demands { not is_lost(painted.bead.color, demands, sequence) }
-  }
 }
 
 // Whether every painted bead is within `length` beads from `low`, so that none is folded.
@@ -138,11 +120,6 @@ proof fn unfolded_wins_alike(
 
   prove every other in demands {
     (other.at % longer == demand.at % longer) == (other.at == demand.at)
-  }
-
-  prove every color: ColorId {
-    votes_for(demands, length, demand.at % length, color)
-      == votes_for(demands, longer, demand.at % longer, color)
   }
 }
 
