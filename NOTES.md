@@ -1,7 +1,9 @@
 # Notes
 
 ## Open questions about the spec
-None.
+- **Should a refusal for pins or changes say that more twist would help?** The limit can rule out
+  the only sequences that keep the pins or are within `--changes`, while others still fit. That
+  refusal speaks of the sequences that fit, and doesn't name `--twist`.
 
 ## Rules that must always hold
 1. My bracelet holds a whole number of repeats, so the pattern runs on across the join.
@@ -50,7 +52,8 @@ None.
   twist, it's the one nearer to wrist plus ease.
 - `--sequence` and `--repeats` are refused if they don't fit, or need more than `--changes` allows.
 - `--repeats` alone never chooses the sequence. It chooses among the lengths of the chosen sequence,
-  which its refusal names.
+  which its refusal names. Raising `--twist` as that refusal says may change which sequence is
+  chosen, unless `--sequence` is given too.
 - If twist alone rules out the given `--repeats`, the given `--sequence` or every number of beads,
   the refusal names `--twist` and gives the least twist that would make it fit. It doesn't blame the
   size. If twist rules out several of those, the refusal is about the first.

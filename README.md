@@ -30,6 +30,8 @@ beads, and shift each row by one space from the row above, as the rounds of a ro
   background around a figure that needs room.
 - Where painted beads want different colors at one position in the sequence, a pin wins, then the
   color that most of them want, and then the color that's listed later. Each such choice is shown.
+- A color is **lost** if every bead that you painted in it changes. You get a longer sequence if
+  that keeps every color within the changes allowed. The summary names any color that's lost.
 
 ## Choosing
 
@@ -40,32 +42,40 @@ Both outputs list other sequences and lengths beside the chosen ones. `--help` h
 | allow more changes for a shorter sequence, or none | `--changes 5`, `--changes 0` |
 | take another sequence or length from the lists | `--sequence 54`, `--repeats 14` |
 | set the room beyond your wrist, and how close it must be | `--ease 15mm`, `--tolerance 6mm` |
+| accept more or less twist at the join than 90° | `--twist 180`, `--twist 0` |
 | match your beads and your tension | `--bead 3mm`, `--round-height 2.7mm` |
 | work clockwise, as many left-handers do, without mirroring the motif | `--direction clockwise` |
 
+A row that says `twisted` is the right size, but needs more twist than you accept.
+
 Sizes are estimated from the width of a bead. Before you string a whole bracelet, crochet a sample,
 measure ten rounds, and give a tenth of that as `--round-height`.
+
+The hook reaches the last bead strung first, so as you crochet, follow the chart from "join".
 
 It exits with 1 if no bracelet meets your wishes, and with 2 for a bad option or file.
 
 ## What's proved, and what's tested
 
-A proof covers every motif and every option, in a run that finishes. "Fits" always means by the
-estimate of size that NOTES.md gives.
+A proof covers every motif and every option, in a run that finishes. "Fits" always means the
+right size and within `--twist`, by the estimates that NOTES.md gives.
 
 | Proved | Where the proof stops |
 |-|-|
-| The bracelet holds a whole number of repeats, and the sequence runs on unbroken across the join. | At the list of beads. The ends may need up to half a turn of twist to meet. That the pictures show no break is only tested. |
+| The bracelet holds a whole number of repeats, and the sequence runs on unbroken across the join. | At the list of beads. The ends may need a twist to meet. That the pictures show no break is only tested. |
 | The checklist expands to exactly the beads that the views are drawn from, and the totals to buy count those beads. | At the numbers. Printing and drawing them is only tested. |
 | A pinned bead has its painted color in every repeat. | It starts from the motif as it was read. Reading its colors and pins is only tested. |
 | The motif keeps its shape on the rope and on the flat view's grid. It isn't sheared, mirrored or upside down. | Where on the rope it starts, and turning that grid into pixels, are only tested. |
 | Every painted bead that changes is in the list of choices, with its position and its new color. The printed report has a line for each choice, and one for each bead that it changes. | The words in those lines, that no other bead is listed as changed, and the choices on the sheet are only tested. |
 | The inside is within the tolerance, and is never smaller than the wrist. Without `--round-height`, a round is taken to be 0.866 of your bead's width. | The estimate is only tested against a formula, and never against a real rope. |
+| The bracelet never needs more twist than `--twist` allows. | The twist is an estimate too, rounded down to a whole degree. Which rows say `twisted` is only tested. |
 | `--changes`, `--sequence` and `--repeats` are obeyed. | Reading the command line, with its units and defaults, is only tested. |
-| No other sequence of that length keeps the pins with fewer changes. | Which color wins a tie is only tested. |
-| Without `--sequence`, the changes are within `--changes` or else the usual allowance, and no shorter sequence that fits and keeps the pins would have been. | The other sequences that are listed beside it are only tested. |
-| Without `--repeats`, no other number of repeats of that sequence fits with less twist, or with as much and nearer to wrist plus ease. | The twist is an estimate too, and another sequence may need much less. |
-| A plan is only refused if no bracelet fits, keeps the pins and is as you asked. | This leaves out `--repeats` without `--sequence`, where another sequence might have done. The reason that's given is only tested. |
+| No other sequence of that length keeps the pins with fewer changes. At each position a pin wins, then the color that most beads want, and then the one that's listed later. | That a position with no painted bead takes the background is only tested. |
+| Without `--sequence`, the changes are within `--changes` or else the usual allowance, and no shorter sequence that fits and keeps the pins would have been, unless it loses a color and the chosen one loses none. | The other sequences that are listed beside it are only tested. |
+| Without `--sequence`, a color is only lost if every length that fits, keeps the pins and is within the allowed changes loses one. | A length is judged with its positions settled as above. Settling a tie another way might keep a color. |
+| The plan lists exactly the colors that are lost, and the printed report has a line for each. | The words and the order of those lines, that there are no others, and the lines on the sheet are only tested. |
+| Without `--repeats`, no other number of repeats of that sequence fits with less twist, or with as much and nearer to wrist plus ease. | Another sequence may need less. |
+| A plan is only refused if no bracelet fits, keeps the pins and is as you asked. | This leaves out `--repeats` without `--sequence`, where another sequence might have done. The reason that's given, and the least twist that it names, are only tested. |
 | The report and the sheet come from one plan, made with your options. A run that succeeds has saved the sheet, if you gave `--out`. Nothing is saved after a refusal, or without first checking that `--out` isn't the motif. | The exit codes, and that a crash leaves the old sheet or the new one, are only tested. |
 
 The tests plan generated paintings, and compare the results with slow models. They read the report
