@@ -1,9 +1,9 @@
 # Notes
 
 ## Open questions about the spec
-- **Should a refusal for pins or changes say that more twist would help?** The limit can rule out
-  the only sequences that keep the pins or are within `--changes`, while others still fit. That
-  refusal speaks of the sequences that fit, and doesn't name `--twist`.
+- **Should a refusal of `--changes` say that more twist would help?** The limit on twist can rule
+  out the only sequences with few enough changes, while others still fit. The refusal gives the
+  fewest changes among those that fit, and doesn't name `--twist`.
 
 ## Rules that must always hold
 1. My bracelet holds a whole number of repeats, so the pattern runs on across the join.
@@ -44,7 +44,7 @@
   warning if it's too long, or so wide that two painted beads land on one. The overlaps are settled
   like any other conflict.
 - Two pins that want different colors at one position rule that sequence out. If they rule out every
-  sequence, the program refuses.
+  sequence that fits, the program refuses, and gives the least `--twist` that would help, if any.
 - A round is 0.866 of a bead's width high, unless it's given. The inside of the bracelet is shorter
   than the rope by pi times the rope's thickness.
 - A length may have any number of decimal places, and is rounded to a thousandth of a millimeter.
@@ -56,7 +56,8 @@
   chosen, unless `--sequence` is given too.
 - If twist alone rules out the given `--repeats`, the given `--sequence` or every number of beads,
   the refusal names `--twist` and gives the least twist that would make it fit. It doesn't blame the
-  size. If twist rules out several of those, the refusal is about the first.
+  size. With `--sequence`, it's about that sequence, or about the given count of it. Without, if no
+  number of beads fits then no sequence is chosen, so `--repeats` isn't looked at.
 - A `--sequence` or `--repeats` that no twist would make fit is refused for its size. The counts
   that are offered in place of `--repeats` fit, or else come with the `--twist` that they need.
 - The checklist and the flat view's rounds start from the first bead that's strung, though the hook

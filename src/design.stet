@@ -28,7 +28,7 @@ pub type Refusal =
   | nothing_fits
   | pins_overlap(PinClash)
   | pins_clash(PinClash)
-  | pins_always_clash
+  | pins_always_clash(twist_needed: Int?)
   | too_many_changes(fewest: Int)
   | length_misses(near_misses: List<Closure>)
   | repeats_miss(length: Length, fitting: List<Closure>)
@@ -42,8 +42,9 @@ pub fn Refusal.message(self) -> Text {
     :nothing_fits => "no number of beads comes that close to the size, so allow more --tolerance"
     :pins_overlap(clash) => "the motif overlaps itself on a rope this narrow, where {both(clash)}"
     :pins_clash(clash) => "in a sequence of that length, {both(clash)}"
-    :pins_always_clash => "the motif is longer than the bracelet, and every sequence that fits "
-      + "would change a pinned bead"
+    :pins_always_clash(twist_needed) => "the motif is longer than the bracelet, and every sequence "
+      + "that fits would change a pinned bead"
+      + if twist_needed is some(least) { ", unless --twist is at least {least}" } else { "" }
     :too_many_changes(fewest) =>
       "that takes at least {fewest.with_noun("change")}, " + "which is more than --changes allows"
     :length_misses(near_misses) => "no whole number of that sequence fits: {sizes(near_misses)}"
@@ -215,7 +216,7 @@ pub fn plan(painting: Motif, size: Fit, wishes: Wishes) -> Design {
   }
 
   candidates = search(demands, size)
-  length = wishes.length else choose_length(demands, candidates, wishes.max_changes)
+  length = wishes.length else choose_length(demands, size, candidates, wishes.max_changes)
   repeats = choose_repeats(size, length, wishes.repeats)
   colors = sequence.fold(demands, length) catch clash { fail Refusal.pins_clash(clash) }
   changes = sequence.count_changes(demands, colors)
@@ -326,11 +327,14 @@ fn worth_listing(candidates: [Candidate]) -> List<Candidate> {
 
 // Of the candidates that fit and have few enough changes, the shortest that loses no color, or else
 // the shortest.
-fn choose_length(demands: [Demand], candidates: [Candidate], max_changes: Size?) -> Length {
-  claim every size: Fit {
-    if succeeds and is_complete(candidates, size, demands) {
-      is_right_length(result, max_changes, size, demands)
-    }
+fn choose_length(
+  demands: [Demand],
+  size: Fit,
+  candidates: [Candidate],
+  max_changes: Size?,
+) -> Length {
+  claim if succeeds and is_complete(candidates, size, demands) {
+    is_right_length(result, max_changes, size, demands)
   }
 
   claim if fails {
@@ -340,20 +344,31 @@ fn choose_length(demands: [Demand], candidates: [Candidate], max_changes: Size?)
   }
 
   fitting = candidates.filter(candidate => candidate.closure is not none)
-  fewest = fitting.map(candidate => candidate.changes).min() else fail Refusal.pins_always_clash
+  fewest = fitting.map(candidate => candidate.changes).min()
+    else fail Refusal.pins_always_clash(twist_to_keep_pins(demands, size))
   limit = max_changes else (fewest + usual_allowance(demands))
   allowed = fitting.filter(candidate => candidate.changes <= limit)
   chosen = allowed.min_by(candidate => (candidate.loses_color, candidate.length))
     else fail Refusal.too_many_changes(fewest)
-  prove every size: Fit {
-    if is_complete(candidates, size, demands) {
-      is_right_length(chosen.length, max_changes, size, demands)
-    }
+  prove if is_complete(candidates, size, demands) {
+    is_right_length(chosen.length, max_changes, size, demands)
   } by {
     first_allowed_is_right(chosen, fewest, limit, candidates, max_changes, size, demands)
   }
 
   chosen.length
+}
+
+// The least twist of any bracelet that's the right size and keeps the pins. It's enough to try
+// single repeats, since any bracelet can be strung as one.
+fn twist_to_keep_pins(demands: [Demand], size: Fit) -> Int? {
+  for closure in size.right_sized(1) {
+    if size.accepts_twist(closure.twist) { continue }  // The search has tried these.
+    _ = sequence.fold(demands, closure.repeats) catch _ { continue }
+    return closure.twist
+  }
+
+  none
 }
 
 // Background beads earn no changes, or a small figure on a wide ground would be changed away.

@@ -92,6 +92,16 @@ test "a motif that's longer than the bracelet may have no way to keep its pins" 
   expect refusal(rows, tiny).starts_with("the motif is longer than the bracelet")
 }
 
+test "says so if more twist would let the bracelet keep its pins" {
+  // The top bead is the 105th. From 104 to 106 beads are the right size, and only 104 needs no
+  // twist.
+  tiny = Fit { ..usual, wrist: 9000, ease: 800, tolerance: 400, max_twist: 54 }
+  rows = "B\n" + " A A A A A A\nA A A A A A A\n".repeat(8)
+  expect refusal(rows, tiny).ends_with("a pinned bead, unless --twist is at least 55")
+  expect refusal(rows, Fit { ..tiny, max_twist: 55 }) == "accepted"
+  expect refusal(rows + " A A A A A A\nA A A A A A A", tiny).ends_with("a pinned bead")
+}
+
 test "takes a longer sequence that keeps every color, though it changes no fewer beads" {
   // Sequences of one and two both change one bead, so the second isn't among those that are listed.
   tied = plan(painted("b b c"), usual, Wishes { max_changes: 1 })
