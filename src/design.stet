@@ -171,6 +171,10 @@ pub fn plan(painting: Motif, size: Fit, wishes: Wishes) -> Design {
     sequence.is_best_of_its_length(result.demands, result.bracelet.sequence)
   }
 
+  claim if succeeds {
+    sequence.keeps_just_winners(result.demands, result.bracelet.sequence)
+  }
+
   // The sequence has few enough changes, and no shorter one would have, unless it loses a color.
   claim if succeeds and wishes.length is none {
     is_allowed(
