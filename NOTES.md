@@ -1,9 +1,7 @@
 # Notes
 
 ## Open questions about the spec
-- **Should a refusal of `--changes` say that more twist would help?** The limit on twist can rule
-  out the only sequences with few enough changes, while others still fit. The refusal gives the
-  fewest changes among those that fit, and doesn't name `--twist`.
+None.
 
 ## Rules that must always hold
 1. My bracelet holds a whole number of repeats, so the pattern runs on across the join.
@@ -17,6 +15,11 @@
    keeps them all. I'm always told of one that's lost.
 8. Unless I chose its length, no shorter sequence would have fitted within the changes and twist
    that I allow, except at a length that loses a color.
+9. Every size in my set has the same sequence, and is exactly the bracelet that its wrist would get
+   alone with that `--sequence`.
+10. Unless I gave `--changes` or `--sequence`, a set never changes more beads than its most lenient
+    wrist would allow alone.
+11. Any remedy that I'm offered for a set gives me a plan.
 
 ## Other rules
 - A rope of N around turns once in N and a half beads, so that each round sits half a bead out of
@@ -51,6 +54,8 @@
 - Of the numbers of repeats that fit, the one with the least twist is chosen. Of two with the same
   twist, it's the one nearer to wrist plus ease.
 - `--sequence` and `--repeats` are refused if they don't fit, or need more than `--changes` allows.
+- A single wrist's refusal of `--changes` gives the fewest changes among the sequences that fit. It
+  needn't mention `--twist`, even if more twist would help.
 - `--repeats` alone never chooses the sequence. It chooses among the lengths of the chosen sequence,
   which its refusal names. Raising `--twist` as that refusal says may change which sequence is
   chosen, unless `--sequence` is given too.
@@ -71,3 +76,23 @@
 - In a name or the title, any run of spaces or tabs is one space. A name that can't be seen is no
   name, so that color goes by its CSS.
 - A refusal leaves the `--out` file as it was, and `--out` never replaces the motif.
+
+### Sets
+- `--wrist` takes up to eight lengths, separated by commas, and two or more are a set. A wrist that's
+  given twice counts twice. An empty or bad length, a ninth, or `--repeats` with a set is a bad option.
+- A length fits a set if it fits every wrist, each with its own number of repeats. The rules above
+  for choosing a length, and for the rows of "Sequences", then hold with that meaning of "fit". So no
+  row is longer than the smallest wrist's bracelet could be.
+- Without `--changes`, a set is allowed the most changes that any of its wrists would be alone.
+- The order of the wrists never affects the sequence, or any wrist's repeats.
+- If a wrist would be refused alone, the set gets the first such wrist's refusal, which names it.
+- Otherwise, if no length will do, the refusal offers the least `--tolerance` (in whole millimeters,
+  up to 20), the least `--twist` and the least `--changes` that would each give a plan, with nothing
+  else changed. It leaves out an option that can't help.
+- A remedy may be less than what was given. Less tolerance or twist can force one wrist to more
+  changes, and then the whole set is allowed them.
+- The report and the sheet describe the first wrist's bracelet. A row of "Sequences" gives that
+  wrist's inside, and says `twisted` only if every wrist has a count of it that's the right size. The
+  warning of a long motif appears if it's longer than any size.
+- A set's report ends with "Sizes", in the order given, and "Beads for the set". Its sheet has both,
+  says which size it pictures, and doesn't offer `--repeats`.
