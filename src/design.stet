@@ -1,18 +1,14 @@
-// Searches for short sequences, and settles on one and on a length for the bracelet.
-part proofs/design
-
+// Settles on a sequence and on a length for the bracelet, or says why there's none.
 import ./bracelet { Bracelet }
 import ./distance
 import ./fit { Closure, Fit }
 import ./motif { ColorId, Motif }
 import ./rope { Demand }
+import ./search { Candidate, is_allowed, is_possible, is_shortest, must_lose_color, span }
 import ./sequence { Conflict, Length, PinClash, Sequence }
 
 // The choices that the maker has made herself. The search makes the rest.
 pub data Wishes { max_changes: Size? = none, length: Length? = none, repeats: Int? = none }
-
-// A length of sequence that keeps the pins. `closure` is its best, or none if it doesn't fit.
-pub data Candidate { length: Length, changes: Int, loses_color: Bool, closure: Closure? }
 
 pub data Design {
   motif: Motif,
@@ -82,48 +78,6 @@ pub spec fn obeys(wishes: Wishes, demands: [Demand], made: Bracelet) -> Bool {
   (wishes.length is none or wishes.length == made.sequence.size)
     and (wishes.repeats is none or wishes.repeats == made.repeats)
     and (wishes.max_changes is not some(limit) or sequence.changes(demands, made.sequence) <= limit)
-}
-
-// Whether the bracelet fits the wrist and keeps the pins. It needn't be one that the search tries.
-pub spec fn is_possible(size: Fit, demands: [Demand], made: Bracelet) -> Bool {
-  fit.fits(size, made.sequence.size, made.repeats) and sequence.keeps_pins(demands, made.sequence)
-}
-
-// Whether this many changes are few enough. Unless the maker says, that's the fewest that any
-// bracelet manages, and one more for every ten beads that aren't the background.
-pub spec fn is_allowed(changes: Int, max_changes: Size?, size: Fit, demands: [Demand]) -> Bool {
-  if max_changes is some(limit) { return changes <= limit }
-  colored = demands.count(demand => demand.bead.color != motif.background)
-  every rival: Bracelet {
-    if is_possible(size, demands, rival) {
-      10 * (changes - sequence.changes(demands, rival.sequence)) <= colored
-    }
-  }
-}
-
-// Whether the bracelet fits, keeps the pins and has few enough changes.
-pub spec fn is_eligible(made: Bracelet, max_changes: Size?, size: Fit, demands: [Demand]) -> Bool {
-  is_possible(size, demands, made)
-    and is_allowed(sequence.changes(demands, made.sequence), max_changes, size, demands)
-}
-
-// Whether a shorter sequence was only passed over if it loses a color, and this one loses none.
-pub spec fn is_shortest(length: Length, max_changes: Size?, size: Fit, demands: [Demand]) -> Bool {
-  every other: Bracelet {
-    if is_eligible(other, max_changes, size, demands) and other.sequence.size < length {
-      sequence.loses_color(demands, other.sequence.size)
-        and not sequence.loses_color(demands, length)
-    }
-  }
-}
-
-// Whether every length that's allowed loses a color.
-pub spec fn must_lose_color(max_changes: Size?, size: Fit, demands: [Demand]) -> Bool {
-  every other: Bracelet {
-    if is_eligible(other, max_changes, size, demands) {
-      sequence.loses_color(demands, other.sequence.size)
-    }
-  }
 }
 
 // Whether no bracelet at all fits, keeps the pins and is as the maker asked.
@@ -215,12 +169,18 @@ pub fn plan(painting: Motif, size: Fit, wishes: Wishes) -> Design {
 
   demands = size.rope.wrap(painting)
   _ = sequence.fold(demands, span(demands)) catch clash {
-    proof sequence.unfolded_clash_is_final(demands, first_landing(demands), span(demands))
+    proof sequence.unfolded_clash_is_final(demands, search.first_landing(demands), span(demands))
     fail Refusal.pins_overlap(clash)
   }
 
-  candidates = search(demands, size)
-  length = wishes.length else choose_length(demands, size, candidates, wishes.max_changes)
+  candidates = search.candidates(demands, size)
+  length = wishes.length
+    else search.choose_length(demands, size, candidates, wishes.max_changes) else {
+      fewest = search.fewest_changes(candidates)
+        else fail Refusal.pins_always_clash(twist_to_keep_pins(demands, size))
+      fail Refusal.too_many_changes(fewest)
+    }
+
   repeats = choose_repeats(size, length, wishes.repeats)
   colors = sequence.fold(demands, length) catch clash { fail Refusal.pins_clash(clash) }
   changes = sequence.count_changes(demands, colors)
@@ -234,133 +194,11 @@ pub fn plan(painting: Motif, size: Fit, wishes: Wishes) -> Design {
     motif: painting,
     fit: size,
     demands,
-    candidates: worth_listing(candidates),
+    candidates: search.worth_listing(candidates),
     bracelet: Bracelet { sequence: colors, repeats },
     conflicts: sequence.conflicts(demands, colors),
     lost_colors,
   }
-}
-
-// The shortest sequence that holds the whole motif without folding it.
-fn span(demands: [Demand]) -> Length {
-  claim sequence.all_within(demands, first_landing(demands), result)
-
-  landings = demands.map(demand => demand.at)
-  (landings.max() else 0) - (landings.min() else 0) + 1
-}
-
-// Tries every length in turn, until no longer one could have fewer changes or keep more colors.
-fn search(demands: [Demand], size: Fit) -> List<Candidate> {
-  claim is_complete(result, size, demands)
-
-  unfolded = span(demands)
-  groups = sequence.by_color(demands)
-  var found = List<Candidate>()
-  for length in 1..=size.max_beads() {
-    invariant every candidate in found { is_real(candidate, size, demands) }
-
-    invariant every made: Bracelet {
-      if is_possible(size, demands, made) and made.sequence.size < length {
-        is_matched(made, found, demands)
-      }
-    }
-
-    closure = size.closures(length).first()
-
-    // Past the motif's end a sequence only gains background, which is no use unless it then fits.
-    if closure is none and length > unfolded { continue }
-
-    colors = sequence.fold(demands, length) catch _ { continue }
-    changes = sequence.count_changes(demands, colors)
-    prove if closure is some(best) {
-      is_possible(size, demands, Bracelet { sequence: colors, repeats: best.repeats })
-    } by {
-      if closure is some(best) { fit.fits_within_max_beads(size, length, best.repeats) }
-    }
-
-    lost = sequence.lost_colors(groups, colors)
-    proof sequence.lost_at_its_length(lost, demands, colors)
-    loses_color = not lost.is_empty()
-    found.push(Candidate { length, changes, loses_color, closure })
-    if closure is not none and (changes == 0 or length >= unfolded) {
-      // No longer sequence can do better.
-      prove every made: Bracelet {
-        if is_possible(size, demands, made) { changes <= sequence.changes(demands, made.sequence) }
-      } by {
-        if changes > 0 {
-          sequence.unfolded_is_best(demands, first_landing(demands), colors, made.sequence)
-        }
-      }
-
-      prove every longer: Length {
-        if loses_color and longer >= length { sequence.loses_color(demands, longer) }
-      } by {
-        sequence.unfolded_loses_alike(demands, first_landing(demands), length, longer)
-      }
-
-      break
-    }
-  }
-
-  // No length that the loop didn't reach could fit.
-  prove every made: Bracelet {
-    if is_possible(size, demands, made) { made.sequence.size <= size.max_beads() }
-  } by {
-    // Even one repeat of a longer sequence would be too loose.
-    fit.fits_within_max_beads(size, made.sequence.size, made.repeats)
-  }
-
-  found
-}
-
-// Keeps a candidate that has fewer changes than all the shorter ones, and one that fits with fewer
-// changes than all the shorter ones that fit.
-fn worth_listing(candidates: [Candidate]) -> List<Candidate> {
-  var listed = List<Candidate>()
-  for candidate in candidates {
-    is_beaten = listed.any(shorter => {
-      shorter.changes <= candidate.changes
-        and (shorter.closure is not none or candidate.closure is none)
-    })
-
-    if not is_beaten { listed.push(candidate) }
-  }
-
-  listed
-}
-
-// Of the candidates that fit and have few enough changes, the shortest that loses no color, or else
-// the shortest.
-fn choose_length(
-  demands: [Demand],
-  size: Fit,
-  candidates: [Candidate],
-  max_changes: Size?,
-) -> Length {
-  claim if succeeds and is_complete(candidates, size, demands) {
-    is_right_length(result, max_changes, size, demands)
-  }
-
-  claim if fails {
-    every candidate in candidates {
-      candidate.closure is none or (max_changes is some(limit) and candidate.changes > limit)
-    }
-  }
-
-  fitting = candidates.filter(candidate => candidate.closure is not none)
-  fewest = fitting.map(candidate => candidate.changes).min()
-    else fail Refusal.pins_always_clash(twist_to_keep_pins(demands, size))
-  limit = max_changes else (fewest + usual_allowance(demands))
-  allowed = fitting.filter(candidate => candidate.changes <= limit)
-  chosen = allowed.min_by(candidate => (candidate.loses_color, candidate.length))
-    else fail Refusal.too_many_changes(fewest)
-  prove if is_complete(candidates, size, demands) {
-    is_right_length(chosen.length, max_changes, size, demands)
-  } by {
-    first_allowed_is_right(chosen, fewest, limit, candidates, max_changes, size, demands)
-  }
-
-  chosen.length
 }
 
 // The least twist of any bracelet that's the right size and keeps the pins. It's enough to try
@@ -373,11 +211,6 @@ fn twist_to_keep_pins(demands: [Demand], size: Fit) -> Int? {
   }
 
   none
-}
-
-// Background beads earn no changes, or a small figure on a wide ground would be changed away.
-fn usual_allowance(demands: [Demand]) -> Int {
-  demands.count(demand => demand.bead.color != motif.background) / 10
 }
 
 fn choose_repeats(size: Fit, length: Length, wished: Int?) -> Int {
@@ -414,3 +247,12 @@ pub fn Design.closure(self) -> Closure { @fit.closure(@bracelet.sequence.size, @
 pub fn Design.span(self) -> Length { span(@demands) }
 
 pub fn Design.changes(self) -> Int { sequence.count_changes(@demands, @bracelet.sequence) }
+
+// If any bracelet fits, so does one of as many beads whose sequence is a single bead.
+proof fn one_bead_repeats_fit(size: Fit) {
+  claim every made: Bracelet {
+    if fit.fits(size, made.sequence.size, made.repeats) {
+      any count: Int { fit.fits(size, 1, count) }
+    }
+  }
+}

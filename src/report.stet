@@ -1,11 +1,12 @@
 // Puts a design into words, for the terminal and for the sheet.
 import printf
 import unicode
-import ./design { Candidate, Design }
+import ./design { Design }
 import ./distance { in_inches, in_millimeters }
 import ./fit { Closure }
 import ./motif { ColorId }
 import ./rope { Demand }
+import ./search { Candidate }
 import ./sequence { Conflict }
 
 // The number of other sequences or lengths to show on each side of the chosen one.

@@ -1,7 +1,9 @@
 // What the search knows about its candidates, from which it follows that the chosen one is right.
-part of design
+part of search
 
-spec fn first_landing(demands: [Demand]) -> Int { demands.map(demand => demand.at).min() else 0 }
+pub spec fn first_landing(demands: [Demand]) -> Int {
+  demands.map(demand => demand.at).min() else 0
+}
 
 // Whether some bracelet has this candidate's length, changes and loss, if it's said to fit.
 spec fn is_real(candidate: Candidate, size: Fit, demands: [Demand]) -> Bool {
@@ -15,8 +17,8 @@ spec fn is_real(candidate: Candidate, size: Fit, demands: [Demand]) -> Bool {
 
 // Whether a candidate that fits is as short as this bracelet's sequence, with as few changes, and
 // only loses a color if that length does.
-spec fn is_matched(made: Bracelet, candidates: [Candidate], demands: [Demand]) -> Bool {
-  any candidate in candidates {
+spec fn is_matched(made: Bracelet, found: [Candidate], demands: [Demand]) -> Bool {
+  any candidate in found {
     candidate.closure is not none
       and candidate.length <= made.sequence.size
       and candidate.changes <= sequence.changes(demands, made.sequence)
@@ -25,9 +27,9 @@ spec fn is_matched(made: Bracelet, candidates: [Candidate], demands: [Demand]) -
 }
 
 // Whether choosing among these candidates is as good as choosing among all bracelets.
-spec fn is_complete(candidates: [Candidate], size: Fit, demands: [Demand]) -> Bool {
-  (every candidate in candidates { is_real(candidate, size, demands) }) and every made: Bracelet {
-    if is_possible(size, demands, made) { is_matched(made, candidates, demands) }
+spec fn is_complete(found: [Candidate], size: Fit, demands: [Demand]) -> Bool {
+  (every candidate in found { is_real(candidate, size, demands) }) and every made: Bracelet {
+    if is_possible(size, demands, made) { is_matched(made, found, demands) }
   }
 }
 
@@ -46,18 +48,18 @@ proof fn first_allowed_is_right(
   chosen: Candidate,
   fewest: Int,
   limit: Int,
-  candidates: [Candidate],
+  found: [Candidate],
   max_changes: Size?,
   size: Fit,
   demands: [Demand],
 ) {
-  require is_complete(candidates, size, demands)
-  require any best in candidates { best.closure is not none and best.changes == fewest }
+  require is_complete(found, size, demands)
+  require any best in found { best.closure is not none and best.changes == fewest }
   require limit
     == (max_changes
       else (fewest + demands.count(demand => demand.bead.color != motif.background) / 10))
-  require candidates.has(chosen), chosen.closure is not none, chosen.changes <= limit
-  require every candidate in candidates {
+  require found.has(chosen), chosen.closure is not none, chosen.changes <= limit
+  require every candidate in found {
     if candidate.closure is not none {
       candidate.changes >= fewest
         and (candidate.changes > limit
@@ -68,13 +70,4 @@ proof fn first_allowed_is_right(
   claim is_right_length(chosen.length, max_changes, size, demands)
 
   prove is_allowed(chosen.changes, max_changes, size, demands)
-}
-
-// If any bracelet fits, so does one of as many beads whose sequence is a single bead.
-proof fn one_bead_repeats_fit(size: Fit) {
-  claim every made: Bracelet {
-    if fit.fits(size, made.sequence.size, made.repeats) {
-      any count: Int { fit.fits(size, 1, count) }
-    }
-  }
 }
