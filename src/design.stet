@@ -2,6 +2,7 @@
 import ./bracelet { Bracelet }
 import ./distance
 import ./fit { Closure, Fit }
+import ./folds { Folds }
 import ./motif { ColorId, Motif }
 import ./rope { Demand }
 import ./search { Candidate, is_allowed, is_possible, is_shortest, must_lose_color, span }
@@ -173,7 +174,8 @@ pub fn plan(painting: Motif, size: Fit, wishes: Wishes) -> Design {
     fail Refusal.pins_overlap(clash)
   }
 
-  candidates = search.candidates(demands, size)
+  var folds = Folds(demands)
+  candidates = search.candidates(edit folds, size)
   length = wishes.length
     else search.choose_length(demands, size, candidates, wishes.max_changes) else {
       fewest = search.fewest_changes(candidates)

@@ -3,6 +3,7 @@ part proofs/search
 
 import ./bracelet { Bracelet }
 import ./fit { Closure, Fit }
+import ./folds { Folds, Outcome }
 import ./motif
 import ./rope { Demand }
 import ./sequence { Length }
@@ -61,11 +62,11 @@ pub fn span(demands: [Demand]) -> Length {
 }
 
 // Tries every length in turn, until no longer one could have fewer changes or keep more colors.
-pub fn candidates(demands: [Demand], size: Fit) -> List<Candidate> {
-  claim is_complete(result, size, demands)
+pub fn candidates(edit folds: Folds, size: Fit) -> List<Candidate> {
+  claim is_complete(result, size, folds.demands)
 
-  unfolded = span(demands)
-  groups = sequence.by_color(demands)
+  spec demands = folds.demands
+  unfolded = span(folds.demands)
   var found = List<Candidate>()
   for length in 1..=size.max_beads() {
     invariant every candidate in found { is_real(candidate, size, demands) }
@@ -81,26 +82,12 @@ pub fn candidates(demands: [Demand], size: Fit) -> List<Candidate> {
     // Past the motif's end a sequence only gains background, which is no use unless it then fits.
     if closure is none and length > unfolded { continue }
 
-    colors = sequence.fold(demands, length) catch _ { continue }
-    changes = sequence.count_changes(demands, colors)
-    prove if closure is some(best) {
-      is_possible(size, demands, Bracelet { sequence: colors, repeats: best.repeats })
-    } by {
-      if closure is some(best) { fit.fits_within_max_beads(size, length, best.repeats) }
-    }
-
-    lost = sequence.lost_colors(groups, colors)
-    proof sequence.lost_at_its_length(lost, demands, colors)
-    loses_color = not lost.is_empty()
+    Outcome { changes, loses_color } = folds.outcome(length) else continue
     found.push(Candidate { length, changes, loses_color, closure })
     if closure is not none and (changes == 0 or length >= unfolded) {
       // No longer sequence can do better.
       prove every made: Bracelet {
         if is_possible(size, demands, made) { changes <= sequence.changes(demands, made.sequence) }
-      } by {
-        if changes > 0 {
-          sequence.unfolded_is_best(demands, first_landing(demands), colors, made.sequence)
-        }
       }
 
       prove every longer: Length {
