@@ -55,8 +55,7 @@ test "a sequence that doesn't fit is listed, and padded until it does" {
   // The top bead is the 105th, and unlike any other. Seven repeats of 105 are just too long.
   rows = "B\n" + " A A A A A A\nA A A A A A A\n".repeat(8)
   design = plan(painted(rows), usual, Wishes {})
-  expect design.candidates.map(it => (it.length, it.closure is not none))
-    == [(105, false), (118, true)]
+  expect design.candidates.map(it => (it.length, it.fits)) == [(105, false), (118, true)]
   expect design.bracelet.sequence == List.filled_by(118, at => if at == 104 { 1 } else { 0 })
 }
 
@@ -214,8 +213,9 @@ fn expect_as_modeled(marks: [Mark], size: Fit, wishes: Wishes) {
   // The other sequences that she's offered are as they're described.
   for other in design.candidates {
     expect other.changes == painting.fewest_changes(other.length)
-    expect other.closure.map(closure => closure.repeats * other.length)
-      == model_count(size, model_counts(size), other.length)
+    count = model_count(size, model_counts(size), other.length)
+    expect other.fits == (count is not none)
+    expect size.closures(other.length).first().map(best => best.repeats * other.length) == count
   }
 }
 

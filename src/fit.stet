@@ -52,6 +52,12 @@ pub fn Fit.max_beads(self) -> Int {
   too_long * @rope.half_beads_per_round() / (2 * @round_height)
 }
 
+// Nor does one with fewer than this.
+fn Fit.min_beads(self) -> Int {
+  shortest = max(@wrist, @target() - @tolerance) + @girth()
+  shortest * @rope.half_beads_per_round() / (2 * @round_height)
+}
+
 pub fn Fit.accepts_size(self, inside: Int) -> Bool {
   inside >= @wrist and (inside - @target()).abs() <= @tolerance
 }
@@ -95,6 +101,11 @@ pub spec fn is_right_size(fit: Fit, length: Int, repeats: Int) -> Bool {
 // Whether she can wear it, and can close it without more twist than she allows.
 pub spec fn fits(fit: Fit, length: Int, repeats: Int) -> Bool {
   is_right_size(fit, length, repeats) and estimated_twist(fit, length * repeats) <= fit.max_twist
+}
+
+// Whether some number of repeats of this length fits.
+pub spec fn fits_length(fit: Fit, length: Int) -> Bool {
+  any repeats: Int { fits(fit, length, repeats) }
 }
 
 // Whether no other number of repeats is the right size with less twist, or with as much and nearer
@@ -170,6 +181,18 @@ pub fn Fit.closures(self, length: Length) -> List<Closure> {
   claim if result.first() is some(best) { closes_best(self, length, best.repeats) }
 
   @right_sized(length).filter(closure => @accepts_twist(closure.twist))
+}
+
+// Whether any closure fits. A search asks this of every length, so it doesn't list them.
+pub fn Fit.has_closure(self, length: Length) -> Bool {
+  claim result == fits_length(self, length)
+
+  for repeats in max(@min_beads() / length, 1)..=@max_beads() / length {
+    closure = @closure(length, repeats)
+    if @accepts_size(closure.inside) and @accepts_twist(closure.twist) { return true }
+  }
+
+  false
 }
 
 // Returns the largest closure that's too tight, if there is one, and the smallest that's too loose.

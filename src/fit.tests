@@ -60,6 +60,7 @@ test "finds every closure that a tape measure would accept" (
   round_height = usual_round_height(bead_width)
   fit = Fit { ..usual, rope: Rope { around }, bead_width, round_height, ease, tolerance }
   found = fit.closures(length).map(closure => closure.repeats)
+  expect fit.has_closure(length) != found.is_empty()
 
   (per_turn, width) = (F64(around) + 0.5, F64(bead_width))
   thickness = per_turn * width / pi + width

@@ -60,24 +60,25 @@ pub fn sequences(design: Design) -> Comparison {
   length = design.bracelet.sequence.size
   shorter = design.candidates.filter(candidate => candidate.length < length).last_items(neighbors)
   longer = design.candidates.filter(candidate => candidate.length > length).first_items(neighbors)
-  chosen = Candidate {
-    length,
-    changes: design.changes(),
-    loses_color: not design.lost_colors.is_empty(),
-    closure: design.closure(),
+  chosen: List<Text> = ["{length}", "{design.changes()}", in_millimeters(design.closure().inside)]
+  Comparison {
+    headings: ["beads", "changes", "inside"],
+    rows: shorter.map(candidate => sequence_row(design, candidate))
+      + [chosen]
+      + longer.map(candidate => sequence_row(design, candidate)),
+    chosen: shorter.size,
   }
+}
 
-  rows = (shorter + [chosen] + longer).map(candidate => {
-    inside = inside_cell(design, candidate)
-    cells: List<Text> = ["{candidate.length}", "{candidate.changes}", inside]
-    cells
-  })
-
-  Comparison { headings: ["beads", "changes", "inside"], rows, chosen: shorter.size }
+fn sequence_row(design: Design, candidate: Candidate) -> List<Text> {
+  ["{candidate.length}", "{candidate.changes}", inside_cell(design, candidate)]
 }
 
 fn inside_cell(design: Design, candidate: Candidate) -> Text {
-  if candidate.closure is some(closure) { return in_millimeters(closure.inside) }
+  if candidate.fits {
+    return in_millimeters(design.fit.closures(candidate.length)[0].inside)
+  }
+
   if design.fit.right_sized(candidate.length).is_empty() { "doesn't fit" } else { "twisted" }
 }
 

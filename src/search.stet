@@ -2,14 +2,14 @@
 part proofs/search
 
 import ./bracelet { Bracelet }
-import ./fit { Closure, Fit }
+import ./fit { Fit }
 import ./folds { Folds, Outcome }
 import ./motif
 import ./rope { Demand }
 import ./sequence { Length }
 
-// A length of sequence that keeps the pins. `closure` is its best, or none if it doesn't fit.
-pub data Candidate { length: Length, changes: Int, loses_color: Bool, closure: Closure? }
+// A length of sequence that keeps the pins.
+pub data Candidate { length: Length, changes: Int, loses_color: Bool, fits: Bool }
 
 // Whether the bracelet fits the wrist and keeps the pins. It needn't be one that the search tries.
 pub spec fn is_possible(size: Fit, demands: [Demand], made: Bracelet) -> Bool {
@@ -77,14 +77,14 @@ pub fn candidates(edit folds: Folds, size: Fit) -> List<Candidate> {
       }
     }
 
-    closure = size.closures(length).first()
+    fits = size.has_closure(length)
 
     // Past the motif's end a sequence only gains background, which is no use unless it then fits.
-    if closure is none and length > unfolded { continue }
+    if not fits and length > unfolded { continue }
 
     Outcome { changes, loses_color } = folds.outcome(length) else continue
-    found.push(Candidate { length, changes, loses_color, closure })
-    if closure is not none and (changes == 0 or length >= unfolded) {
+    found.push(Candidate { length, changes, loses_color, fits })
+    if fits and (changes == 0 or length >= unfolded) {
       // No longer sequence can do better.
       prove every made: Bracelet {
         if is_possible(size, demands, made) { changes <= sequence.changes(demands, made.sequence) }
@@ -117,8 +117,7 @@ pub fn worth_listing(found: [Candidate]) -> List<Candidate> {
   var listed = List<Candidate>()
   for candidate in found {
     is_beaten = listed.any(shorter => {
-      shorter.changes <= candidate.changes
-        and (shorter.closure is not none or candidate.closure is none)
+      shorter.changes <= candidate.changes and (shorter.fits or not candidate.fits)
     })
 
     if not is_beaten { listed.push(candidate) }
@@ -129,7 +128,7 @@ pub fn worth_listing(found: [Candidate]) -> List<Candidate> {
 
 // The fewest changes of any candidate that fits, if one does.
 pub fn fewest_changes(found: [Candidate]) -> Int? {
-  found.filter(candidate => candidate.closure is not none).map(candidate => candidate.changes).min()
+  found.filter(candidate => candidate.fits).map(candidate => candidate.changes).min()
 }
 
 // Of the candidates that fit and have few enough changes, the shortest that loses no color, or else
@@ -146,13 +145,13 @@ pub fn choose_length(
 
   claim if result is none {
     every candidate in found {
-      candidate.closure is none or (max_changes is some(limit) and candidate.changes > limit)
+      not candidate.fits or (max_changes is some(limit) and candidate.changes > limit)
     }
   }
 
   fewest = try fewest_changes(found)
   limit = max_changes else (fewest + usual_allowance(demands))
-  allowed = found.filter(candidate => candidate.closure is not none and candidate.changes <= limit)
+  allowed = found.filter(candidate => candidate.fits and candidate.changes <= limit)
   chosen = try allowed.min_by(candidate => (candidate.loses_color, candidate.length))
   prove if is_complete(found, size, demands) {
     is_right_length(chosen.length, max_changes, size, demands)

@@ -7,7 +7,7 @@ pub spec fn first_landing(demands: [Demand]) -> Int {
 
 // Whether some bracelet has this candidate's length, changes and loss, if it's said to fit.
 spec fn is_real(candidate: Candidate, size: Fit, demands: [Demand]) -> Bool {
-  candidate.closure is none or any made: Bracelet {
+  not candidate.fits or any made: Bracelet {
     is_possible(size, demands, made)
       and made.sequence.size == candidate.length
       and sequence.changes(demands, made.sequence) == candidate.changes
@@ -19,7 +19,7 @@ spec fn is_real(candidate: Candidate, size: Fit, demands: [Demand]) -> Bool {
 // only loses a color if that length does.
 spec fn is_matched(made: Bracelet, found: [Candidate], demands: [Demand]) -> Bool {
   any candidate in found {
-    candidate.closure is not none
+    candidate.fits
       and candidate.length <= made.sequence.size
       and candidate.changes <= sequence.changes(demands, made.sequence)
       and (not candidate.loses_color or sequence.loses_color(demands, made.sequence.size))
@@ -54,13 +54,13 @@ proof fn first_allowed_is_right(
   demands: [Demand],
 ) {
   require is_complete(found, size, demands)
-  require any best in found { best.closure is not none and best.changes == fewest }
+  require any best in found { best.fits and best.changes == fewest }
   require limit
     == (max_changes
       else (fewest + demands.count(demand => demand.bead.color != motif.background) / 10))
-  require found.has(chosen), chosen.closure is not none, chosen.changes <= limit
+  require found.has(chosen), chosen.fits, chosen.changes <= limit
   require every candidate in found {
-    if candidate.closure is not none {
+    if candidate.fits {
       candidate.changes >= fewest
         and (candidate.changes > limit
           or (chosen.loses_color, chosen.length) <= (candidate.loses_color, candidate.length))
