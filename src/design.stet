@@ -1,16 +1,20 @@
 // Settles on a sequence and on a length for the bracelet, or says why there's none.
 import ./bracelet { Bracelet }
-import ./distance
-import ./fit { Closure, Fit }
+import ./distance { Microns }
+import ./fit { Closure, Fit, Sizes }
 import ./folds { Folds }
 import ./motif { ColorId, Motif }
 import ./rope { Demand }
-import ./search { Candidate, is_allowed, is_possible, is_shortest, must_lose_color, span }
+import ./search { Candidate, has_eligible, is_allowed, is_shortest, must_lose_color, span }
 import ./sequence { Conflict, Length, PinClash, Sequence }
 
 // The choices that the maker has made herself. The search makes the rest.
 pub data Wishes { max_changes: Size? = none, length: Length? = none, repeats: Int? = none }
 
+// One size, and the bracelet that's made for it.
+pub data Member { fit: Fit, bracelet: Bracelet }
+
+// `fit` and `bracelet` are those of the first member, which is the one that's described in full.
 pub data Design {
   motif: Motif,
   fit: Fit,
@@ -19,6 +23,7 @@ pub data Design {
   bracelet: Bracelet,
   conflicts: List<Conflict>,
   lost_colors: List<ColorId>,
+  members: List<Member>,
 }
 
 pub type Refusal =
@@ -33,6 +38,8 @@ pub type Refusal =
   | length_twisted(least: Int)
   | repeats_twisted(length: Length, wished: Closure)
   | repeats_miss_and_length_twisted(length: Length, best: Closure)
+  | for_wrist(wrist: Microns, alone: Refusal)
+  | no_one_sequence
 
 pub fn Refusal.message(self) -> Text {
   match self {
@@ -44,9 +51,9 @@ pub fn Refusal.message(self) -> Text {
       + if twist_needed is some(least) { ", unless --twist is at least {least}" } else { "" }
     :too_many_changes(fewest) =>
       "that takes at least {fewest.with_noun("change")}, " + "which is more than --changes allows"
-    :length_misses(near_misses) => "no whole number of that sequence fits: {sizes(near_misses)}"
+    :length_misses(near_misses) => "no whole number of that sequence fits: {insides(near_misses)}"
     :repeats_miss(length, fitting) => "that many repeats of the {length}-bead sequence don't fit, "
-      + "but {sizes(fitting.first_items(3))}"
+      + "but {insides(fitting.first_items(3))}"
     :always_twisted(least) => "any bracelet would need {too_much_twist(least)}"
     :length_twisted(least) => "that sequence would need {too_much_twist(least)}"
     :repeats_twisted(length, wished) => "{wished.repeats.with_noun("repeat")} of the {length}-bead "
@@ -54,6 +61,8 @@ pub fn Refusal.message(self) -> Text {
     :repeats_miss_and_length_twisted(length, best) =>
       "that many repeats of the {length}-bead sequence don't fit, "
         + "but {best.repeats.with_noun("repeat")} would with --twist {best.twist}"
+    :for_wrist(wrist, alone) => "for a wrist of {distance.in_millimeters(wrist)}, {alone.message()}"
+    :no_one_sequence => "no one sequence suits every wrist"
   }
 }
 
@@ -66,7 +75,7 @@ fn both(clash: PinClash) -> Text {
     + "at one position"
 }
 
-fn sizes(closures: [Closure]) -> Text {
+fn insides(closures: [Closure]) -> Text {
   closures
     .map(closure => {
       "{closure.repeats.with_noun("repeat")} would be {distance.in_millimeters(closure.inside)} inside"
@@ -84,13 +93,24 @@ pub spec fn obeys(wishes: Wishes, demands: [Demand], made: Bracelet) -> Bool {
 // Whether no bracelet at all fits, keeps the pins and is as the maker asked.
 pub spec fn is_hopeless(wishes: Wishes, size: Fit, demands: [Demand]) -> Bool {
   every made: Bracelet {
-    not (is_possible(size, demands, made) and obeys(wishes, demands, made))
+    not (fit.fits(size, made.sequence.size, made.repeats)
+      and sequence.keeps_pins(demands, made.sequence)
+      and obeys(wishes, demands, made))
   }
 }
 
-pub fn plan(painting: Motif, size: Fit, wishes: Wishes) -> Design {
+pub fn plan(painting: Motif, sizes: Sizes, wishes: Wishes) -> Design {
   claim if succeeds {
-    result.motif == painting and result.fit == size and result.demands == size.rope.wrap(painting)
+    result.motif == painting and result.demands == sizes[0].rope.wrap(painting)
+  }
+
+  // There's a bracelet for each size, in order, and they all have the same sequence.
+  claim if succeeds {
+    result.members.size == sizes.size
+      and result.members[0] == Member { fit: result.fit, bracelet: result.bracelet }
+      and every at, member in result.members {
+        member.fit == sizes[at] and member.bracelet.sequence == result.bracelet.sequence
+      }
   }
 
   // A pinned bead has its painted color in every repeat.
@@ -99,11 +119,16 @@ pub fn plan(painting: Motif, size: Fit, wishes: Wishes) -> Design {
   }
 
   claim if succeeds {
-    fit.fits(size, result.bracelet.sequence.size, result.bracelet.repeats)
+    every member in result.members {
+      fit.fits(member.fit, member.bracelet.sequence.size, member.bracelet.repeats)
+    }
   }
 
   // The twist that the maker is told is one that she allows.
-  claim if succeeds { result.closure().twist <= size.max_twist }
+  claim if succeeds {
+    result.closure().twist <= sizes[0].max_twist
+      and every member in result.members { member.closure().twist <= member.fit.max_twist }
+  }
 
   claim if succeeds {
     every demand in result.demands {
@@ -120,7 +145,9 @@ pub fn plan(painting: Motif, size: Fit, wishes: Wishes) -> Design {
     }
   }
 
-  claim if succeeds { obeys(wishes, result.demands, result.bracelet) }
+  claim if succeeds {
+    every member in result.members { obeys(wishes, result.demands, member.bracelet) }
+  }
 
   claim if succeeds {
     sequence.is_best_of_its_length(result.demands, result.bracelet.sequence)
@@ -135,9 +162,9 @@ pub fn plan(painting: Motif, size: Fit, wishes: Wishes) -> Design {
     is_allowed(
       sequence.changes(result.demands, result.bracelet.sequence),
       wishes.max_changes,
-      size,
+      sizes,
       result.demands,
-    ) and is_shortest(result.bracelet.sequence.size, wishes.max_changes, size, result.demands)
+    ) and is_shortest(result.bracelet.sequence.size, wishes.max_changes, sizes, result.demands)
   }
 
   // No color is lost while an allowed length keeps them all.
@@ -147,19 +174,59 @@ pub fn plan(painting: Motif, size: Fit, wishes: Wishes) -> Design {
   }
 
   claim if succeeds and wishes.length is none and not result.lost_colors.is_empty() {
-    must_lose_color(wishes.max_changes, size, result.demands)
+    must_lose_color(wishes.max_changes, sizes, result.demands)
   }
 
   claim if succeeds and wishes.repeats is none {
-    fit.closes_best(size, result.bracelet.sequence.size, result.bracelet.repeats)
+    every member in result.members {
+      fit.closes_best(member.fit, member.bracelet.sequence.size, member.bracelet.repeats)
+    }
   }
 
-  // The maker is only refused if no bracelet would do. --repeats alone is left out, since it
-  // doesn't affect which sequence is chosen.
+  // The maker is only refused if no bracelet would do for some wrist, or no one sequence for a set.
+  // --repeats alone is left out, since it doesn't affect which sequence is chosen.
   claim if fails and (wishes.repeats is none or wishes.length is not none) {
-    is_hopeless(wishes, size, size.rope.wrap(painting))
+    (any size in sizes { is_hopeless(wishes, size, sizes[0].rope.wrap(painting)) })
+      or (sizes.size > 1
+        and wishes.length is none
+        and not has_eligible(wishes.max_changes, sizes, sizes[0].rope.wrap(painting)))
   }
 
+  demands = sizes[0].rope.wrap(painting)
+  var folds = Folds(demands)
+  for size in sizes {
+    _ = plan_alone(edit folds, size, wishes) catch refusal {
+      if sizes.size == 1 { fail refusal }
+      fail Refusal.for_wrist(size.wrist, refusal)
+    }
+  }
+
+  length = wishes.length
+    else search.choose_length(edit folds, sizes, wishes.max_changes)
+    else fail Refusal.no_one_sequence
+  var members = List<Member>()
+  for size in sizes {
+    bracelet = plan_alone(edit folds, size, Wishes { ..wishes, length })
+    members.push(Member { fit: size, bracelet })
+  }
+
+  colors = members[0].bracelet.sequence
+  lost_colors = sequence.lost_colors(sequence.by_color(demands), colors)
+  proof sequence.lost_at_its_length(lost_colors, demands, colors)
+  Design {
+    motif: painting,
+    fit: members[0].fit,
+    demands,
+    candidates: search.worth_listing(search.candidates(edit folds, sizes)),
+    bracelet: members[0].bracelet,
+    conflicts: sequence.conflicts(demands, colors),
+    lost_colors,
+    members,
+  }
+}
+
+// The bracelet that one wrist gets, whatever other sizes there are.
+fn plan_alone(edit folds: Folds, size: Fit, wishes: Wishes) -> Bracelet {
   proof one_bead_repeats_fit(size)
   straightest = size.right_sized(1).first() else fail Refusal.nothing_fits
 
@@ -168,20 +235,17 @@ pub fn plan(painting: Motif, size: Fit, wishes: Wishes) -> Design {
     fail Refusal.always_twisted(straightest.twist)
   }
 
-  demands = size.rope.wrap(painting)
+  demands = folds.demands
   _ = sequence.fold(demands, span(demands)) catch clash {
     proof sequence.unfolded_clash_is_final(demands, search.first_landing(demands), span(demands))
     fail Refusal.pins_overlap(clash)
   }
 
-  var folds = Folds(demands)
-  candidates = search.candidates(edit folds, size)
-  length = wishes.length
-    else search.choose_length(demands, size, candidates, wishes.max_changes) else {
-      fewest = search.fewest_changes(candidates)
-        else fail Refusal.pins_always_clash(twist_to_keep_pins(demands, size))
-      fail Refusal.too_many_changes(fewest)
-    }
+  length = wishes.length else search.choose_length(edit folds, [size], wishes.max_changes) else {
+    fewest = search.fewest_changes(edit folds, [size])
+      else fail Refusal.pins_always_clash(twist_to_keep_pins(demands, size))
+    fail Refusal.too_many_changes(fewest)
+  }
 
   repeats = choose_repeats(size, length, wishes.repeats)
   colors = sequence.fold(demands, length) catch clash { fail Refusal.pins_clash(clash) }
@@ -190,17 +254,7 @@ pub fn plan(painting: Motif, size: Fit, wishes: Wishes) -> Design {
     fail Refusal.too_many_changes(changes)
   }
 
-  lost_colors = sequence.lost_colors(sequence.by_color(demands), colors)
-  proof sequence.lost_at_its_length(lost_colors, demands, colors)
-  Design {
-    motif: painting,
-    fit: size,
-    demands,
-    candidates: search.worth_listing(candidates),
-    bracelet: Bracelet { sequence: colors, repeats },
-    conflicts: sequence.conflicts(demands, colors),
-    lost_colors,
-  }
+  Bracelet { sequence: colors, repeats }
 }
 
 // The least twist of any bracelet that's the right size and keeps the pins. It's enough to try
@@ -243,6 +297,8 @@ fn choose_repeats(size: Fit, length: Length, wished: Int?) -> Int {
   if not size.accepts_twist(chosen.twist) { fail Refusal.repeats_twisted(length, chosen) }
   repeats
 }
+
+pub fn Member.closure(self) -> Closure { @fit.closure(@bracelet.sequence.size, @bracelet.repeats) }
 
 pub fn Design.closure(self) -> Closure { @fit.closure(@bracelet.sequence.size, @bracelet.repeats) }
 

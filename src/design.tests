@@ -17,14 +17,14 @@ fn painted(rows: Str) -> Motif { motif.parse("a = white\nb = red\nc = blue\n{row
 
 fn refusal(rows: Str, size: Fit, wishes: Wishes = Wishes {}) -> Text {
   painting = painted(rows)
-  _ = plan(painting, size, wishes) catch e { return e.message() }
+  _ = plan(painting, [size], wishes) catch e { return e.message() }
   "accepted"
 }
 
 const spiral = " b a a b a a\na b a a b a a"
 
 test "finds the short sequence behind a spiral stripe" {
-  design = plan(painted(spiral), usual, Wishes {})
+  design = plan(painted(spiral), [usual], Wishes {})
 
   // It has the least twist.
   expect design.bracelet == Bracelet { sequence: [0, 1, 0], repeats: 236 }
@@ -33,28 +33,28 @@ test "finds the short sequence behind a spiral stripe" {
 
 test "trades a change for a shorter sequence, unless that bead is pinned or its color's last" {
   wishes = Wishes { max_changes: 1 }
-  design = plan(painted(" b a a b a b\na b a a b a a"), usual, wishes)
+  design = plan(painted(" b a a b a b\na b a a b a a"), [usual], wishes)
   expect design.bracelet.sequence == [0, 1, 0]
   expect design.conflicts.flat_map(conflict => conflict.changed).map(it => it.bead.address())
     == ["row 1 bead 6"]
 
-  pinned = plan(painted(" b a a b a C\na b a a b a a"), usual, wishes)
+  pinned = plan(painted(" b a a b a C\na b a a b a a"), [usual], wishes)
   expect pinned.bracelet.sequence.size > 3 and pinned.bracelet.sequence.has(2)
-  expect plan(painted(" b a a b a B\na b a a b a a"), usual, wishes).bracelet.sequence.size > 3
+  expect plan(painted(" b a a b a B\na b a a b a a"), [usual], wishes).bracelet.sequence.size > 3
 
-  last_blue = plan(painted(" b a a b a c\na b a a b a a"), usual, wishes)
+  last_blue = plan(painted(" b a a b a c\na b a a b a a"), [usual], wishes)
   expect last_blue.bracelet.sequence == [0, 1, 0, 2, 1, 0, 0, 1, 0]
 }
 
 test "a lone dot on a wide ground isn't changed away" {
   rows = "a a a a a a\n a a a a a a\na a b a a a\n a a a a a a\na a a a a a"
-  expect plan(painted(rows), usual, Wishes {}).changes() == 0
+  expect plan(painted(rows), [usual], Wishes {}).changes() == 0
 }
 
 test "a sequence that doesn't fit is listed, and padded until it does" {
   // The top bead is the 105th, and unlike any other. Seven repeats of 105 are just too long.
   rows = "B\n" + " A A A A A A\nA A A A A A A\n".repeat(8)
-  design = plan(painted(rows), usual, Wishes {})
+  design = plan(painted(rows), [usual], Wishes {})
   expect design.candidates.map(it => (it.length, it.fits)) == [(105, false), (118, true)]
   expect design.bracelet.sequence == List.filled_by(118, at => if at == 104 { 1 } else { 0 })
 }
@@ -80,7 +80,7 @@ test "says why there's no bracelet" {
 }
 
 test "a count of repeats that another sequence would fit isn't said never to fit" {
-  expect plan(painted(spiral), usual, Wishes { length: 6, repeats: 120 }).changes() == 0
+  expect plan(painted(spiral), [usual], Wishes { length: 6, repeats: 120 }).changes() == 0
   expect refusal(spiral, usual, Wishes { repeats: 120 })
     .starts_with("that many repeats of the 3-bead sequence don't fit, but 236 repeats would be")
 }
@@ -103,18 +103,18 @@ test "says so if more twist would let the bracelet keep its pins" {
 
 test "takes a longer sequence that keeps every color, though it changes no fewer beads" {
   // Sequences of one and two both change one bead, so the second isn't among those that are listed.
-  tied = plan(painted("b b c"), usual, Wishes { max_changes: 1 })
+  tied = plan(painted("b b c"), [usual], Wishes { max_changes: 1 })
   expect tied.bracelet.sequence == [2, 1] and tied.changes() == 1
   expect tied.candidates.map(it => (it.length, it.changes)) == [(1, 1), (3, 0)]
-  expect tied == plan(painted("b b c"), usual, Wishes { length: 2 })
+  expect tied == plan(painted("b b c"), [usual], Wishes { length: 2 })
 }
 
 test "takes the shortest sequence if they all lose a color, though a longer one loses fewer" {
   // The red bead lands on the pin. The blue one would survive in a sequence of two.
   painting = painted(" b c\n. . . . . . . A")
-  design = plan(painting, usual, Wishes { max_changes: 2 })
+  design = plan(painting, [usual], Wishes { max_changes: 2 })
   expect design.bracelet.sequence == [0] and design.lost_colors == [1, 2]
-  expect plan(painting, usual, Wishes { length: 2 }).lost_colors == [1]
+  expect plan(painting, [usual], Wishes { length: 2 }).lost_colors == [1]
 }
 
 fn needs(twist: Int) -> Text {
@@ -151,10 +151,12 @@ fn small(around: Narrow, tolerance: Tolerance, max_twist: Twist) -> Fit {
 
 const up_to_150 = List.filled_by(150, i => i + 1)
 
+fn model_miss(size: Fit, count: Int) -> Int { (size.inside(count) - size.wrist - size.ease).abs() }
+
 // Every number of beads that's the right size.
 fn model_sizes(size: Fit) -> List<Int> {
   up_to_150.filter(count => {
-    size.inside(count) >= 15_000 and (size.inside(count) - 17_000).abs() <= size.tolerance
+    size.inside(count) >= size.wrist and model_miss(size, count) <= size.tolerance
   })
 }
 
@@ -181,7 +183,7 @@ fn model_count(size: Fit, counts: [Int], length: Int) -> Int? {
   counts.filter(count => count % length == 0).min_by(count => {
     // The ends meet after any whole number of turns, each of N and a half beads.
     gaps = up_to_150.map(turns => (2 * count - turns * (2 * size.rope.around + 1)).abs())
-    (gaps.min() else 0, (size.inside(count) - 17_000).abs())
+    (gaps.min() else 0, model_miss(size, count))
   })
 }
 
@@ -199,7 +201,7 @@ fn expect_as_modeled(marks: [Mark], size: Fit, wishes: Wishes) {
   painting = model.paint(marks, size.rope.around)
   expected = model_plan(painting, size, wishes)
   source = motif.parse(painting.source)
-  design = plan(source, size, wishes) catch _ {
+  design = plan(source, [size], wishes) catch _ {
     expect expected is none
     return
   }
@@ -244,7 +246,7 @@ fn usual_changes(strays: Int, colored: Int) -> Int {
     if at % 2 == 0 { "a" } else if at < 2 * strays { "c" } else { "b" }
   })
 
-  plan(painted(row.join(" ")), Fit { ..usual, rope: Rope { around: 70 } }, Wishes {}).changes()
+  plan(painted(row.join(" ")), [Fit { ..usual, rope: Rope { around: 70 } }], Wishes {}).changes()
 }
 
 test "each ten colored beads earn one change, unless the maker says otherwise" {
@@ -289,7 +291,7 @@ test "a refusal of --repeats names the sequence that it's true of, and counts th
 
   // A count that's drawn is seldom the right size, but the one after the best often is.
   for repeats in [drawn, best + 1] {
-    _ = plan(source, size, Wishes { length, repeats }) catch refused {
+    _ = plan(source, [size], Wishes { length, repeats }) catch refused {
       message = refused.message()
       if model_sizes(size).has(chosen * repeats) {
         twist = model.twist(chosen * repeats, around)
@@ -323,4 +325,101 @@ test "a refusal gives the least twist that would fit, and blames the size only i
   subject = if length is none { "any bracelet" } else { "that sequence" }
   expect message == if least <= max_twist { "accepted" } else { "{subject} {needs(least)}" }
   expect refusal("a", Fit { ..size, max_twist: least }, wishes) == "accepted"
+}
+
+type Wrist = Int where 8000 <= it <= 20_000
+type Wrists = List<Wrist> where 2 <= it.size <= 4
+
+fn set_of(wrists: [Wrist], size: Fit) -> Sizes { wrists.map(wrist => Fit { ..size, wrist }) }
+
+// Each length that keeps the pins, with its changes.
+fn model_lengths(painting: Painting) -> List<(Int, Int)> {
+  up_to_150.filter_map(length => painting.fewest_changes(length).map(changes => (length, changes)))
+}
+
+// Those of the lengths that fit every wrist, within the changes that are allowed, or else the most
+// that any wrist would be allowed alone.
+fn model_allowed(
+  painting: Painting,
+  lengths: [(Int, Int)],
+  sizes: [Fit],
+  max_changes: Int?,
+) -> List<Int> {
+  var shared = copy lengths, most = 0
+  for size in sizes {
+    counts = model_counts(size)
+    own = lengths.filter(((length, _)) => counts.any(count => count % length == 0))
+    fewest = own.map(((_, changes)) => changes).min() else return []
+    most = max(most, fewest + painting.beads.count(bead => bead.color != 0) / 10)
+    shared.retain(it => own.has(it))
+  }
+
+  shared.filter(((_, changes)) => changes <= (max_changes else most)).map(((length, _)) => length)
+}
+
+fn refusal_of(source: Motif, sizes: Sizes, wishes: Wishes) -> Text? {
+  _ = plan(source, sizes, wishes) catch e { return e.message() }
+  none
+}
+
+fn expect_set_as_modeled(marks: [Mark], sizes: Sizes, wishes: Wishes) {
+  painting = model.paint(marks, sizes[0].rope.around)
+  source = motif.parse(painting.source)
+  if sizes.first_where(size => model_plan(painting, size, wishes) is none) is some(refused) {
+    alone = refusal_of(source, [refused], wishes) else panic("the model refuses this wrist")
+    expect refusal_of(source, sizes, wishes)
+      == "for a wrist of {(F64(refused.wrist) / 1000.0).to_fixed(1)} mm, {alone}"
+    return
+  }
+
+  allowed = model_allowed(painting, model_lengths(painting), sizes, wishes.max_changes)
+  keeping = allowed.first_where(length => painting.lost_colors(painting.settle(length)).is_empty())
+  length: Int = wishes.length else keeping else allowed.first() else {
+    expect refusal_of(source, sizes, wishes) == "no one sequence suits every wrist"
+    return
+  }
+
+  design = plan(source, sizes, wishes)
+  expect design.members.map(member => member.fit) == sizes
+  for member in design.members {
+    expect member.bracelet.sequence.map(color => Int(color)) == painting.settle(length)
+    expect member.bracelet.bead_count() == model_count(member.fit, model_counts(member.fit), length)
+    expect member.bracelet == plan(source, [member.fit], Wishes { ..wishes, length }).bracelet
+  }
+
+  expect plan(source, sizes.reversed(), wishes).members == design.members.reversed()
+  for other in design.candidates {
+    expect other.fits == sizes.all(size => model_counts(size).any(it => it % other.length == 0))
+  }
+}
+
+test "a set takes the shortest sequence that suits every wrist, in whichever order they come" (
+  marks: Marks,
+  around: Narrow,
+  wrists: Wrists,
+  tolerance: Tolerance,
+  max_twist: Twist,
+  max_changes: Few,
+  length: Short,
+) {
+  sizes = set_of(wrists, small(around, tolerance, max_twist))
+  for wishes in [
+    Wishes {},
+    Wishes { max_changes },
+    Wishes { length },
+    Wishes { max_changes, length },
+  ] {
+    expect_set_as_modeled(marks, sizes, wishes)
+  }
+}
+
+test "a set is allowed as many changes as its most lenient wrist" {
+  // The blue bead is the 36th. The smaller bracelet holds at most 35, so it has to change one.
+  source = painted("c\n" + " a a a\na a a a\n".repeat(5))
+  roomy = small(3, 1000, 180)
+  tight = Fit { ..roomy, wrist: 2000 }
+  expect plan(source, [roomy], Wishes {}).changes() == 0
+  expect plan(source, [tight], Wishes {}).changes() == 1
+  expect plan(source, [roomy, tight], Wishes {}).changes() == 1
+  expect plan(source, [tight, roomy], Wishes {}).changes() == 1
 }

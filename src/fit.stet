@@ -18,6 +18,9 @@ pub data Fit {
   max_twist: Twist,
 }
 
+// The sizes that one design is made in, all on the same rope. One size alone isn't called a set.
+pub type Sizes = List<Fit> where it.size > 0 and it.all(size => size.rope == it[0].rope)
+
 // One way to close the rope.
 pub data Closure {
   repeats: Int,

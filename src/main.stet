@@ -68,9 +68,10 @@ claim never uses files except [files.read, run]
 
 fn run(options: Options) {
   // The plan is made for the maker's own measurements and wishes.
-  claim before design.plan(painting, size, wishes) {
+  claim before design.plan(painting, sizes, wishes) {
     last motif.parse returned parsed
       and parsed == painting
+      and sizes is [size]
       and size.rope.around == options.around
       and size.rope.direction == options.direction
       and size.wrist == options.wrist.microns
@@ -109,7 +110,7 @@ fn run(options: Options) {
     repeats: options.repeats,
   }
 
-  plan = design.plan(painting, options.fit(), wishes)
+  plan = design.plan(painting, [options.fit()], wishes)
   if options.out is some(out) {
     if io.is_same_file(out.path(), options.motif.path()) { fail WouldReplaceMotif {} }
     io.save(out.path(), sheet.svg(plan))

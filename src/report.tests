@@ -39,7 +39,7 @@ fn string_once(printed: Str) -> List<Int> {
 fn check_report(marks: [Mark], around: Narrow, length: Int) -> Int {
   painting = model.paint(marks, around)
   source = motif.parse(painting.source)
-  plan = design.plan(source, roomy(around), Wishes { length }) catch _ {
+  plan = design.plan(source, [roomy(around)], Wishes { length }) catch _ {
     expect painting.fewest_changes(length) is none
     return 0
   }
@@ -96,11 +96,11 @@ test "each other sequence and length is what the maker gets if she asks for it" 
     size.inside(count) >= 20_000 and (size.inside(count) - 22_000).abs() <= tolerance
   })
 
-  plan = design.plan(source, size, Wishes {}) catch _ { return }
+  plan = design.plan(source, [size], Wishes {}) catch _ { return }
   (length, offered) = (plan.bracelet.sequence.size, sequences(plan))
   expect first_number(offered.rows[offered.chosen]) == length
   for row in offered.rows {
-    other = design.plan(source, size, Wishes { length: first_number(row) }) catch _ {
+    other = design.plan(source, [size], Wishes { length: first_number(row) }) catch _ {
       twists = right_counts
         .filter(count => count % first_number(row) == 0)
         .map(count => model.twist(count, around))
@@ -118,7 +118,7 @@ test "each other sequence and length is what the maker gets if she asks for it" 
     repeats = first_number(row)
     twist = model.twist(length * repeats, around)
     expect row[1] == "{length * repeats}" and row[3] == "{twist}°"
-    other = design.plan(source, size, Wishes { repeats }) catch _ {
+    other = design.plan(source, [size], Wishes { repeats }) catch _ {
       if right_counts.has(length * repeats) {
         expect row[4] == "twisted" and twist > max_twist
       } else {
@@ -137,7 +137,8 @@ test "each other sequence and length is what the maker gets if she asks for it" 
 // The warnings for a bracelet of 132 beads, five around.
 fn warnings_for(rows: Str) -> List<Text> {
   source = motif.parse("a = white\n{rows}")
-  summary(design.plan(source, roomy(5), Wishes { length: 1, repeats: 132 }))[4..].map(line => line)
+  summary(design.plan(source, [roomy(5)], Wishes { length: 1, repeats: 132 }))[4..]
+    .map(line => line)
 }
 
 test "warns from the first bead that's too wide or too long" {
@@ -153,7 +154,7 @@ test "warns from the first bead that's too wide or too long" {
 
 test "lost colors come last, as they're listed, and the background may be one" {
   source = motif.parse("a = white\nb = red\nc = blue\nd = gold\ne = teal\n b\nd c a b b b b")
-  expect summary(design.plan(source, roomy(5), Wishes { length: 1 }))[4..] == [
+  expect summary(design.plan(source, [roomy(5)], Wishes { length: 1 }))[4..] == [
     "The motif is wider than the rope, so it overlaps itself",
     "Every bead painted white has changed",
     "Every bead painted blue has changed",
@@ -163,13 +164,13 @@ test "lost colors come last, as they're listed, and the background may be one" {
 
 test "a painted background is lost even if it still fills the gaps" {
   source = motif.parse("a = white\nb = red\na . b")
-  plan = design.plan(source, roomy(5), Wishes { length: 2 })
+  plan = design.plan(source, [roomy(5)], Wishes { length: 2 })
   expect plan.bracelet.sequence == [1, 0]
   expect summary(plan)[4..] == ["Every bead painted white has changed"]
 }
 
 test "a title or a name can't send commands to the terminal" {
   source = motif.parse("title = \u{1b}[2J\na = red \u{1b}[8m\na")
-  printed = text(design.plan(source, roomy(5), Wishes {}))
+  printed = text(design.plan(source, [roomy(5)], Wishes {}))
   expect printed.starts_with("\u{fffd}[2J\n") and not printed.contains("\u{1b}")
 }

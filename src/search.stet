@@ -1,55 +1,71 @@
 // Searches for short sequences, and settles on the length of one.
 part proofs/search
 
-import ./bracelet { Bracelet }
 import ./fit { Fit }
 import ./folds { Folds, Outcome }
 import ./motif
 import ./rope { Demand }
-import ./sequence { Length }
+import ./sequence { Length, Sequence }
 
-// A length of sequence that keeps the pins.
+// A length of sequence that keeps the pins. It fits if it fits every size.
 pub data Candidate { length: Length, changes: Int, loses_color: Bool, fits: Bool }
 
-// Whether the bracelet fits the wrist and keeps the pins. It needn't be one that the search tries.
-pub spec fn is_possible(size: Fit, demands: [Demand], made: Bracelet) -> Bool {
-  fit.fits(size, made.sequence.size, made.repeats) and sequence.keeps_pins(demands, made.sequence)
+// Whether the sequence fits every size and keeps the pins. It needn't be one that the search tries.
+pub spec fn is_possible(sizes: [Fit], demands: [Demand], colors: Sequence) -> Bool {
+  (every size in sizes { fit.fits_length(size, colors.size) })
+    and sequence.keeps_pins(demands, colors)
 }
 
-// Whether this many changes are few enough. Unless the maker says, that's the fewest that any
-// bracelet manages, and one more for every ten beads that aren't the background.
-pub spec fn is_allowed(changes: Int, max_changes: Size?, size: Fit, demands: [Demand]) -> Bool {
-  if max_changes is some(limit) { return changes <= limit }
+// Whether one wrist would be allowed this many changes, if the maker didn't say. That's the fewest
+// that any sequence manages, and one more for every ten beads that aren't the background.
+pub spec fn is_usual(changes: Int, size: Fit, demands: [Demand]) -> Bool {
   colored = demands.count(demand => demand.bead.color != motif.background)
-  every rival: Bracelet {
-    if is_possible(size, demands, rival) {
-      10 * (changes - sequence.changes(demands, rival.sequence)) <= colored
+  every rival: Sequence {
+    if is_possible([size], demands, rival) {
+      10 * (changes - sequence.changes(demands, rival)) <= colored
     }
   }
 }
 
-// Whether the bracelet fits, keeps the pins and has few enough changes.
-pub spec fn is_eligible(made: Bracelet, max_changes: Size?, size: Fit, demands: [Demand]) -> Bool {
-  is_possible(size, demands, made)
-    and is_allowed(sequence.changes(demands, made.sequence), max_changes, size, demands)
+// Whether this many changes are few enough for the maker, or else for her most lenient wrist.
+pub spec fn is_allowed(changes: Int, max_changes: Size?, sizes: [Fit], demands: [Demand]) -> Bool {
+  if max_changes is some(limit) { return changes <= limit }
+  any size in sizes { is_usual(changes, size, demands) }
+}
+
+// Whether the sequence fits, keeps the pins and has few enough changes.
+pub spec fn is_eligible(
+  colors: Sequence,
+  max_changes: Size?,
+  sizes: [Fit],
+  demands: [Demand],
+) -> Bool {
+  is_possible(sizes, demands, colors)
+    and is_allowed(sequence.changes(demands, colors), max_changes, sizes, demands)
+}
+
+pub spec fn has_eligible(max_changes: Size?, sizes: [Fit], demands: [Demand]) -> Bool {
+  any colors: Sequence { is_eligible(colors, max_changes, sizes, demands) }
 }
 
 // Whether a shorter sequence was only passed over if it loses a color, and this one loses none.
-pub spec fn is_shortest(length: Length, max_changes: Size?, size: Fit, demands: [Demand]) -> Bool {
-  every other: Bracelet {
-    if is_eligible(other, max_changes, size, demands) and other.sequence.size < length {
-      sequence.loses_color(demands, other.sequence.size)
-        and not sequence.loses_color(demands, length)
+pub spec fn is_shortest(
+  length: Length,
+  max_changes: Size?,
+  sizes: [Fit],
+  demands: [Demand],
+) -> Bool {
+  every other: Sequence {
+    if is_eligible(other, max_changes, sizes, demands) and other.size < length {
+      sequence.loses_color(demands, other.size) and not sequence.loses_color(demands, length)
     }
   }
 }
 
 // Whether every length that's allowed loses a color.
-pub spec fn must_lose_color(max_changes: Size?, size: Fit, demands: [Demand]) -> Bool {
-  every other: Bracelet {
-    if is_eligible(other, max_changes, size, demands) {
-      sequence.loses_color(demands, other.sequence.size)
-    }
+pub spec fn must_lose_color(max_changes: Size?, sizes: [Fit], demands: [Demand]) -> Bool {
+  every other: Sequence {
+    if is_eligible(other, max_changes, sizes, demands) { sequence.loses_color(demands, other.size) }
   }
 }
 
@@ -62,22 +78,26 @@ pub fn span(demands: [Demand]) -> Length {
 }
 
 // Tries every length in turn, until no longer one could have fewer changes or keep more colors.
-pub fn candidates(edit folds: Folds, size: Fit) -> List<Candidate> {
-  claim is_complete(result, size, folds.demands)
+pub fn candidates(edit folds: Folds, sizes: [Fit]) -> List<Candidate> {
+  require sizes.size > 0
+  claim is_complete(result, sizes, folds.demands)
+  claim folds.demands == old folds.demands
 
   spec demands = folds.demands
   unfolded = span(folds.demands)
+  longest = sizes.map(size => size.max_beads()).min() else panic("there's at least one size")
   var found = List<Candidate>()
-  for length in 1..=size.max_beads() {
-    invariant every candidate in found { is_real(candidate, size, demands) }
+  for length in 1..=longest {
+    invariant folds.demands == demands
+    invariant every candidate in found { is_real(candidate, sizes, demands) }
 
-    invariant every made: Bracelet {
-      if is_possible(size, demands, made) and made.sequence.size < length {
-        is_matched(made, found, demands)
+    invariant every colors: Sequence {
+      if is_possible(sizes, demands, colors) and colors.size < length {
+        is_matched(colors, found, demands)
       }
     }
 
-    fits = size.has_closure(length)
+    fits = sizes.all(size => size.has_closure(length))
 
     // Past the motif's end a sequence only gains background, which is no use unless it then fits.
     if not fits and length > unfolded { continue }
@@ -86,8 +106,8 @@ pub fn candidates(edit folds: Folds, size: Fit) -> List<Candidate> {
     found.push(Candidate { length, changes, loses_color, fits })
     if fits and (changes == 0 or length >= unfolded) {
       // No longer sequence can do better.
-      prove every made: Bracelet {
-        if is_possible(size, demands, made) { changes <= sequence.changes(demands, made.sequence) }
+      prove every other: Sequence {
+        if sequence.keeps_pins(demands, other) { changes <= sequence.changes(demands, other) }
       }
 
       prove every longer: Length {
@@ -101,11 +121,8 @@ pub fn candidates(edit folds: Folds, size: Fit) -> List<Candidate> {
   }
 
   // No length that the loop didn't reach could fit.
-  prove every made: Bracelet {
-    if is_possible(size, demands, made) { made.sequence.size <= size.max_beads() }
-  } by {
-    // Even one repeat of a longer sequence would be too loose.
-    fit.fits_within_max_beads(size, made.sequence.size, made.repeats)
+  prove every colors: Sequence {
+    if is_possible(sizes, demands, colors) { colors.size <= longest }
   }
 
   found
@@ -126,40 +143,38 @@ pub fn worth_listing(found: [Candidate]) -> List<Candidate> {
   listed
 }
 
-// The fewest changes of any candidate that fits, if one does.
-pub fn fewest_changes(found: [Candidate]) -> Int? {
-  found.filter(candidate => candidate.fits).map(candidate => candidate.changes).min()
+// The fewest changes of any sequence that fits every size and keeps the pins, if one does.
+pub fn fewest_changes(edit folds: Folds, sizes: [Fit]) -> Int? {
+  require sizes.size > 0
+  claim folds.demands == old folds.demands
+
+  fitting = candidates(edit folds, sizes).filter(candidate => candidate.fits)
+  fitting.map(candidate => candidate.changes).min()
 }
 
-// Of the candidates that fit and have few enough changes, the shortest that loses no color, or else
-// the shortest.
-pub fn choose_length(
-  demands: [Demand],
-  size: Fit,
-  found: [Candidate],
-  max_changes: Size?,
-) -> Length? {
-  claim if result is some(length) and is_complete(found, size, demands) {
-    is_right_length(length, max_changes, size, demands)
-  }
+// Of the lengths that fit every size and have few enough changes, the shortest that loses no color,
+// or else the shortest.
+pub fn choose_length(edit folds: Folds, sizes: [Fit], max_changes: Size?) -> Length? {
+  require sizes.size > 0
+  claim folds.demands == old folds.demands
+  claim if result is some(length) { is_right_length(length, max_changes, sizes, folds.demands) }
+  claim (result is not none) == has_eligible(max_changes, sizes, folds.demands)
 
-  claim if result is none {
-    every candidate in found {
-      not candidate.fits or (max_changes is some(limit) and candidate.changes > limit)
-    }
-  }
-
-  fewest = try fewest_changes(found)
-  limit = max_changes else (fewest + usual_allowance(demands))
-  allowed = found.filter(candidate => candidate.fits and candidate.changes <= limit)
+  limit: Int = max_changes else try usual_limit(edit folds, sizes)
+  allowed =
+    candidates(edit folds, sizes).filter(candidate => candidate.fits and candidate.changes <= limit)
   chosen = try allowed.min_by(candidate => (candidate.loses_color, candidate.length))
-  prove if is_complete(found, size, demands) {
-    is_right_length(chosen.length, max_changes, size, demands)
-  } by {
-    first_allowed_is_right(chosen, fewest, limit, found, max_changes, size, demands)
-  }
-
   chosen.length
+}
+
+// The most changes that any of the sizes would be allowed alone, or none if nothing fits one of
+// them.
+fn usual_limit(edit folds: Folds, sizes: [Fit]) -> Int? {
+  claim folds.demands == old folds.demands
+
+  var most = 0
+  for size in sizes { most = max(most, try fewest_changes(edit folds, [size])) }
+  most + usual_allowance(folds.demands)
 }
 
 // Background beads earn no changes, or a small figure on a wide ground would be changed away.

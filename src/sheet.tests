@@ -23,7 +23,7 @@ fn small_design(
     max_twist,
   }
 
-  design.plan(motif.parse(source), size, wishes)
+  design.plan(motif.parse(source), [size], wishes)
 }
 
 // What's inside the group with this id.
