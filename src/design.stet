@@ -4,6 +4,7 @@ import ./distance { Microns }
 import ./fit { Closure, Fit, Sizes }
 import ./folds { Folds }
 import ./motif { ColorId, Motif }
+import ./remedy { Remedy }
 import ./rope { Demand }
 import ./search { Candidate, has_eligible, is_allowed, is_shortest, must_lose_color, span }
 import ./sequence { Conflict, Length, PinClash, Sequence }
@@ -39,7 +40,7 @@ pub type Refusal =
   | repeats_twisted(length: Length, wished: Closure)
   | repeats_miss_and_length_twisted(length: Length, best: Closure)
   | for_wrist(wrist: Microns, alone: Refusal)
-  | no_one_sequence
+  | no_one_sequence(remedies: List<Remedy>)
 
 pub fn Refusal.message(self) -> Text {
   match self {
@@ -62,8 +63,13 @@ pub fn Refusal.message(self) -> Text {
       "that many repeats of the {length}-bead sequence don't fit, "
         + "but {best.repeats.with_noun("repeat")} would with --twist {best.twist}"
     :for_wrist(wrist, alone) => "for a wrist of {distance.in_millimeters(wrist)}, {alone.message()}"
-    :no_one_sequence => "no one sequence suits every wrist"
+    :no_one_sequence(remedies) => "no one sequence suits every wrist{offer(remedies)}"
   }
+}
+
+fn offer(remedies: [Remedy]) -> Text {
+  if remedies.is_empty() { return "" }
+  ", but one would with {remedies.map(it => it.option()).join(", or ")}"
 }
 
 fn too_much_twist(least: Int) -> Text {
@@ -203,7 +209,7 @@ pub fn plan(painting: Motif, sizes: Sizes, wishes: Wishes) -> Design {
 
   length = wishes.length
     else search.choose_length(edit folds, sizes, wishes.max_changes)
-    else fail Refusal.no_one_sequence
+    else fail Refusal.no_one_sequence(remedy.find(edit folds, sizes, wishes.max_changes))
   var members = List<Member>()
   for size in sizes {
     bracelet = plan_alone(edit folds, size, Wishes { ..wishes, length })

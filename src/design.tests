@@ -144,18 +144,18 @@ test "says how much twist it would take, for just what the maker asked" {
 type Few = Int where 0 <= it <= 5
 type Tolerance = Int where 300 <= it <= 3000
 
-// A bracelet of fewer than 150 beads, so that a model can try every one.
+// A bracelet of fewer than 200 beads, so that a model can try every one.
 fn small(around: Narrow, tolerance: Tolerance, max_twist: Twist) -> Fit {
   Fit { ..usual, rope: Rope { around }, wrist: 15_000, ease: 2000, tolerance, max_twist }
 }
 
-const up_to_150 = List.filled_by(150, i => i + 1)
+const up_to_200 = List.filled_by(200, i => i + 1)
 
 fn model_miss(size: Fit, count: Int) -> Int { (size.inside(count) - size.wrist - size.ease).abs() }
 
 // Every number of beads that's the right size.
 fn model_sizes(size: Fit) -> List<Int> {
-  up_to_150.filter(count => {
+  up_to_200.filter(count => {
     size.inside(count) >= size.wrist and model_miss(size, count) <= size.tolerance
   })
 }
@@ -168,7 +168,7 @@ fn model_counts(size: Fit) -> List<Int> {
 // Of the lengths that fit, within the changes that are allowed or else the usual ones, the shortest
 // that loses no color, or else the shortest.
 fn model_length(painting: Painting, counts: [Int], max_changes: Int?) -> Int? {
-  fitting = up_to_150
+  fitting = up_to_200
     .filter(length => counts.any(count => count % length == 0))
     .filter_map(length => painting.fewest_changes(length).map(changes => (length, changes)))
   fewest = try fitting.map(((_, changes)) => changes).min()
@@ -182,7 +182,7 @@ fn model_length(painting: Painting, counts: [Int], max_changes: Int?) -> Int? {
 fn model_count(size: Fit, counts: [Int], length: Int) -> Int? {
   counts.filter(count => count % length == 0).min_by(count => {
     // The ends meet after any whole number of turns, each of N and a half beads.
-    gaps = up_to_150.map(turns => (2 * count - turns * (2 * size.rope.around + 1)).abs())
+    gaps = up_to_200.map(turns => (2 * count - turns * (2 * size.rope.around + 1)).abs())
     (gaps.min() else 0, model_miss(size, count))
   })
 }
@@ -334,7 +334,7 @@ fn set_of(wrists: [Wrist], size: Fit) -> Sizes { wrists.map(wrist => Fit { ..siz
 
 // Each length that keeps the pins, with its changes.
 fn model_lengths(painting: Painting) -> List<(Int, Int)> {
-  up_to_150.filter_map(length => painting.fewest_changes(length).map(changes => (length, changes)))
+  up_to_200.filter_map(length => painting.fewest_changes(length).map(changes => (length, changes)))
 }
 
 // Those of the lengths that fit every wrist, within the changes that are allowed, or else the most
@@ -362,6 +362,31 @@ fn refusal_of(source: Motif, sizes: Sizes, wishes: Wishes) -> Text? {
   none
 }
 
+// Checks that each remedy is the least by the model, and that it really gives a plan.
+fn expect_least_remedies(painting: Painting, sizes: Sizes, max_changes: Size?) {
+  (source, lengths) = (motif.parse(painting.source), model_lengths(painting))
+  var offers = List<Text>()
+  for (option, unit, most) in [("tolerance", "mm", 20), ("twist", "", 180), ("changes", "", 31)] {
+    for value in 0..=most {
+      tried: Sizes = sizes.map(size => match option {
+        "tolerance" => Fit { ..size, tolerance: value * 1000 }
+        "twist" => Fit { ..size, max_twist: value }
+        else => size
+      })
+
+      limit: Size? = if option == "changes" { value } else { max_changes }
+      if model_allowed(painting, lengths, tried, limit).is_empty() { continue }
+      expect refusal_of(source, tried, Wishes { max_changes: limit }) is none
+      offers.push("--{option} {value}{unit}")
+      break
+    }
+  }
+
+  ending: Text = if offers.is_empty() { "" } else { ", but one would with {offers.join(", or ")}" }
+  expect refusal_of(source, sizes, Wishes { max_changes })
+    == "no one sequence suits every wrist{ending}"
+}
+
 fn expect_set_as_modeled(marks: [Mark], sizes: Sizes, wishes: Wishes) {
   painting = model.paint(marks, sizes[0].rope.around)
   source = motif.parse(painting.source)
@@ -375,7 +400,7 @@ fn expect_set_as_modeled(marks: [Mark], sizes: Sizes, wishes: Wishes) {
   allowed = model_allowed(painting, model_lengths(painting), sizes, wishes.max_changes)
   keeping = allowed.first_where(length => painting.lost_colors(painting.settle(length)).is_empty())
   length: Int = wishes.length else keeping else allowed.first() else {
-    expect refusal_of(source, sizes, wishes) == "no one sequence suits every wrist"
+    expect_least_remedies(painting, sizes, wishes.max_changes)
     return
   }
 
@@ -422,4 +447,27 @@ test "a set is allowed as many changes as its most lenient wrist" {
   expect plan(source, [tight], Wishes {}).changes() == 1
   expect plan(source, [roomy, tight], Wishes {}).changes() == 1
   expect plan(source, [tight, roomy], Wishes {}).changes() == 1
+}
+
+test "each remedy for a set is the least that gives a plan" {
+  // Sets that are drawn at random are seldom refused, and this one is.
+  sizes = set_of([12_000, 15_000, 19_000], small(5, each(600, 1000), each(40, 90)))
+  expect_least_remedies(model.paint(model.busy, 5), sizes, each<Size?>(none, 0, 2))
+}
+
+test "an option that can't help a set isn't offered" {
+  // These beads are so large that one bracelet has 15 and the other 16, and only a sequence of one
+  // bead fits both. Twenty millimeters are less than a bead adds.
+  size = Fit {
+    ..usual,
+    rope: Rope { around: 3 },
+    bead_width: 50_000,
+    round_height: 100_000,
+    ease: 1000,
+  }
+
+  sizes: Sizes = [15, 16].map(count => Fit { ..size, wrist: size.inside(count) - 1000 })
+  expect refusal_of(painted("a b"), sizes, Wishes {})
+    == "no one sequence suits every wrist, but one would with --changes 1"
+  expect refusal_of(painted("A B"), sizes, Wishes {}) == "no one sequence suits every wrist"
 }
