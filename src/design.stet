@@ -306,6 +306,8 @@ fn choose_repeats(size: Fit, length: Length, wished: Int?) -> Int {
 
 pub fn Member.closure(self) -> Closure { @fit.closure(@bracelet.sequence.size, @bracelet.repeats) }
 
+pub fn Design.is_set(self) -> Bool { @members.size > 1 }
+
 pub fn Design.closure(self) -> Closure { @fit.closure(@bracelet.sequence.size, @bracelet.repeats) }
 
 pub fn Design.span(self) -> Length { span(@demands) }

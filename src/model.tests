@@ -134,3 +134,12 @@ pub fn supplies(thread: [Int]) -> List<Text> {
 
 // At five around, a sequence of seven has four conflicts in this painting.
 pub const busy: List<Mark> = [:b, :c, :a, :c, :pinned_b, :b, :a, :c, :c, :a, :blank, :b, :c, :a, :b]
+
+// A line for each color on the threads, with the number on each and their sum.
+pub fn set_supplies(threads: [List<Int>]) -> List<Text> {
+  all = threads.flat_map(thread => thread)
+  [0, 1, 2].filter(color => all.has(color)).map(color => {
+    terms = threads.map(thread => thread.count(bead => bead == color).with_commas())
+    "{terms.join(" + ")} = {all.count(bead => bead == color).with_commas()} {color_names[color]}"
+  })
+}

@@ -1,7 +1,7 @@
 // Puts a design into words, for the terminal and for the sheet.
 import printf
 import unicode
-import ./design { Design }
+import ./design { Design, Member }
 import ./distance { in_inches, in_millimeters }
 import ./fit { Closure }
 import ./motif { ColorId }
@@ -49,7 +49,8 @@ fn warnings(design: Design) -> List<Text> {
     lines.push("The motif is wider than the rope, so it overlaps itself")
   }
 
-  if design.span() > design.bracelet.bead_count() {
+  span = design.span()
+  if design.members.any(member => span > member.bracelet.bead_count()) {
     lines.push("The motif is longer than the bracelet, so it overlaps itself")
   }
 
@@ -79,7 +80,8 @@ fn inside_cell(design: Design, candidate: Candidate) -> Text {
     return in_millimeters(design.fit.closures(candidate.length)[0].inside)
   }
 
-  if design.fit.right_sized(candidate.length).is_empty() { "doesn't fit" } else { "twisted" }
+  misses_a_size = design.members.any(member => member.fit.right_sized(candidate.length).is_empty())
+  if misses_a_size { "doesn't fit" } else { "twisted" }
 }
 
 pub fn lengths(design: Design) -> Comparison {
@@ -112,6 +114,41 @@ fn length_row(design: Design, closure: Closure) -> List<Text> {
     "{closure.twist}°",
     verdict,
   ]
+}
+
+// The first size is marked, since it's the one that all the rest describes.
+pub fn sizes(design: Design) -> Comparison {
+  Comparison {
+    headings: ["wrist", "repeats", "beads", "inside", "twist"],
+    rows: design.members.map(member => size_row(member)),
+    chosen: 0,
+  }
+}
+
+fn size_row(member: Member) -> List<Text> {
+  closure = member.closure()
+  [
+    in_millimeters(member.fit.wrist),
+    "{closure.repeats}",
+    member.bracelet.bead_count().with_commas(),
+    in_millimeters(closure.inside),
+    "{closure.twist}°",
+  ]
+}
+
+// Each color that's used, with a line that adds up what the sizes take of it.
+pub fn set_supplies(design: Design) -> List<(ColorId, Text)> {
+  checklists = design.members.map(member => member.bracelet.checklist())
+  var lines = List<(ColorId, Text)>()
+  for color, paint in design.motif.palette {
+    counts = checklists.map(checklist => checklist.total(color))
+    total = counts.sum()
+    if total == 0 { continue }
+    terms = counts.map(count => count.with_commas()).join(" + ")
+    lines.push((color, "{terms} = {total.with_commas()} {paint.name}"))
+  }
+
+  lines
 }
 
 // What was chosen at a conflict, and why.
@@ -171,7 +208,7 @@ fn printed_lines(design: Design) -> List<Text> {
   claim every conflict in design.conflicts { tells_of(result, design, conflict) }
   claim every color in design.lost_colors { result.has("  {loss(design, color)}") }
 
-  overview_lines(design) + choice_lines(design) + checklist_lines(design)
+  overview_lines(design) + choice_lines(design) + checklist_lines(design) + set_lines(design)
 }
 
 fn overview_lines(design: Design) -> List<Text> {
@@ -210,6 +247,13 @@ fn checklist_lines(design: Design) -> List<Text> {
     if total > 0 { lines.push("  {total.with_commas()} {paint.name}") }
   }
 
+  lines
+}
+
+fn set_lines(design: Design) -> List<Text> {
+  if not design.is_set() { return [] }
+  var lines: List<Text> = ["", "Sizes"] + indented(comparison_lines(sizes(design)))
+  lines.extend(["", "Beads for the set"] + indented(set_supplies(design).map(((_, line)) => line)))
   lines
 }
 

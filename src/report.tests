@@ -174,3 +174,71 @@ test "a title or a name can't send commands to the terminal" {
   printed = text(design.plan(source, [roomy(5)], Wishes {}))
   expect printed.starts_with("\u{fffd}[2J\n") and not printed.contains("\u{1b}")
 }
+
+type Wrist = Int where 8000 <= it <= 30_000
+type Wrists = List<Wrist> where 2 <= it.size <= 8
+
+test "a set's report has each size as it would be alone, and adds up their beads" (
+  marks: Marks,
+  around: Narrow,
+  wrists: Wrists,
+  tolerance: Tolerance,
+  max_twist: Twist,
+) {
+  source = motif.parse(model.paint(marks, around).source)
+  set = wrists.map(wrist => Fit { ..roomy(around), wrist, ease: 2000, tolerance, max_twist })
+  plan = design.plan(source, set, Wishes {}) catch _ { return }
+  printed = text(plan)
+  repeat = string_once(printed)
+  rows = section(printed, "Sizes")[1..].map(row => row.words().list().join(" "))
+  expect rows.size == set.size
+
+  var threads = List<List<Int>>()
+  for index, size in set {
+    alone = design.plan(source, [size], Wishes { length: repeat.size })
+    thread = List.filled(alone.bracelet.repeats, repeat).flat_map(beads => beads)
+    expect thread == alone.bracelet.beads().map(color => Int(color))
+    expect rows[index]
+      == "{if index == 0 { "> " } else { "" }}{in_millimeters(size.wrist)} {alone.bracelet.repeats} "
+        + "{thread.size} {in_millimeters(size.inside(thread.size))} {model.twist(thread.size, around)}°"
+    threads.push(thread)
+  }
+
+  expect section(printed, "Beads for the set") == model.set_supplies(threads)
+
+  first = text(design.plan(source, [set[0]], Wishes { length: repeat.size }))
+  for heading in ["Lengths that close", "Choices", "String this", "Beads needed"] {
+    expect section(printed, heading) == section(first, heading)
+  }
+
+  for row in sequences(plan).rows {
+    wishes = Wishes { length: first_number(row) }
+    other = design.plan(source, set, wishes) catch _ {
+      _ = design.plan(source, set.map(size => Fit { ..size, max_twist: 180 }), wishes) catch _ {
+        expect row[2] == "doesn't fit"
+        continue
+      }
+
+      expect row[2] == "twisted"
+      continue
+    }
+
+    expect row[1] == "{other.changes()}" and summary(other)[1].starts_with("{row[2]} (")
+  }
+}
+
+test "a set is warned of a motif that's longer than any of its sizes" {
+  // The motif spans 133 beads, which is more than the first of these sizes holds.
+  source = motif.parse("a = white\na\n .\n{".\n .\n".repeat(11)}a")
+  [short, long, longer] = [12_500, 41_000, 52_000].map(wrist => Fit {
+    ..roomy(5),
+    wrist,
+    tolerance: 7000,
+  }) else panic("there are three")
+
+  expect summary(design.plan(source, [long, longer], Wishes {}))[4..].is_empty()
+  for set in [[short, long], [long, short]] {
+    expect summary(design.plan(source, set, Wishes {}))[4..]
+      == ["The motif is longer than the bracelet, so it overlaps itself"]
+  }
+}
