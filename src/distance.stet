@@ -6,6 +6,9 @@ const meter = 1000 * millimeter
 pub type Microns = Int where 0 <= it <= meter
 pub data Distance { microns: Microns }
 
+// One distance, or several with commas between them.
+pub data Distances { list: List<Distance> } where list.size > 0
+
 type Thousandths = Decimal(3)
 
 table Unit    | suffix: Str | microns: Int {
@@ -20,15 +23,32 @@ pub Distance is Shown {
   }
 }
 
+const what_is_expected =
+  "must be a length up to 100cm with its unit, such as 165mm, 16.5cm or 6.5in"
+
 // The unit is required, since a wrist of 7 could be in inches and one of 17 in centimeters.
 pub Distance is FromText {
-  misfit = "must be a length up to 100cm with its unit, such as 165mm, 16.5cm or 6.5in"
+  misfit = what_is_expected
 
   fn read(text: Str) -> Distance? {
     unit = try Unit.all.first_where(unit => text.ends_with(unit.suffix))
     amount = try text.trim_suffix(unit.suffix).trim().to_float()
     microns = try (amount * F64(unit.microns)).round().to_int()
     Distance { microns: try Microns.of(microns) }
+  }
+}
+
+pub Distances is Shown {
+  fn text(self) -> Text { @list.map(distance => distance.text()).join(",") }
+}
+
+pub Distances is FromText {
+  misfit = what_is_expected
+
+  fn read(text: Str) -> Distances? {
+    var list = List<Distance>()
+    for part in text.split(',') { list.push(try Distance.read(part)) }
+    Distances { list }
   }
 }
 
@@ -42,6 +62,10 @@ expect in_millimeters(165_140) == "165.1 mm" and in_inches(165_140) == "6.50 in"
 
 test "a distance reads back as it's printed" (distance: Distance) {
   expect Distance.read("{distance}") == distance
+}
+
+test "distances read back as they're printed" (distances: Distances) {
+  expect Distances.read("{distances}") == distances
 }
 
 type Whole = Int where 0 <= it < 39

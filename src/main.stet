@@ -3,7 +3,7 @@ import cli
 import io
 import system
 import ./design { Wishes }
-import ./distance { Distance, millimeter }
+import ./distance { Distance, Distances, millimeter }
 import ./fit { Fit, Twist }
 import ./motif
 import ./report
@@ -13,14 +13,17 @@ import ./sheet
 // More than the largest bracelet that the other options allow.
 type Count = Int where 1 <= it <= 1_000_000
 
-type Wrist = Distance where it.microns > 0, "can't be 0"
+type Wrists = Distances
+  where it.list.all(wrist => wrist.microns > 0), "can't be 0",
+    it.list.size <= 8, "takes at most eight lengths"
+
 type BeadWidth = Distance where millimeter <= it.microns <= 50 * millimeter, "must be 1mm to 50mm"
 
 // Wraps a painted motif around a crocheted bead rope, and plans a bracelet that closes seamlessly.
 data Options {
   motif: cli.File,  // the painted motif
   around: Around,  // beads in each round
-  wrist: Wrist,  // the distance around your wrist, such as 16cm or 6.5in
+  wrist: Wrists,  // around your wrist, such as 16cm or 6.5in, or up to eight for a set: 15cm,18cm
   out: cli.File?,  // where to save the pattern sheet, as SVG
   ease: Distance = Distance { microns: 20_000 },  // extra room, to roll the bracelet on
   tolerance: Distance = Distance { microns: 4000 },  // how far from wrist plus ease will do
@@ -33,7 +36,8 @@ data Options {
   repeats: Count?,  // use exactly this many repeats
 }
   where round_height is not some(height) or bead.microns / 2 <= height.microns <= 2 * bead.microns,
-    "--round-height must be from half to twice the width of a bead"
+    "--round-height must be from half to twice the width of a bead",
+    repeats is none or wrist.list.size == 1, "--repeats can't be used with more than one wrist"
 
 Options is cli.Cli {
   motif as "MOTIF",
@@ -49,12 +53,12 @@ Options is cli.Cli {
   sequence as "--sequence BEADS"
 }
 
-fn Options.fit(self) -> Fit {
+fn Options.fit(self, wrist: Distance) -> Fit {
   Fit {
     rope: Rope { around: @around, direction: @direction },
     bead_width: @bead.microns,
     round_height: @round_height?.microns else fit.usual_round_height(@bead.microns),
-    wrist: @wrist.microns,
+    wrist: wrist.microns,
     ease: @ease.microns,
     tolerance: @tolerance.microns,
     max_twist: @twist,
@@ -71,20 +75,22 @@ fn run(options: Options) {
   claim before design.plan(painting, sizes, wishes) {
     last motif.parse returned parsed
       and parsed == painting
-      and sizes is [size]
-      and size.rope.around == options.around
-      and size.rope.direction == options.direction
-      and size.wrist == options.wrist.microns
-      and size.ease == options.ease.microns
-      and size.tolerance == options.tolerance.microns
-      and size.max_twist == options.twist
-      and size.bead_width == options.bead.microns
-      and (options.round_height is not some(height) or size.round_height == height.microns)
-      and (options.round_height is not none
-        or (1000 * size.round_height - 866 * size.bead_width).abs() < 1000)
+      and sizes.size == options.wrist.list.size
       and wishes.max_changes == options.changes
       and wishes.length == options.sequence
       and wishes.repeats == options.repeats
+      and every at, size in sizes {
+        size.rope.around == options.around
+          and size.rope.direction == options.direction
+          and size.wrist == options.wrist.list[at].microns
+          and size.ease == options.ease.microns
+          and size.tolerance == options.tolerance.microns
+          and size.max_twist == options.twist
+          and size.bead_width == options.bead.microns
+          and (options.round_height is not some(height) or size.round_height == height.microns)
+          and (options.round_height is not none
+            or (1000 * size.round_height - 866 * size.bead_width).abs() < 1000)
+      }
   }
 
   // One plan is both printed and saved. A refusal saves nothing, and the motif is never replaced.
@@ -110,7 +116,7 @@ fn run(options: Options) {
     repeats: options.repeats,
   }
 
-  plan = design.plan(painting, [options.fit()], wishes)
+  plan = design.plan(painting, options.wrist.list.map(wrist => options.fit(wrist)), wishes)
   if options.out is some(out) {
     if io.is_same_file(out.path(), options.motif.path()) { fail WouldReplaceMotif {} }
     io.save(out.path(), sheet.svg(plan))

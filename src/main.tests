@@ -135,15 +135,22 @@ test "a bracelet that can't be made exits with 1" with scenarios {
   })
 }
 
-table BadOption | arguments: Str                     | complaint: Str {
-  flat_rope     | "-a 2 -w 16cm"                     | "--around"
-  no_unit       | "-a 6 -w 16"                       | "with its unit"
-  no_wrist      | "-a 6 -w 0cm"                      | "can't be 0"
-  tiny_bead     | "-a 6 -w 16cm --bead 0.5mm"        | "must be 1mm to 50mm"
-  ten_rounds    | "-a 6 -w 16cm --round-height 18mm" | "from half to twice"
-  over_half     | "-a 6 -w 16cm --twist 181"         | "--twist"
-  backward      | "-a 6 -w 16cm --twist -1"          | "--twist"
-  part_degree   | "-a 6 -w 16cm --twist 22.5"        | "--twist"
+table BadOption | arguments: Str                                | complaint: Str {
+  flat_rope     | "-a 2 -w 16cm"                                | "--around"
+  no_unit       | "-a 6 -w 16"                                  | "with its unit"
+  no_wrist      | "-a 6 -w 0cm"                                 | "can't be 0"
+  tiny_bead     | "-a 6 -w 16cm --bead 0.5mm"                   | "must be 1mm to 50mm"
+  ten_rounds    | "-a 6 -w 16cm --round-height 18mm"            | "from half to twice"
+  over_half     | "-a 6 -w 16cm --twist 181"                    | "--twist"
+  backward      | "-a 6 -w 16cm --twist -1"                     | "--twist"
+  part_degree   | "-a 6 -w 16cm --twist 22.5"                   | "--twist"
+  decimal_comma | "-a 6 -w 16,5cm"                              | "--wrist"
+  empty_first   | "-a 6 -w ,16cm"                               | "--wrist"
+  empty_between | "-a 6 -w 15cm,,16cm"                          | "--wrist"
+  empty_last    | "-a 6 -w 16cm,"                               | "--wrist"
+  zero_in_set   | "-a 6 -w 16cm,0cm"                            | "can't be 0"
+  ninth_wrist   | "-a 6 -w 1in,2in,3in,4in,5in,6in,7in,8in,9in" | "at most eight"
+  set_repeats   | "-a 6 -w 15cm,16.5cm --repeats 13"            | "--repeats"
 }
 
 test "an option that's out of range exits with 2" with scenarios {
@@ -507,5 +514,370 @@ test "one gold bead among 17 red ones is kept" with scenarios {
   with_motif(gold, () => {
     expect run_command("motif.txt --around 6 --wrist 16cm")
       == CommandResult { stdout: "{gold_report}\n" }
+  })
+}
+
+const flower_set_report = """
+  Forget-me-nots
+    13 repeats of 52 beads, 676 in all, 6 around, worked counterclockwise
+    168.9 mm (6.65 in) inside, for a wrist of 150.0 mm with 20.0 mm of ease
+    The rope is 189.2 mm long, and closes with no twist
+    1 of 58 painted beads changed, 2 pins kept
+
+  Sequences
+       beads  changes       inside
+          43        4      twisted
+          48        3  doesn't fit
+          49        1      twisted
+    >     52        1     168.9 mm
+          54        0  doesn't fit
+          57        0     171.2 mm
+
+  Lengths that close
+       repeats  beads    inside  twist    fit
+            12    624  154.4 mm     0°  tight
+    >       13    676  168.9 mm     0°   fits
+            14    728  183.5 mm     0°  loose
+
+  Choices
+    Position 12 is leaf green, because it ties, and is listed later
+      keeps row 9 bead 5, painted leaf green
+      changes row 1 bead 5, painted midnight
+
+  String this 13 times
+    [ ] 2 midnight
+    [ ] 2 sky blue
+    [ ] 7 midnight
+    [ ] 1 leaf green
+    [ ] 4 midnight
+    [ ] 2 sky blue
+    [ ] 4 midnight
+    [ ] 1 sky blue
+    [ ] 1 yellow
+    [ ] 1 sky blue
+    [ ] 2 midnight
+    [ ] 1 leaf green
+    [ ] 1 midnight
+    [ ] 2 sky blue
+    [ ] 3 midnight
+    [ ] 1 leaf green
+    [ ] 2 midnight
+    [ ] 1 leaf green
+    [ ] 3 midnight
+    [ ] 2 sky blue
+    [ ] 1 midnight
+    [ ] 1 leaf green
+    [ ] 2 midnight
+    [ ] 1 sky blue
+    [ ] 1 yellow
+    [ ] 1 sky blue
+    [ ] 2 midnight
+
+  Beads needed
+    429 midnight
+    156 sky blue
+    65 leaf green
+    26 yellow
+
+  Sizes
+          wrist  repeats  beads    inside  twist
+    >  150.0 mm       13    676  168.9 mm     0°
+       165.0 mm       14    728  183.5 mm     0°
+       180.0 mm       15    780  198.0 mm     0°
+
+  Beads for the set
+    429 + 462 + 495 = 1,386 midnight
+    156 + 168 + 180 = 504 sky blue
+    65 + 70 + 75 = 210 leaf green
+    26 + 28 + 30 = 84 yellow
+  """
+
+test "one sequence closes on three wrists" with scenarios {
+  with_motif(flowers, () => {
+    expect run_command("motif.txt --around 6 --wrist 15cm,16.5cm,18cm")
+      == CommandResult { stdout: "{flower_set_report}\n" }
+  })
+}
+
+const hearts = """
+  # A heart for a rope of ten around. The dots aren't painted, so they may be any color.
+  title = Hearts
+
+  c = #f7efe0 cream
+  r = #c4243c cherry
+  p = #f29cab rose
+
+  . c c c . c c c .
+   c r r c c r r c
+  c r p r r r r r c
+   c r r r r r r c
+  . c r r r r r c .
+   . c r r r r c .
+  . . c r r r c . .
+   . . c r r c . .
+  . . . c R c . . .
+   . . . c c . . .
+  """
+
+const heart_set_report = """
+  Hearts
+    17 repeats of 68 beads, 1,156 in all, 10 around, worked counterclockwise
+    196.1 mm (7.72 in) inside, for a wrist of 177.8 mm with 20.0 mm of ease
+    The rope is 228.9 mm long, and closes with a twist of about 34°
+    0 of 58 painted beads changed, 1 pin kept
+
+  Sequences
+       beads  changes    inside
+          47        5   twisted
+          49        8  200.1 mm
+          58        0   twisted
+    >     68        0  196.1 mm
+
+  Lengths that close
+       repeats  beads    inside  twist    fit
+            16  1,088  182.7 mm   137°  tight
+    >       17  1,156  196.1 mm    34°   fits
+            18  1,224  209.6 mm   154°  loose
+
+  String this 17 times
+    [ ] 2 cherry
+    [ ] 5 cream
+    [ ] 6 cherry
+    [ ] 4 cream
+    [ ] 1 cherry
+    [ ] 1 rose
+    [ ] 5 cherry
+    [ ] 1 cream
+    [ ] 1 cherry
+    [ ] 2 cream
+    [ ] 2 cherry
+    [ ] 2 cream
+    [ ] 2 cherry
+    [ ] 1 cream
+    [ ] 2 cherry
+    [ ] 8 cream
+    [ ] 3 cherry
+    [ ] 7 cream
+    [ ] 4 cherry
+    [ ] 6 cream
+    [ ] 3 cherry
+
+  Beads needed
+    612 cream
+    527 cherry
+    17 rose
+
+  Sizes
+          wrist  repeats  beads    inside  twist
+    >  177.8 mm       17  1,156  196.1 mm    34°
+       152.4 mm       15  1,020  169.2 mm    51°
+       177.8 mm       17  1,156  196.1 mm    34°
+
+  Beads for the set
+    612 + 540 + 612 = 1,764 cream
+    527 + 465 + 527 = 1,519 cherry
+    17 + 15 + 17 = 49 rose
+  """
+
+test "a wrist that's given twice counts twice" with scenarios {
+  with_motif(hearts, () => {
+    expect run_command("motif.txt --around 10 --wrist 7in,6in,7in --bead 2.4mm")
+      == CommandResult { stdout: "{heart_set_report}\n" }
+  })
+}
+
+test "a set that can't be made exits with 1" with scenarios {
+  with_motif(flowers, () => {
+    set = "motif.txt --around 6 --wrist 15cm,17cm,19cm"
+    remedies = ["--tolerance 5mm", "--twist 138", "--changes 12"]
+    expect run_command(set) == refusal(
+      1,
+      "no one sequence suits every wrist, but one would with {remedies.join(", or ")}",
+    )
+    for remedy in remedies { expect run_command("{set} {remedy}").exit_code == 0 }
+
+    outcome = run_command("motif.txt --around 6 --wrist 16cm,15cm --sequence 51")
+    expect outcome.exit_code == 1 and outcome.stdout == ""
+    expect outcome.stderr.contains("for a wrist of 150.0 mm, no whole number of that sequence fits")
+  })
+}
+
+const tolerant_set_report = """
+  Forget-me-nots
+    12 repeats of 58 beads, 696 in all, 6 around, worked counterclockwise
+    174.5 mm (6.87 in) inside, for a wrist of 150.0 mm with 20.0 mm of ease
+    The rope is 194.8 mm long, and closes with a twist of about 27°
+    0 of 58 painted beads changed, 2 pins kept
+
+  Sequences
+       beads  changes       inside
+          48        3      twisted
+          49        1      twisted
+          54        0  doesn't fit
+    >     58        0     174.5 mm
+
+  Lengths that close
+       repeats  beads    inside  twist    fit
+            11    638  158.3 mm    55°  tight
+    >       12    696  174.5 mm    27°   fits
+            13    754  190.8 mm     0°  loose
+
+  String this 12 times
+    [ ] 11 midnight
+    [ ] 1 leaf green
+    [ ] 4 midnight
+    [ ] 2 sky blue
+    [ ] 4 midnight
+    [ ] 1 sky blue
+    [ ] 1 yellow
+    [ ] 1 sky blue
+    [ ] 2 midnight
+    [ ] 1 leaf green
+    [ ] 1 midnight
+    [ ] 2 sky blue
+    [ ] 3 midnight
+    [ ] 1 leaf green
+    [ ] 2 midnight
+    [ ] 1 leaf green
+    [ ] 3 midnight
+    [ ] 2 sky blue
+    [ ] 1 midnight
+    [ ] 1 leaf green
+    [ ] 2 midnight
+    [ ] 1 sky blue
+    [ ] 1 yellow
+    [ ] 1 sky blue
+    [ ] 4 midnight
+    [ ] 2 sky blue
+    [ ] 2 midnight
+
+  Beads needed
+    468 midnight
+    144 sky blue
+    60 leaf green
+    24 yellow
+
+  Sizes
+          wrist  repeats  beads    inside  twist
+    >  150.0 mm       12    696  174.5 mm    27°
+       170.0 mm       13    754  190.8 mm     0°
+       190.0 mm       14    812  207.0 mm    27°
+
+  Beads for the set
+    468 + 507 + 546 = 1,521 midnight
+    144 + 156 + 168 = 468 sky blue
+    60 + 65 + 70 = 195 leaf green
+    24 + 26 + 28 = 78 yellow
+  """
+
+test "more tolerance gives that set a plan" with scenarios {
+  with_motif(flowers, () => {
+    expect run_command("motif.txt --around 6 --wrist 15cm,17cm,19cm --tolerance 5mm")
+      == CommandResult { stdout: "{tolerant_set_report}\n" }
+  })
+}
+
+const stripes = """
+  w = white
+  r = red
+  g = gold
+  r w
+   w w
+  w w
+   w r
+  w r
+   r r
+  r r
+   r w
+  r w
+   w w
+  w w
+   w r
+  w g
+   r r
+  r r
+   r w
+  r w
+   w w
+  w w
+   w r
+  w r
+   r r
+  r r
+   r w
+  r w
+   w w
+  w w
+   w r
+  w r
+   r r
+  r r
+   r w
+  r w
+  """
+
+const stripe_set_report = """
+  Bead rope
+    29 repeats of 4 beads, 116 in all, 3 around, worked counterclockwise
+    176.5 mm (6.95 in) inside, for a wrist of 160.0 mm with 20.0 mm of ease
+    The rope is 229.6 mm long, and closes with a twist of about 51°
+    1 of 66 painted beads changed
+    The motif is longer than the bracelet, so it overlaps itself
+    Every bead painted gold has changed
+
+  Sequences
+       beads  changes       inside
+           1       33     182.4 mm
+           2       32     176.5 mm
+           3       31      twisted
+    >      4        1     176.5 mm
+          40        0  doesn't fit
+
+  Lengths that close
+       repeats  beads    inside  twist    fit
+            28    112  168.6 mm     0°  tight
+    >       29    116  176.5 mm    51°   fits
+            30    120  184.4 mm   102°  loose
+
+  Choices
+    Position 4 is red, because more beads want it
+      keeps row 4 bead 2, painted red
+      keeps row 5 bead 2, painted red
+      keeps row 6 bead 1, painted red
+      keeps 12 more like those
+      changes row 13 bead 2, painted gold
+
+  String this 29 times
+    [ ] 1 red
+    [ ] 2 white
+    [ ] 1 red
+
+  Beads needed
+    58 white
+    58 red
+
+  Sizes
+          wrist  repeats  beads    inside  twist
+    >  160.0 mm       29    116  176.5 mm    51°
+       140.0 mm       27    108  160.6 mm    51°
+
+  Beads for the set
+    58 + 54 = 112 white
+    58 + 54 = 112 red
+  """
+
+test "a set's warnings cover its smaller size" with scenarios {
+  with_motif(stripes, () => {
+    expect run_command("motif.txt --around 3 --wrist 16cm,14cm --bead 8mm")
+      == CommandResult { stdout: "{stripe_set_report}\n" }
+  })
+}
+
+test "a set may have eight wrists, each in its own unit" with scenarios {
+  with_motif(stripe, () => {
+    printed = run_command("motif.txt -a 6 -w 14cm,150mm,6in,6.5in,17cm,18cm,19cm,20cm").stdout
+    wrists = (printed.cut_text("\nSizes\n").1 else "").lines()[1..9].map(row => copy row[5..13])
+    expect wrists.join(",")
+      == "140.0 mm,150.0 mm,152.4 mm,165.1 mm,170.0 mm,180.0 mm,190.0 mm,200.0 mm"
   })
 }
