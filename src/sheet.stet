@@ -3,6 +3,7 @@ import markup
 import ./bracelet { Checklist, Run }
 import ./choices
 import ./design { Design }
+import ./distance
 import ./figure { Figure, beside, label, px, section, stack, swatch, text }
 import ./flat
 import ./report { Comparison }
@@ -12,31 +13,37 @@ import ./rounded
 const column_width = 620.0
 
 pub fn svg(design: Design) -> Text {
-  header =
-    stack([text(design.motif.title, :title)] + report.summary(design).map(line => text(line)), 2.0)
   flat_view =
     section("Flat", "Pale beads show what comes next.", flat.view(design.fit.rope, design.bracelet))
   tube = section("Rounded", "The front.", rounded.tube(design.fit.rope, design.bracelet))
-  page = stack([header, beside([flat_view, tube, details(design)], 36.0)], 28.0)
+  page = stack([header(design), beside([flat_view, tube, details(design)], 36.0)], 28.0)
   figure.document(design.motif.title, design.motif.palette, page)
 }
 
+fn header(design: Design) -> Figure {
+  var lines: List<Figure> = [text(design.motif.title, :title)]
+  if design.is_set() {
+    wrist = distance.in_millimeters(design.fit.wrist)
+    lines.push(text("The pictures and the checklist are for a wrist of {wrist}.", :strong))
+  }
+
+  stack(lines + report.summary(design).map(line => text(line)), 2.0)
+}
+
 fn details(design: Design) -> Figure {
+  lengths_note = if design.is_set() {
+    "These are for the first size."
+  } else {
+    "Choose another with --repeats."
+  }
+
   alternatives = [
     section("Sequences", "Choose another with --sequence.", comparison(report.sequences(design))),
-    section(
-      "Lengths that close",
-      "Choose another with --repeats.",
-      comparison(report.lengths(design)),
-    ),
+    section("Lengths that close", lengths_note, comparison(report.lengths(design))),
   ]
-  var parts: List<Figure> = [
-    ring(design),
-    checklist(design),
-    supplies(design),
-    beside(alternatives, 36.0),
-    choices.before_and_after(design, column_width),
-  ]
+  var parts: List<Figure> = [ring(design), checklist(design), supplies(design)]
+  if design.is_set() { parts.extend([sizes(design), set_supplies(design)]) }
+  parts.extend([beside(alternatives, 36.0), choices.before_and_after(design, column_width)])
   if not design.conflicts.is_empty() { parts.push(choices.list(design)) }
   stack(parts, 28.0)
 }
@@ -110,6 +117,17 @@ fn supplies(design: Design) -> Figure {
   }
 
   section("Beads needed", "These are exact, so buy a few spares.", columns(lines))
+}
+
+fn sizes(design: Design) -> Figure {
+  note = "Every size has the same sequence. The one in bold is pictured."
+  section("Sizes", note, comparison(report.sizes(design)))
+}
+
+fn set_supplies(design: Design) -> Figure {
+  lines =
+    report.set_supplies(design).map(((color, line)) => beside([swatch(color), text(line)], 6.0))
+  section("Beads for the set", "The counts are in the order of the sizes.", stack(lines, 4.0))
 }
 
 // Flows the items down as many columns as there's room for.

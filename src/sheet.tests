@@ -553,7 +553,7 @@ fn expect_nothing_hidden(sheet: Str) {
   page = items(sheet)
   expect_apart(section_areas(page))
   expect_apart(page.filter(item => item.color is none).map(line => line.area()))
-  for heading in ["String this", "Beads needed", "Choices"] {
+  for heading in ["String this", "Beads needed", "Beads for the set", "Choices"] {
     expect_apart(under(page, heading).map(item => item.area()))
   }
 
@@ -590,4 +590,42 @@ test "each bead in the flat view touches the next, and is hidden by nothing" {
   for ground in ["<rect width=", "<line "] {
     expect earlier.contains(ground) and not later.contains(ground)
   }
+}
+
+fn set_design(source: Str, wrists: [Int]) -> Design {
+  first = small_design(source, Rope { around: 5 }).fit
+  design.plan(motif.parse(source), wrists.map(wrist => Fit { ..first, wrist }), Wishes {
+    length: 7,
+  })
+}
+
+test "a set's sheet pictures its first size and says so, and lists every size and their beads" {
+  source = model.paint(model.busy, 5).source
+  set = set_design(source, [30_000, 20_000, 400_000])
+  sheet = svg(set)
+  page = items(sheet)
+  expect lines_of(page)[1] == "The pictures and the checklist are for a wrist of 30.0 mm."
+
+  alone = [30_000, 20_000, 400_000].map(wrist => svg(set_design(source, [wrist])))
+  for id in ["flat", "tube", "ring", "checklist", "repeats"] {
+    expect group(sheet, id) == group(alone[0], id)
+  }
+
+  cells = under(page, "Sizes")
+  expect lines_of(cells) == by_columns(report.sizes(set))
+  expect lines_of(cells.filter(cell => cell.is_bold)) == report.sizes(set).rows[0]
+
+  totals = under(page, "Beads for the set")
+  expect lines_of(totals) == model.set_supplies(alone.map(one => follow_checklist(one)))
+  expect totals.filter_map(item => item.color) == [0, 1, 2]
+
+  // One wrist's sheet has none of that, and only it offers --repeats.
+  expect not sheet.contains("--repeats") and alone[0].contains("--repeats")
+  expect ["Sizes", "for the set", "The pictures and"].all(words => not alone[0].contains(words))
+}
+
+test "nothing is covered or cut off with eight wrists, large counts and a long name" {
+  source = "a = white\nb = red TOHO ROUND OPAQUE RAINBOW MAHOGANY\nb a a b b a b"
+  wrists = [20_000] + List.filled_by(7, index => 1_000_000 - 10_000 * index)
+  expect_nothing_hidden(svg(set_design(source, wrists)))
 }
