@@ -223,7 +223,7 @@ pub fn plan(painting: Motif, sizes: Sizes, wishes: Wishes) -> Design {
     motif: painting,
     fit: members[0].fit,
     demands,
-    candidates: search.worth_listing(search.candidates(edit folds, sizes)),
+    candidates: search.worth_listing(search.candidates(edit folds, sizes, with_misfits: true)),
     bracelet: members[0].bracelet,
     conflicts: sequence.conflicts(demands, colors),
     lost_colors,

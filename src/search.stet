@@ -78,7 +78,8 @@ pub fn span(demands: [Demand]) -> Length {
 }
 
 // Tries every length in turn, until no longer one could have fewer changes or keep more colors.
-pub fn candidates(edit folds: Folds, sizes: [Fit]) -> List<Candidate> {
+// Lengths that don't fit are only of use in a list, and folding them takes most of the time.
+pub fn candidates(edit folds: Folds, sizes: [Fit], with_misfits: Bool = false) -> List<Candidate> {
   require sizes.size > 0
   claim is_complete(result, sizes, folds.demands)
   claim folds.demands == old folds.demands
@@ -86,7 +87,7 @@ pub fn candidates(edit folds: Folds, sizes: [Fit]) -> List<Candidate> {
   spec demands = folds.demands
   unfolded = span(folds.demands)
   longest = sizes.map(size => size.max_beads()).min() else panic("there's at least one size")
-  var found = List<Candidate>()
+  var found = List<Candidate>(), wants_misfits = with_misfits
   for length in 1..=longest {
     invariant folds.demands == demands
     invariant every candidate in found { is_real(candidate, sizes, demands) }
@@ -100,10 +101,11 @@ pub fn candidates(edit folds: Folds, sizes: [Fit]) -> List<Candidate> {
     fits = sizes.all(size => size.has_closure(length))
 
     // Past the motif's end a sequence only gains background, which is no use unless it then fits.
-    if not fits and length > unfolded { continue }
+    if not fits and (length > unfolded or not wants_misfits) { continue }
 
     Outcome { changes, loses_color } = folds.outcome(length) else continue
     found.push(Candidate { length, changes, loses_color, fits })
+    if changes == 0 { wants_misfits = false }  // No longer one would be worth listing.
     if fits and (changes == 0 or length >= unfolded) {
       // No longer sequence can do better.
       prove every other: Sequence {

@@ -1,5 +1,5 @@
 #!/bin/sh
-# Runs a motif of 10,000 beads in 26 colors, and then the longest rope that the options allow.
+# Runs a motif of 10,000 beads in 26 colors, the longest rope that the options allow, and a large set.
 set -eu
 
 awk 'BEGIN {
@@ -18,4 +18,16 @@ printf 'w = white\nr = red\nw w r\n' > small.txt
   --round-height 0.5mm --sequence 3 --repeats 207000 -o sheet.svg > out
 grep -q '621,000 in all' out
 test "$(tail -n 1 sheet.svg)" = '</svg>'
+rm sheet.svg
+
+# Eight wrists and 5,000 beads, which no one sequence suits until it's given a remedy.
+head -n 76 large.txt > set.txt
+wrists=14cm,15cm,16cm,17cm,18cm,19cm,20cm,21cm
+code=0
+"$PROGRAM" set.txt -a 100 -w $wrists 2> err || code=$?
+test "$code" = 1
+changes=$(sed -n 's/.*no one sequence suits every wrist.* --changes //p' err)
+"$PROGRAM" set.txt -a 100 -w $wrists --changes "$changes" -o sheet.svg > out
+grep -q "$changes of 5,000 painted beads changed" out
+grep -q 'Beads for the set' sheet.svg
 rm sheet.svg
