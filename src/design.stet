@@ -1,4 +1,6 @@
 // Settles on a sequence and on a length for the bracelet, or says why there's none.
+part proofs/design
+
 import ./bracelet { Bracelet }
 import ./distance { Microns }
 import ./fit { Closure, Fit, Sizes }
@@ -173,6 +175,10 @@ pub fn plan(painting: Motif, sizes: Sizes, wishes: Wishes) -> Design {
     ) and is_shortest(result.bracelet.sequence.size, wishes.max_changes, sizes, result.demands)
   }
 
+  claim if succeeds and wishes.length is none {
+    search.is_right_length(result.bracelet.sequence.size, wishes.max_changes, sizes, result.demands)
+  }
+
   // No color is lost while an allowed length keeps them all.
   claim if succeeds {
     result.lost_colors.is_empty()
@@ -189,6 +195,12 @@ pub fn plan(painting: Motif, sizes: Sizes, wishes: Wishes) -> Design {
     }
   }
 
+  claim if succeeds {
+    every member in result.members {
+      is_made_for(member.bracelet, member.fit, wishes, result.demands)
+    }
+  }
+
   // The maker is only refused if no bracelet would do for some wrist, or no one sequence for a set.
   // --repeats alone is left out, since it doesn't affect which sequence is chosen.
   claim if fails and (wishes.repeats is none or wishes.length is not none) {
@@ -198,9 +210,19 @@ pub fn plan(painting: Motif, sizes: Sizes, wishes: Wishes) -> Design {
         and not has_eligible(wishes.max_changes, sizes, sizes[0].rope.wrap(painting)))
   }
 
+  claim if fails :no_one_sequence(remedies) {
+    wishes.length is none
+      and remedy.are_least(remedies, wishes.max_changes, sizes, sizes[0].rope.wrap(painting))
+  }
+
   demands = sizes[0].rope.wrap(painting)
   var folds = Folds(demands)
-  for size in sizes {
+  for at, size in sizes {
+    invariant folds.demands == demands
+    invariant if at > 0 and wishes.length is none {
+      has_eligible(wishes.max_changes, [sizes[0]], demands)
+    }
+
     _ = plan_alone(edit folds, size, wishes) catch refusal {
       if sizes.size == 1 { fail refusal }
       fail Refusal.for_wrist(size.wrist, refusal)
@@ -211,7 +233,13 @@ pub fn plan(painting: Motif, sizes: Sizes, wishes: Wishes) -> Design {
     else search.choose_length(edit folds, sizes, wishes.max_changes)
     else fail Refusal.no_one_sequence(remedy.find(edit folds, sizes, wishes.max_changes))
   var members = List<Member>()
-  for size in sizes {
+  for at, size in sizes {
+    invariant folds.demands == demands and members.size == at
+    invariant every done, member in members {
+      member.fit == sizes[done]
+        and is_made_for(member.bracelet, member.fit, Wishes { ..wishes, length }, demands)
+    }
+
     bracelet = plan_alone(edit folds, size, Wishes { ..wishes, length })
     members.push(Member { fit: size, bracelet })
   }
@@ -233,6 +261,18 @@ pub fn plan(painting: Motif, sizes: Sizes, wishes: Wishes) -> Design {
 
 // The bracelet that one wrist gets, whatever other sizes there are.
 fn plan_alone(edit folds: Folds, size: Fit, wishes: Wishes) -> Bracelet {
+  claim folds.demands == old folds.demands
+  claim if succeeds { is_made_for(result, size, wishes, folds.demands) }
+  claim if succeeds and wishes.length is none {
+    has_eligible(wishes.max_changes, [size], folds.demands)
+  }
+
+  claim if fails and (wishes.repeats is none or wishes.length is not none) {
+    is_hopeless(wishes, size, folds.demands)
+  }
+
+  claim never fails :no_one_sequence(_)
+
   proof one_bead_repeats_fit(size)
   straightest = size.right_sized(1).first() else fail Refusal.nothing_fits
 
@@ -281,6 +321,7 @@ fn choose_repeats(size: Fit, length: Length, wished: Int?) -> Int {
   }
 
   claim if succeeds and wished is none { fit.closes_best(size, length, result) }
+  claim if succeeds and wished is none { size.right_sized(length).first()?.repeats == result }
 
   claim if fails {
     every repeats: Int {
@@ -313,12 +354,3 @@ pub fn Design.closure(self) -> Closure { @fit.closure(@bracelet.sequence.size, @
 pub fn Design.span(self) -> Length { span(@demands) }
 
 pub fn Design.changes(self) -> Int { sequence.count_changes(@demands, @bracelet.sequence) }
-
-// If any bracelet fits, so does one of as many beads whose sequence is a single bead.
-proof fn one_bead_repeats_fit(size: Fit) {
-  claim every made: Bracelet {
-    if fit.fits(size, made.sequence.size, made.repeats) {
-      any count: Int { fit.fits(size, 1, count) }
-    }
-  }
-}

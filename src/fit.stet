@@ -135,6 +135,23 @@ pub proof fn fits_within_max_beads(fit: Fit, length: Length, repeats: Int) {
   claim length <= fit.max_beads() and repeats <= fit.max_beads() / length
 }
 
+pub proof fn length_within_max_beads(fit: Fit, length: Length) {
+  require fits_length(fit, length)
+  claim length <= fit.max_beads()
+
+  prove every repeats: Int {
+    if fits(fit, length, repeats) { length <= fit.max_beads() }
+  } by {
+    fits_within_max_beads(fit, length, repeats)
+  }
+}
+
+proof fn fits_above_min_beads(fit: Fit, length: Length, repeats: Int) {
+  require is_right_size(fit, length, repeats)
+  claim length * repeats >= fit.min_beads()
+  claim repeats >= fit.min_beads() / length
+}
+
 // Returns the closures that are the right size, however twisted. The least twist comes first, and
 // then the nearest to the target.
 pub fn Fit.right_sized(self, length: Length) -> List<Closure> {
@@ -190,7 +207,17 @@ pub fn Fit.closures(self, length: Length) -> List<Closure> {
 pub fn Fit.has_closure(self, length: Length) -> Bool {
   claim result == fits_length(self, length)
 
-  for repeats in max(@min_beads() / length, 1)..=@max_beads() / length {
+  (fewest, most) = (max(@min_beads() / length, 1), @max_beads() / length)
+  prove every repeats: Int {
+    if is_right_size(self, length, repeats) { fewest <= repeats <= most }
+  } by {
+    fits_above_min_beads(self, length, repeats)
+    fits_within_max_beads(self, length, repeats)
+  }
+
+  for repeats in fewest..=most {
+    invariant every fewer in fewest..repeats { not fits(self, length, fewer) }
+
     closure = @closure(length, repeats)
     if @accepts_size(closure.inside) and @accepts_twist(closure.twist) { return true }
   }

@@ -19,12 +19,14 @@ pub spec fn is_true_of(outcome: Outcome?, demands: [Demand], length: Length) -> 
     colors.size != length or not sequence.keeps_pins(demands, colors)
   }
 
-  known.loses_color == sequence.loses_color(demands, length) and any colors: Sequence {
-    colors.size == length
-      and sequence.keeps_pins(demands, colors)
-      and sequence.is_best_of_its_length(demands, colors)
-      and sequence.changes(demands, colors) == known.changes
-  }
+  known.loses_color == sequence.loses_color(demands, length)
+    and (known.changes > 0 or not known.loses_color)
+    and any colors: Sequence {
+      colors.size == length
+        and sequence.keeps_pins(demands, colors)
+        and sequence.is_best_of_its_length(demands, colors)
+        and sequence.changes(demands, colors) == known.changes
+    }
 }
 
 pub fn Folds.new(demands: [Demand]) -> Folds {

@@ -2,7 +2,7 @@
 part proofs/search
 
 import ./fit { Fit }
-import ./folds { Folds, Outcome }
+import ./folds { Folds, Outcome, is_true_of }
 import ./motif
 import ./rope { Demand }
 import ./sequence { Length, Sequence }
@@ -110,6 +110,10 @@ pub fn candidates(edit folds: Folds, sizes: [Fit], with_misfits: Bool = false) -
       // No longer sequence can do better.
       prove every other: Sequence {
         if sequence.keeps_pins(demands, other) { changes <= sequence.changes(demands, other) }
+      } by {
+        if changes > 0 {
+          unfolded_outcome_is_best(Outcome { changes, loses_color }, demands, length, other)
+        }
       }
 
       prove every longer: Length {
@@ -125,6 +129,10 @@ pub fn candidates(edit folds: Folds, sizes: [Fit], with_misfits: Bool = false) -
   // No length that the loop didn't reach could fit.
   prove every colors: Sequence {
     if is_possible(sizes, demands, colors) { colors.size <= longest }
+  } by {
+    prove every size in sizes { colors.size <= size.max_beads() } by {
+      fit.length_within_max_beads(size, colors.size)
+    }
   }
 
   found
@@ -149,6 +157,7 @@ pub fn worth_listing(found: [Candidate]) -> List<Candidate> {
 pub fn fewest_changes(edit folds: Folds, sizes: [Fit]) -> Int? {
   require sizes.size > 0
   claim folds.demands == old folds.demands
+  claim is_fewest(result, sizes, folds.demands)
 
   fitting = candidates(edit folds, sizes).filter(candidate => candidate.fits)
   fitting.map(candidate => candidate.changes).min()
@@ -163,20 +172,36 @@ pub fn choose_length(edit folds: Folds, sizes: [Fit], max_changes: Size?) -> Len
   claim (result is not none) == has_eligible(max_changes, sizes, folds.demands)
 
   limit: Int = max_changes else try usual_limit(edit folds, sizes)
-  allowed =
-    candidates(edit folds, sizes).filter(candidate => candidate.fits and candidate.changes <= limit)
+  found = candidates(edit folds, sizes)
+  allowed = found.filter(candidate => candidate.fits and candidate.changes <= limit)
   chosen = try allowed.min_by(candidate => (candidate.loses_color, candidate.length))
+  proof first_allowed_is_right(chosen, limit, found, max_changes, sizes, folds.demands)
   chosen.length
 }
 
 // The most changes that any of the sizes would be allowed alone, or none if nothing fits one of
 // them.
 fn usual_limit(edit folds: Folds, sizes: [Fit]) -> Int? {
+  require sizes.size > 0
   claim folds.demands == old folds.demands
+  claim if result is some(limit) { is_limit(limit, none, sizes, folds.demands) }
+  claim if result is none {
+    every colors: Sequence { not is_possible(sizes, folds.demands, colors) }
+  }
 
-  var most = 0
-  for size in sizes { most = max(most, try fewest_changes(edit folds, [size])) }
-  most + usual_allowance(folds.demands)
+  spec demands = folds.demands
+  allowance = usual_allowance(folds.demands)
+  var limit = 0
+  for at, size in sizes {
+    invariant folds.demands == demands
+    invariant if at == 0 { limit == 0 } else { is_limit(limit, none, sizes[..at], demands) }
+
+    fewest = try fewest_changes(edit folds, [size])
+    proof usual_up_to(fewest, size, demands)
+    limit = max(limit, fewest + allowance)
+  }
+
+  limit
 }
 
 // Background beads earn no changes, or a small figure on a wide ground would be changed away.

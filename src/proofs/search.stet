@@ -46,3 +46,94 @@ pub spec fn is_right_length(
       colors.size == length and is_eligible(colors, max_changes, sizes, demands)
     }
 }
+
+// Whether these are the fewest changes of any sequence that's possible, or none if none is.
+pub spec fn is_fewest(changes: Int?, sizes: [Fit], demands: [Demand]) -> Bool {
+  fewest = changes else return every colors: Sequence { not is_possible(sizes, demands, colors) }
+  (any best: Sequence {
+    is_possible(sizes, demands, best) and sequence.changes(demands, best) == fewest
+  })
+    and every colors: Sequence {
+      if is_possible(sizes, demands, colors) { fewest <= sequence.changes(demands, colors) }
+    }
+}
+
+// Whether just the changes up to this limit are allowed.
+spec fn is_limit(limit: Int, max_changes: Size?, sizes: [Fit], demands: [Demand]) -> Bool {
+  every changes: Int {
+    is_allowed(changes, max_changes, sizes, demands) == (changes <= limit)
+  }
+}
+
+proof fn usual_up_to(fewest: Int, size: Fit, demands: [Demand]) {
+  require is_fewest(fewest, [size], demands)
+  claim fewest >= 0
+  claim every changes: Int {
+    is_usual(changes, size, demands)
+      == (changes <= fewest + demands.count(demand => demand.bead.color != motif.background) / 10)
+  }
+}
+
+proof fn unfolded_outcome_is_best(
+  outcome: Outcome,
+  demands: [Demand],
+  length: Length,
+  other: Sequence,
+) {
+  require is_true_of(outcome, demands, length), sequence.keeps_pins(demands, other)
+  require sequence.all_within(demands, first_landing(demands), length)
+  claim outcome.changes <= sequence.changes(demands, other)
+
+  prove every colors: Sequence {
+    if colors.size == length and sequence.is_best_of_its_length(demands, colors) {
+      sequence.changes(demands, colors) <= sequence.changes(demands, other)
+    }
+  } by {
+    sequence.unfolded_is_best(demands, first_landing(demands), colors, other)
+  }
+}
+
+proof fn first_allowed_is_right(
+  chosen: Candidate,
+  limit: Int,
+  found: [Candidate],
+  max_changes: Size?,
+  sizes: [Fit],
+  demands: [Demand],
+) {
+  require is_complete(found, sizes, demands), is_limit(limit, max_changes, sizes, demands)
+  require found.has(chosen), chosen.fits, chosen.changes <= limit
+  require every candidate in found {
+    if candidate.fits and candidate.changes <= limit {
+      (chosen.loses_color, chosen.length) <= (candidate.loses_color, candidate.length)
+    }
+  }
+
+  claim is_right_length(chosen.length, max_changes, sizes, demands)
+}
+
+// The same sizes in another order have the same sequences to choose from, and only one right
+// length.
+pub proof fn order_changes_nothing(
+  max_changes: Size?,
+  sizes: [Fit],
+  reordered: [Fit],
+  demands: [Demand],
+) {
+  require every size in sizes { reordered.has(size) }
+  require every size in reordered { sizes.has(size) }
+  claim has_eligible(max_changes, sizes, demands) == has_eligible(max_changes, reordered, demands)
+  claim every one: Length {
+    every other: Length {
+      if is_right_length(one, max_changes, sizes, demands)
+          and is_right_length(other, max_changes, reordered, demands) {
+        one == other
+      }
+    }
+  }
+
+  prove every colors: Sequence {
+    is_eligible(colors, max_changes, sizes, demands)
+      == is_eligible(colors, max_changes, reordered, demands)
+  }
+}
