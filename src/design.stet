@@ -218,7 +218,6 @@ pub fn plan(painting: Motif, sizes: Sizes, wishes: Wishes) -> Design {
   demands = sizes[0].rope.wrap(painting)
   var folds = Folds(demands)
   for at, size in sizes {
-    invariant folds.demands == demands
     invariant if at > 0 and wishes.length is none {
       has_eligible(wishes.max_changes, [sizes[0]], demands)
     }
@@ -233,8 +232,7 @@ pub fn plan(painting: Motif, sizes: Sizes, wishes: Wishes) -> Design {
     else search.choose_length(edit folds, sizes, wishes.max_changes)
     else fail Refusal.no_one_sequence(remedy.find(edit folds, sizes, wishes.max_changes))
   var members = List<Member>()
-  for at, size in sizes {
-    invariant folds.demands == demands and members.size == at
+  for size in sizes {
     invariant every done, member in members {
       member.fit == sizes[done]
         and is_made_for(member.bracelet, member.fit, Wishes { ..wishes, length }, demands)

@@ -88,7 +88,6 @@ fn least_tolerance(edit folds: Folds, sizes: Sizes, max_changes: Size?) -> Micro
   }
 
   for millimeters in 0..=max_tolerance_millimeters {
-    invariant folds.demands == old folds.demands
     invariant every microns: Microns {
       if microns % 1000 == 0 and microns < 1000 * millimeters {
         not helps(:tolerance(microns), max_changes, sizes, folds.demands)
@@ -113,7 +112,6 @@ fn least_twist(edit folds: Folds, sizes: Sizes, max_changes: Size?) -> Twist? {
   }
 
   for max_twist in 0..=180 {
-    invariant folds.demands == old folds.demands
     invariant every degrees: Twist {
       if degrees < max_twist {
         not helps(:twist(degrees), max_changes, sizes, folds.demands)

@@ -89,7 +89,6 @@ pub fn candidates(edit folds: Folds, sizes: [Fit], with_misfits: Bool = false) -
   longest = sizes.map(size => size.max_beads()).min() else panic("there's at least one size")
   var found = List<Candidate>(), wants_misfits = with_misfits
   for length in 1..=longest {
-    invariant folds.demands == demands
     invariant every candidate in found { is_real(candidate, sizes, demands) }
 
     invariant every colors: Sequence {
@@ -193,11 +192,9 @@ fn usual_limit(edit folds: Folds, sizes: [Fit]) -> Int? {
   allowance = usual_allowance(folds.demands)
   var limit = 0
   for at, size in sizes {
-    invariant folds.demands == demands
     invariant if at == 0 { limit == 0 } else { is_limit(limit, none, sizes[..at], demands) }
 
     fewest = try fewest_changes(edit folds, [size])
-    proof usual_up_to(fewest, size, demands)
     limit = max(limit, fewest + allowance)
   }
 

@@ -34,8 +34,6 @@ pub proof fn each_remedy_gives_a_plan(
   claim if plan(painting, changed, Wishes { ..wishes, max_changes }) fails { false }
 
   spec demands = sizes[0].rope.wrap(painting)
-  prove changed[0].rope == sizes[0].rope
-  prove has_eligible(max_changes, changed, demands)
   eligible_is_not_hopeless(Wishes { ..wishes, max_changes }, changed, demands)
 }
 

@@ -65,15 +65,6 @@ spec fn is_limit(limit: Int, max_changes: Size?, sizes: [Fit], demands: [Demand]
   }
 }
 
-proof fn usual_up_to(fewest: Int, size: Fit, demands: [Demand]) {
-  require is_fewest(fewest, [size], demands)
-  claim fewest >= 0
-  claim every changes: Int {
-    is_usual(changes, size, demands)
-      == (changes <= fewest + demands.count(demand => demand.bead.color != motif.background) / 10)
-  }
-}
-
 proof fn unfolded_outcome_is_best(
   outcome: Outcome,
   demands: [Demand],
