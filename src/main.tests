@@ -881,3 +881,32 @@ test "a set may have eight wrists, each in its own unit" with scenarios {
       == "140.0 mm,150.0 mm,152.4 mm,165.1 mm,170.0 mm,180.0 mm,190.0 mm,200.0 mm"
   })
 }
+
+// Less tolerance or twist forces a wrist to change more of these, which the set is then allowed.
+const speckles = """
+  w = white
+  r = red
+  w w w
+   w w w
+  w w w
+   w r w
+  w r w
+   w w w
+  r w r
+   w r w
+  w w r
+   w w r
+  r w r
+  """
+
+test "a remedy may be less than what the maker gave" with scenarios {
+  with_motif(speckles, () => {
+    set = "motif.txt -a 3 --bead 20mm -w 20mm,180mm --tolerance 20mm"
+    remedies = ["--tolerance 14mm", "--twist 0", "--changes 2"]
+    expect run_command(set) == refusal(
+      1,
+      "no one sequence suits every wrist, but one would with {remedies.join(", or ")}",
+    )
+    for remedy in remedies { expect run_command("{set} {remedy}").exit_code == 0 }
+  })
+}
