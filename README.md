@@ -55,10 +55,25 @@ The hook reaches the last bead strung first, so as you crochet, follow the chart
 
 It exits with 1 if no bracelet meets your wishes, and with 2 for a bad option or file.
 
+## One design in several sizes
+
+Give `--wrist` up to eight lengths, with commas between them:
+
+    tmp/main examples/forget-me-nots.txt --around 6 --wrist 15cm,16.5cm,18cm --out tmp/set.svg
+
+Every size gets the same sequence, with its own number of repeats. The pictures and the checklist
+are for the first wrist. "Sizes" gives the repeats for each, and "Beads for the set" adds up what to
+buy. The other options apply to every wrist, and `--repeats` can't be used.
+
+Unless you give `--changes`, a set may change as many beads as its most lenient wrist would alone.
+If no one sequence suits every wrist, you're told the least `--tolerance`, `--twist` or `--changes`
+that would give a plan. Any one of them is enough.
+
 ## What's proved, and what's tested
 
 A proof covers every motif and every option, in a run that finishes. "Fits" always means the
-right size and within `--twist`, by the estimates that NOTES.md gives.
+right size and within `--twist`, by the estimates that NOTES.md gives. In a set, what's said of the
+bracelet holds for each size, and a sequence fits if it fits every wrist.
 
 | Proved | Where the proof stops |
 |-|-|
@@ -75,7 +90,10 @@ right size and within `--twist`, by the estimates that NOTES.md gives.
 | Without `--sequence`, a color is only lost if every length that fits, keeps the pins and is within the allowed changes loses one. | A length is judged with its positions settled as above. Settling a tie another way might keep a color. |
 | The plan lists exactly the colors that are lost, and the printed report has a line for each. | The words and the order of those lines, that there are no others, and the lines on the sheet are only tested. |
 | Without `--repeats`, no other number of repeats of that sequence fits with less twist, or with as much and nearer to wrist plus ease. | Another sequence may need less. |
-| A plan is only refused if no bracelet fits, keeps the pins and is as you asked. | This leaves out `--repeats` without `--sequence`, where another sequence might have done. The reason that's given, and the least twist that it names, are only tested. |
+| A plan is only refused if no bracelet fits, keeps the pins and is as you asked, or if no one sequence suits a set within the changes allowed. | This leaves out `--repeats` without `--sequence`, where another sequence might have done. The reason that's given, the wrist that it's about and the least twist that it names are only tested. |
+| Every size in a set has the same sequence, and is exactly the bracelet that its wrist would get alone with that `--sequence`. The order of the wrists affects neither the sequence nor any wrist's repeats. | At the plan. "Sizes", "Beads for the set" and the warning of a long motif are only tested. |
+| Without `--changes` or `--sequence`, a set changes no more beads than its most lenient wrist would be allowed alone. | That may be more than any of them would have changed alone. |
+| A set isn't refused once you take a remedy that it offers. Each is the least value that would do, and no option that could help is left out. | A tolerance is in whole millimeters, up to 20. Printing a remedy, and reading it back as an option, are only tested. |
 | The report and the sheet come from one plan, made with your options. A run that succeeds has saved the sheet, if you gave `--out`. Nothing is saved after a refusal, or without first checking that `--out` isn't the motif. | The exit codes, and that a crash leaves the old sheet or the new one, are only tested. |
 
 The tests plan generated paintings, and compare the results with slow models. They read the report
