@@ -78,11 +78,12 @@ None.
 - A refusal leaves the `--out` file as it was, and `--out` never replaces the motif.
 
 ### Sets
-- `--wrist` takes up to eight lengths, separated by commas, and two or more are a set. A wrist that's
-  given twice counts twice. An empty or bad length, a ninth, or `--repeats` with a set is a bad option.
+- `--wrist` takes up to eight lengths, separated by commas, and two or more are a set. A wrist
+  that's given twice counts twice. An empty or bad length, a ninth, or `--repeats` with a set is a
+  bad option.
 - A length fits a set if it fits every wrist, each with its own number of repeats. The rules above
-  for choosing a length, and for the rows of "Sequences", then hold with that meaning of "fit". So no
-  row is longer than the smallest wrist's bracelet could be.
+  for choosing a length, and for the rows of "Sequences", then hold with that meaning of "fit". So
+  no row is longer than the smallest wrist's bracelet could be.
 - Without `--changes`, a set is allowed the most changes that any of its wrists would be alone.
 - The order of the wrists never affects the sequence, or any wrist's repeats.
 - If a wrist would be refused alone, the set gets the first such wrist's refusal, which names it.
@@ -92,7 +93,7 @@ None.
 - A remedy may be less than what was given. Less tolerance or twist can force one wrist to more
   changes, and then the whole set is allowed them.
 - The report and the sheet describe the first wrist's bracelet. A row of "Sequences" gives that
-  wrist's inside, and says `twisted` only if every wrist has a count of it that's the right size. The
-  warning of a long motif appears if it's longer than any size.
+  wrist's inside, and says `twisted` only if every wrist has a count of it that's the right size.
+  The warning of a long motif appears if it's longer than any size.
 - A set's report ends with "Sizes", in the order given, and "Beads for the set". Its sheet has both,
   says which size it pictures, and doesn't offer `--repeats`.

@@ -1,5 +1,6 @@
 #!/bin/sh
-# Runs a motif of 10,000 beads in 26 colors, the longest rope that the options allow, and a large set.
+# Runs a motif of 10,000 beads in 26 colors, the longest rope that the options allow, and a
+# large set.
 set -eu
 
 awk 'BEGIN {
