@@ -1,7 +1,11 @@
 # Notes
 
 ## Open questions about the spec
-None.
+Should `--repaint` repaint pinned beads too? Its ticket says that the beads of a color take the new
+one, and doesn't mention pins, while SPEC.md and rule 3 say that a pinned bead never changes. For
+now the rule wins: a pin keeps its color, and the summary says so. So `y=b` leaves the
+forget-me-nots' eyes yellow, and a maker who has run out of a pinned color still has to edit her
+motif. If a pin is only meant to hold against the search, rule 3 needs to say so.
 
 ## Rules that must always hold
 1. My bracelet holds a whole number of repeats, so the pattern runs on across the join.
@@ -20,6 +24,8 @@ None.
 10. Unless I gave `--changes` or `--sequence`, a set never changes more beads than its most lenient
     wrist would allow alone.
 11. Any remedy that I'm offered for a set gives me a plan.
+12. I'm always told how many beads were repainted, and from which color to which.
+13. Repainting never alters my motif's file.
 
 ## Other rules
 - A rope of N around turns once in N and a half beads, so that each round sits half a bead out of
@@ -97,3 +103,17 @@ None.
   The warning of a long motif appears if it's longer than any size.
 - A set's report ends with "Sizes", in the order given, and "Beads for the set". Its sheet has both,
   says which size it pictures, and doesn't offer `--repeats`.
+
+### Repainting
+- `--repaint` takes pairs of small letters such as `g=n`, with commas between them and no spaces.
+  The unpinned beads of each first color are taken as painted in the second. The pairs apply all at
+  once, so `b=g,g=b` is a swap. As with any option, if it's given twice only the last counts.
+- Every other rule is about the motif as repainted, and so is the sheet's "As painted". Repainting
+  isn't a change or a choice, and a color that's repainted away isn't lost. The list of colors keeps
+  its order and its names.
+- After the count of changes and before any warning, the summary has a line for each pair, in the
+  order given, even if it repaints 0 beads. A refusal has no summary, so it has no such lines.
+- A pair's count leaves out pinned beads. The warnings begin with a line for each pair whose first
+  color has any, such as "2 beads pinned yellow can't be repainted".
+- These are bad options: an empty or malformed pair, a letter that the motif doesn't list, the same
+  letter on both sides, a letter that comes first in two pairs, and the background as a first letter.
