@@ -19,7 +19,15 @@ pub data Painted {
   is_pinned: Bool,
 }
 
-pub data Motif { title: Text, palette: List<Paint>, beads: List<Painted> }
+// What one pair of --repaint did: the beads that it repainted, and the pins that it left alone.
+pub data Repaint { from: ColorId, to: ColorId, count: Size, pins_left: Size }
+
+pub data Motif {
+  title: Text,
+  palette: List<Paint>,
+  beads: List<Painted>,
+  repaints: List<Repaint> = [],  // How the beads have come to differ from those in the file.
+}
 
 pub type MotifError { pub line_number: Int?, pub problem: Problem }
 

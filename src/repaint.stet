@@ -1,0 +1,71 @@
+// Takes the beads of some colors as painted in others, for --repaint.
+import ./motif { ColorId, Motif, Painted, Repaint }
+
+type Letter = Char where it is 'a'..='z'
+
+pub data Pair { from: Letter, to: Letter }
+
+// One pair, or several with commas between them.
+pub data Pairs { list: List<Pair> } where list.size > 0
+
+pub Pairs is Shown {
+  fn text(self) -> Text { @list.map(pair => "{pair.from}={pair.to}").join(",") }
+}
+
+pub Pairs is FromText {
+  misfit = "must be pairs of small letters, such as g=n or g=n,y=b"
+
+  fn read(text: Str) -> Pairs? {
+    var list = List<Pair>()
+    for part in text.split(',') {
+      [from, '=', to] = part.char_list() else return none
+      list.push(Pair { from: try Letter.of(from), to: try Letter.of(to) })
+    }
+
+    Pairs { list }
+  }
+}
+
+pub type BadPair = not_listed(Char) | to_itself(Char) | first_twice(Char) | from_background(Char)
+
+pub fn BadPair.message(self) -> Text {
+  match self {
+    :not_listed(letter) => "--repaint names {letter}, which isn't one of the motif's colors"
+    :to_itself(letter) => "--repaint has {letter} on both sides of a pair"
+    :first_twice(letter) => "--repaint has {letter} first in two pairs"
+    :from_background(letter) => "--repaint can't repaint {letter}, which is the background"
+  }
+}
+
+// The pairs apply all at once, so no bead is repainted twice.
+pub fn apply(painting: Motif, pairs: [Pair]) -> Motif {
+  var repaints = List<Repaint>()
+  for at, pair in pairs {
+    if pairs[..at].any(earlier => earlier.from == pair.from) { fail BadPair.first_twice(pair.from) }
+    repaints.push(tally(painting, pair))
+  }
+
+  Motif { ..painting, beads: painting.beads.map(bead => repainted(bead, repaints)), repaints }
+}
+
+fn tally(painting: Motif, pair: Pair) -> Repaint {
+  (from, to) = (color_of(painting, pair.from), color_of(painting, pair.to))
+  if from == to { fail BadPair.to_itself(pair.from) }
+  if from == motif.background { fail BadPair.from_background(pair.from) }
+  Repaint {
+    from,
+    to,
+    count: painting.beads.count(bead => bead.color == from and not bead.is_pinned),
+    pins_left: painting.beads.count(bead => bead.color == from and bead.is_pinned),
+  }
+}
+
+fn color_of(painting: Motif, letter: Char) -> ColorId {
+  painting.palette.find_where(paint => paint.letter == letter) else fail BadPair.not_listed(letter)
+}
+
+fn repainted(bead: Painted, repaints: [Repaint]) -> Painted {
+  if bead.is_pinned { return bead }
+  repaint = repaints.first_where(it => it.from == bead.color) else return bead
+  Painted { ..bead, color: repaint.to }
+}
