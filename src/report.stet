@@ -4,7 +4,7 @@ import unicode
 import ./design { Design, Member }
 import ./distance { in_inches, in_millimeters }
 import ./fit { Closure }
-import ./motif { ColorId }
+import ./motif { ColorId, Repaint }
 import ./rope { Demand }
 import ./search { Candidate }
 import ./sequence { Conflict }
@@ -34,8 +34,23 @@ pub fn summary(design: Design) -> List<Text> {
     "{design.changes()} of {design.demands.size.with_noun("painted bead")} changed"
       + if pins == 0 { "" } else { ", {pins.with_noun("pin")} kept" },
   ]
+    + design.motif.repaints.map(repaint => repaint_line(design, repaint))
+    + pin_warnings(design)
     + warnings(design)
     + design.lost_colors.map(color => loss(design, color))
+}
+
+fn repaint_line(design: Design, repaint: Repaint) -> Text {
+  (from, to) = (color_name(design, repaint.from), color_name(design, repaint.to))
+  "{repaint.count.with_noun("bead")} repainted from {from} to {to}"
+}
+
+// A maker who has run out of a color needs to know that its pins still call for it.
+fn pin_warnings(design: Design) -> List<Text> {
+  design.motif.repaints.filter(repaint => repaint.pins_left > 0).map(repaint => {
+    name = color_name(design, repaint.from)
+    "{repaint.pins_left.with_noun("bead")} pinned {name} can't be repainted"
+  })
 }
 
 fn loss(design: Design, color: ColorId) -> Text {

@@ -3,6 +3,7 @@ import ./design { Wishes }
 import ./fit { Fit, Twist }
 import ./model { Mark, Marks, Narrow }
 import ./motif
+import ./repaint { Pair }
 import ./rope { Rope }
 
 fn roomy(around: Narrow) -> Fit {
@@ -167,6 +168,35 @@ test "a painted background is lost even if it still fills the gaps" {
   plan = design.plan(source, [roomy(5)], Wishes { length: 2 })
   expect plan.bracelet.sequence == [1, 0]
   expect summary(plan)[4..] == ["Every bead painted white has changed"]
+}
+
+test "repaints follow the count of changes, and a color that's repainted away isn't lost" {
+  source = motif.parse("a = white\nb = red\nc = blue\nd = gold\ne = teal\n b\nd c a b b b b")
+  pairs = [Pair { from: 'd', to: 'c' }, Pair { from: 'e', to: 'a' }, Pair { from: 'b', to: 'e' }]
+  expect summary(design.plan(repaint.apply(source, pairs), [roomy(5)], Wishes { length: 1 }))[3..]
+    == [
+      "3 of 8 painted beads changed",
+      "1 bead repainted from gold to blue",
+      "0 beads repainted from teal to white",
+      "5 beads repainted from red to teal",
+      "The motif is wider than the rope, so it overlaps itself",
+      "Every bead painted white has changed",
+      "Every bead painted blue has changed",
+    ]
+}
+
+test "the pins of a repainted color are strung as they were, with a warning" {
+  source = motif.parse("a = white\nb = red\nc = blue\nb B b C C")
+  painting = repaint.apply(source, [Pair { from: 'c', to: 'b' }, Pair { from: 'b', to: 'a' }])
+  plan = design.plan(painting, [roomy(5)], Wishes { length: 5 })
+  expect string_once(text(plan)) == [0, 1, 0, 2, 2]
+  expect summary(plan)[3..] == [
+    "0 of 5 painted beads changed, 3 pins kept",
+    "0 beads repainted from blue to red",
+    "2 beads repainted from red to white",
+    "2 beads pinned blue can't be repainted",
+    "1 bead pinned red can't be repainted",
+  ]
 }
 
 test "a title or a name can't send commands to the terminal" {

@@ -5,6 +5,7 @@ import ./fit { Fit, Twist }
 import ./font
 import ./model { Mark, Marks }
 import ./motif
+import ./repaint { Pair }
 import ./rope { Direction, Rope }
 
 fn small_design(
@@ -12,6 +13,7 @@ fn small_design(
   rope: Rope,
   wishes: Wishes = Wishes {},
   max_twist: Twist = 180,
+  pairs: [Pair] = [],
 ) -> Design {
   size = Fit {
     rope,
@@ -23,7 +25,7 @@ fn small_design(
     max_twist,
   }
 
-  design.plan(motif.parse(source), [size], wishes)
+  design.plan(repaint.apply(motif.parse(source), pairs), [size], wishes)
 }
 
 // What's inside the group with this id.
@@ -430,6 +432,25 @@ test "the sheet warns of each color that's lost" {
   sheet = svg(small_design(source, Rope { around: 4 }, Wishes { length: 1 }))
   expect lines_of(items(sheet))[5..8]
     == ["Every bead painted white has changed", "Every bead painted blue has changed", "Flat"]
+  expect_nothing_hidden(sheet)
+}
+
+test "the sheet draws the motif as repainted, and says what was repainted" {
+  source = "a = white\nb = red\nc = blue\nc b b a C"
+  pairs = [Pair { from: 'c', to: 'b' }, Pair { from: 'b', to: 'c' }]
+  sheet = svg(small_design(source, Rope { around: 5 }, Wishes { length: 5 }, pairs: pairs))
+  for view in ["painted", "strung"] {
+    expect drawn_beads(group(sheet, view)).map(bead => bead.color) == [1, 2, 2, 0, 2]
+  }
+
+  expect follow_checklist(sheet)[..5] == [1, 2, 2, 0, 2]
+  expect lines_of(items(sheet))[4..9] == [
+    "0 of 5 painted beads changed, 1 pin kept",
+    "1 bead repainted from blue to red",
+    "2 beads repainted from red to blue",
+    "1 bead pinned blue can't be repainted",
+    "Flat",
+  ]
   expect_nothing_hidden(sheet)
 }
 
