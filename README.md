@@ -69,6 +69,24 @@ Unless you give `--changes`, a set may change as many beads as its most lenient 
 If no one sequence suits every wrist, you're told the least `--tolerance`, `--twist` or `--changes`
 that would give a plan. Any one of them is enough.
 
+## Repainting a color
+
+To try other colors without editing the motif, give `--repaint` pairs of its letters:
+
+    tmp/main examples/forget-me-nots.txt --around 6 --wrist 16cm --repaint g=n
+    tmp/main examples/forget-me-nots.txt --around 6 --wrist 16cm --repaint b=g,g=b
+
+The beads painted in the first color are taken as painted in the second. The pairs apply all at
+once, so `b=g,g=b` swaps two colors. The background can't come first in a pair.
+
+The plan and the sheet are made from the repainted motif, and your file stays as it is. Repainting
+doesn't count against `--changes`. The summary has a line for each pair:
+
+    5 beads repainted from leaf green to midnight
+
+A pinned bead never changes, so it isn't repainted, and the summary warns you of that. To give a pin
+another color, change its capital letter in the motif.
+
 ## What's proved, and what's tested
 
 A proof covers every motif and every option, in a run that finishes. "Fits" always means the

@@ -6,6 +6,7 @@ import ./design { Wishes }
 import ./distance { Distance, Distances, millimeter }
 import ./fit { Fit, Twist }
 import ./motif
+import ./repaint { Pair, Pairs }
 import ./report
 import ./rope { Around, Direction, Rope }
 import ./sheet
@@ -31,6 +32,7 @@ data Options {
   bead: BeadWidth = Distance { microns: 2100 },  // a bead's width: 11/0 is about 2.1mm, 8/0 3mm
   round_height: Distance?,  // a tenth of ten rounds of your own work, if you've measured it
   direction: Direction = :counterclockwise,  // the way that you work around the tube
+  repaint: Pairs?,  // take one color's unpinned beads as painted in another: g=n, or g=n,b=y
   changes: Size?,  // the most painted beads that may change
   sequence: Count?,  // use a sequence of exactly this many beads
   repeats: Count?,  // use exactly this many repeats
@@ -50,6 +52,7 @@ Options is cli.Cli {
   bead as "--bead LENGTH",
   round_height as "--round-height LENGTH",
   direction as "--direction",
+  repaint as "--repaint PAIRS",
   sequence as "--sequence BEADS"
 }
 
@@ -65,6 +68,8 @@ fn Options.fit(self, wrist: Distance) -> Fit {
   }
 }
 
+fn Options.pairs(self) -> List<Pair> { @repaint?.list else [] }
+
 type WouldReplaceMotif {}
 
 // The sheet is saved in `run` or not at all, so the claims there cover every write.
@@ -74,7 +79,8 @@ fn run(options: Options) {
   // The plan is made for the maker's own measurements and wishes.
   claim before design.plan(painting, sizes, wishes) {
     last motif.parse returned parsed
-      and parsed == painting
+      and (last repaint.apply(parsed, options.pairs()) returned repainted and repainted == painting)
+      and (options.repaint is not none or parsed == painting)
       and sizes.size == options.wrist.list.size
       and wishes.max_changes == options.changes
       and wishes.length == options.sequence
@@ -109,7 +115,8 @@ fn run(options: Options) {
 
   claim never uses files except [files.read, io.save]
 
-  painting = motif.parse(io.read_text(options.motif.path()))
+  original = motif.parse(io.read_text(options.motif.path()))
+  painting = repaint.apply(original, options.pairs())
   wishes = Wishes {
     max_changes: options.changes,
     length: options.sequence,
@@ -135,6 +142,7 @@ fn main() -> u8 {
     return match failure {
       design.Refusal(refusal) => report_error(1, refusal.message())
       motif.MotifError(e) => report_error(2, "{options.motif.text()}: {e.message()}")
+      repaint.BadPair(e) => report_error(2, e.message())
       WouldReplaceMotif(_) => report_error(2, "--out would replace the motif")
       io.Error(e) => report_error(2, "{e}")
     }

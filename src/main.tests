@@ -1,5 +1,6 @@
 // These tests run the real main on a simulated machine.
 import server/scenarios { CommandResult, check_all_or_nothing, read_file, run_command, write_file }
+import ./model { Mark, Marks }
 
 fn with_motif(text: Str, scene: fn()) {
   scenarios.run(main, autostart: false, files: [("motif.txt", text)], scene)
@@ -908,5 +909,331 @@ test "a remedy may be less than what the maker gave" with scenarios {
       "no one sequence suits every wrist, but one would with {remedies.join(", or ")}",
     )
     for remedy in remedies { expect run_command("{set} {remedy}").exit_code == 0 }
+  })
+}
+
+const leafless_flowers_report = """
+  Forget-me-nots
+    14 repeats of 51 beads, 714 in all, 6 around, worked counterclockwise
+    179.6 mm (7.07 in) inside, for a wrist of 160.0 mm with 20.0 mm of ease
+    The rope is 199.8 mm long, and closes with a twist of about 55°
+    0 of 58 painted beads changed, 2 pins kept
+    5 beads repainted from leaf green to midnight
+
+  Sequences
+       beads  changes    inside
+          38        6  181.8 mm
+          45        4  181.2 mm
+          48        2  181.2 mm
+    >     51        0  179.6 mm
+
+  Lengths that close
+       repeats  beads    inside  twist    fit
+            13    663  165.3 mm     0°  tight
+    >       14    714  179.6 mm    55°   fits
+            15    765  193.8 mm   110°  loose
+
+  String this 14 times
+    [ ] 3 midnight
+    [ ] 2 sky blue
+    [ ] 11 midnight
+    [ ] 2 sky blue
+    [ ] 4 midnight
+    [ ] 1 sky blue
+    [ ] 1 yellow
+    [ ] 1 sky blue
+    [ ] 4 midnight
+    [ ] 2 sky blue
+    [ ] 10 midnight
+    [ ] 2 sky blue
+    [ ] 4 midnight
+    [ ] 1 sky blue
+    [ ] 1 yellow
+    [ ] 1 sky blue
+    [ ] 1 midnight
+
+  Beads needed
+    518 midnight
+    168 sky blue
+    28 yellow
+  """
+
+test "repaints the leaves as the background" with scenarios {
+  with_motif(flowers, () => {
+    expect run_command("motif.txt --around 6 --wrist 16cm --repaint g=n")
+      == CommandResult { stdout: "{leafless_flowers_report}\n" }
+  })
+}
+
+const swapped_flower_set_report = """
+  Forget-me-nots
+    13 repeats of 52 beads, 676 in all, 6 around, worked counterclockwise
+    168.9 mm (6.65 in) inside, for a wrist of 150.0 mm with 20.0 mm of ease
+    The rope is 189.2 mm long, and closes with no twist
+    1 of 58 painted beads changed, 2 pins kept
+    5 beads repainted from leaf green to sky blue
+    12 beads repainted from sky blue to leaf green
+
+  Sequences
+       beads  changes       inside
+          43        4      twisted
+          48        3  doesn't fit
+          49        1      twisted
+    >     52        1     168.9 mm
+          54        0  doesn't fit
+          57        0     171.2 mm
+
+  Lengths that close
+       repeats  beads    inside  twist    fit
+            12    624  154.4 mm     0°  tight
+    >       13    676  168.9 mm     0°   fits
+            14    728  183.5 mm     0°  loose
+
+  Choices
+    Position 12 is sky blue, because it ties, and is listed later
+      keeps row 9 bead 5, painted sky blue
+      changes row 1 bead 5, painted midnight
+
+  String this 13 times
+    [ ] 2 midnight
+    [ ] 2 leaf green
+    [ ] 7 midnight
+    [ ] 1 sky blue
+    [ ] 4 midnight
+    [ ] 2 leaf green
+    [ ] 4 midnight
+    [ ] 1 leaf green
+    [ ] 1 yellow
+    [ ] 1 leaf green
+    [ ] 2 midnight
+    [ ] 1 sky blue
+    [ ] 1 midnight
+    [ ] 2 leaf green
+    [ ] 3 midnight
+    [ ] 1 sky blue
+    [ ] 2 midnight
+    [ ] 1 sky blue
+    [ ] 3 midnight
+    [ ] 2 leaf green
+    [ ] 1 midnight
+    [ ] 1 sky blue
+    [ ] 2 midnight
+    [ ] 1 leaf green
+    [ ] 1 yellow
+    [ ] 1 leaf green
+    [ ] 2 midnight
+
+  Beads needed
+    429 midnight
+    65 sky blue
+    156 leaf green
+    26 yellow
+
+  Sizes
+          wrist  repeats  beads    inside  twist
+    >  150.0 mm       13    676  168.9 mm     0°
+       165.0 mm       14    728  183.5 mm     0°
+       180.0 mm       15    780  198.0 mm     0°
+
+  Beads for the set
+    429 + 462 + 495 = 1,386 midnight
+    65 + 70 + 75 = 210 sky blue
+    156 + 168 + 180 = 504 leaf green
+    26 + 28 + 30 = 84 yellow
+  """
+
+test "swaps two colors for a set" with scenarios {
+  with_motif(flowers, () => {
+    expect run_command("motif.txt --around 6 --wrist 15cm,16.5cm,18cm --repaint g=b,b=g")
+      == CommandResult { stdout: "{swapped_flower_set_report}\n" }
+  })
+}
+
+const flecked = """
+  title = Stripes
+  w = white
+  r = red
+  b = blue
+  y = gold
+  k = black
+
+  w w r w w r
+   w r w w b w
+  w r w w r w
+   r w w y w w
+  b w w r w w
+  """
+
+const unflecked_report = """
+  Stripes
+    104 repeats of 7 beads, 728 in all, 6 around, worked counterclockwise
+    183.5 mm (7.22 in) inside, for a wrist of 160.0 mm with 20.0 mm of ease
+    The rope is 203.7 mm long, and closes with no twist
+    0 of 30 painted beads changed
+    1 bead repainted from gold to red
+    0 beads repainted from black to white
+    2 beads repainted from blue to red
+
+  Sequences
+       beads  changes    inside
+           1       10  179.8 mm
+    >      7        0  183.5 mm
+
+  Lengths that close
+       repeats  beads    inside  twist    fit
+           101    707  177.6 mm    83°   fits
+           102    714  179.6 mm    55°   fits
+           103    721  181.5 mm    27°   fits
+    >      104    728  183.5 mm     0°   fits
+           105    735  185.4 mm    27°  loose
+
+  String this 104 times
+    [ ] 1 red
+    [ ] 2 white
+    [ ] 1 red
+    [ ] 3 white
+
+  Beads needed
+    520 white
+    208 red
+  """
+
+test "repainting may give a shorter sequence" with scenarios {
+  with_motif(flecked, () => {
+    expect run_command("motif.txt --around 6 --wrist 16cm --changes 0 --repaint y=r,k=w,b=r")
+      == CommandResult { stdout: "{unflecked_report}\n" }
+  })
+}
+
+const lost_flecks_report = """
+  Stripes
+    234 repeats of 3 beads, 702 in all, 6 around, worked counterclockwise
+    176.2 mm (6.94 in) inside, for a wrist of 160.0 mm with 20.0 mm of ease
+    The rope is 196.5 mm long, and closes with no twist
+    10 of 30 painted beads changed
+    1 bead repainted from gold to blue
+    2 beads repainted from blue to black
+    Every bead painted red has changed
+    Every bead painted blue has changed
+    Every bead painted black has changed
+
+  Sequences
+       beads  changes    inside
+           1       10  179.8 mm
+    >      3       10  176.2 mm
+           7        3  183.5 mm
+          14        2  183.5 mm
+          25        1   twisted
+
+  Lengths that close
+       repeats  beads    inside  twist      fit
+           233    699  175.4 mm   166°    tight
+    >      234    702  176.2 mm     0°     fits
+           235    705  177.0 mm   166°  twisted
+           236    708  177.9 mm    27°     fits
+           237    711  178.7 mm   138°  twisted
+
+  Choices
+    Position 1 is white, because more beads want it
+      keeps row 1 bead 2, painted white
+      keeps row 1 bead 5, painted white
+      keeps row 3 bead 3, painted white
+      keeps 3 more like those
+      changes row 2 bead 2, painted red
+      changes row 2 bead 5, painted black
+      changes row 5 bead 1, painted black
+      changes row 5 bead 4, painted red
+    Position 2 is white, because more beads want it
+      keeps row 2 bead 3, painted white
+      keeps row 2 bead 6, painted white
+      keeps row 3 bead 1, painted white
+      keeps 3 more like those
+      changes row 1 bead 3, painted red
+      changes row 1 bead 6, painted red
+      changes row 4 bead 1, painted red
+      changes row 4 bead 4, painted blue
+    Position 3 is white, because more beads want it
+      keeps row 1 bead 1, painted white
+      keeps row 1 bead 4, painted white
+      keeps row 2 bead 1, painted white
+      keeps 5 more like those
+      changes row 3 bead 2, painted red
+      changes row 3 bead 5, painted red
+
+  String this 234 times
+    [ ] 3 white
+
+  Beads needed
+    702 white
+  """
+
+test "choices and lost colors go by the motif as repainted" with scenarios {
+  with_motif(flecked, () => {
+    expect run_command("motif.txt --around 6 --wrist 16cm --sequence 3 --repaint y=b,b=k")
+      == CommandResult { stdout: "{lost_flecks_report}\n" }
+  })
+}
+
+const not_pairs = "must be pairs of small letters, such as g=n or g=n,y=b (see --help)"
+
+table BadRepaint | pairs: Str | complaint: Str {
+  unlisted       | "z=w"      | "names z, which isn't one of the motif's colors"
+  first_twice    | "b=r,b=w"  | "has b first in two pairs"
+  background     | "w=k"      | "can't repaint w, which is the background"
+  to_itself      | "b=b"      | "has b on both sides of a pair"
+  empty_last     | "b=r,"     | not_pairs
+  empty          | "''"       | not_pairs
+  capital        | "B=r"      | not_pairs
+}
+
+test "a bad --repaint exits with 2, and saves nothing" with scenarios {
+  bad = each(BadRepaint.all)
+  with_motif(flecked, () => {
+    for out in ["", " -o out.svg"] {
+      expect run_command("motif.txt --around 6 --wrist 16cm --repaint {bad.pairs}{out}")
+        == refusal(2, "--repaint {bad.complaint}")
+    }
+
+    expect read_file("out.svg") is none
+  })
+}
+
+test "repainting changes neither a pinned bead nor the motif's file" with scenarios {
+  with_motif(flowers, () => {
+    command = "motif.txt -a 6 -w 16cm --repaint g=n,y=b"
+    printed = run_command("{command} -o out.svg").stdout
+    expect printed.ends_with("Beads needed\n  518 midnight\n  168 sky blue\n  28 yellow\n")
+    expect printed.contains("\n  2 beads pinned yellow can't be repainted\n")
+    expect read_file("out.svg") is some(saved)
+      and saved.contains("5 beads repainted from leaf green to midnight")
+    expect run_command("{command} -o motif.txt") == refusal(2, "--out would replace the motif")
+    expect read_file("motif.txt") == flowers
+  })
+}
+
+table Retyping | pairs: Str | b_becomes: Mark | c_becomes: Mark {
+  erased       | "b=a"      | :a              | :c
+  merged       | "c=b"      | :b              | :b
+  swapped      | "b=c,c=b"  | :c              | :b
+  chained      | "b=c,c=a"  | :c              | :a
+}
+
+test "--repaint gives the plan or the refusal that retyping the small letters would" (
+  marks: Marks,
+  retyping: Retyping,
+  is_set: Bool,
+) with scenarios {
+  retyped = marks.map(mark => match mark {
+    :b => retyping.b_becomes
+    :c => retyping.c_becomes
+    else => mark
+  })
+
+  with_motif(model.paint(marks, 4).source, () => {
+    write_file("retyped.txt", model.paint(retyped, 4).source)
+    size = "-a 4 -w {if is_set { "2cm,35mm" } else { "2cm" }}"
+    outcome = run_command("motif.txt {size} --repaint {retyping.pairs}")
+    others = outcome.stdout.split('\n').filter(line => not line.contains("repainted")).join("\n")
+    expect CommandResult { ..outcome, stdout: others } == run_command("retyped.txt {size}")
   })
 }

@@ -14,6 +14,13 @@ awk 'BEGIN {
 "$PROGRAM" large.txt -a 100 -w 16cm --changes 0 -o sheet.svg > out
 grep -q '0 of 10,000 painted beads changed' out
 
+# The most pairs that there can be: each color but the background becomes the one before it.
+pairs=$(awk 'BEGIN { for (i = 1; i < 26; i++) printf "%s%c=%c", (i > 1 ? "," : ""), 97 + i, 96 + i }')
+"$PROGRAM" large.txt -a 100 -w 16cm --changes 0 --repaint "$pairs" -o sheet.svg > out
+test "$(grep -c 'repainted from' out)" = 25
+repainted=$(awk '/repainted from/ { total += $1 } END { print total }' out)
+test "$repainted" -eq "$(tail -n 100 large.txt | tr -cd 'b-z' | wc -c)"
+
 printf 'w = white\nr = red\nw w r\n' > small.txt
 "$PROGRAM" small.txt -a 100 -w 100cm --ease 100cm --tolerance 100cm --bead 1mm \
   --round-height 0.5mm --sequence 3 --repeats 207000 -o sheet.svg > out
