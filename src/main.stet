@@ -6,7 +6,7 @@ import ./design { Wishes }
 import ./distance { Distance, Distances, millimeter }
 import ./fit { Fit, Twist }
 import ./motif
-import ./repaint { Pair, Pairs }
+import ./repaint { Pairs }
 import ./report
 import ./rope { Around, Direction, Rope }
 import ./sheet
@@ -68,8 +68,6 @@ fn Options.fit(self, wrist: Distance) -> Fit {
   }
 }
 
-fn Options.pairs(self) -> List<Pair> { @repaint?.list else [] }
-
 type WouldReplaceMotif {}
 
 // The sheet is saved in `run` or not at all, so the claims there cover every write.
@@ -79,8 +77,9 @@ fn run(options: Options) {
   // The plan is made for the maker's own measurements and wishes.
   claim before design.plan(painting, sizes, wishes) {
     last motif.parse returned parsed
-      and (last repaint.apply(parsed, options.pairs()) returned repainted and repainted == painting)
       and (options.repaint is not none or parsed == painting)
+      and (options.repaint is not some(pairs)
+        or (last repaint.apply(parsed, pairs.list) returned repainted and repainted == painting))
       and sizes.size == options.wrist.list.size
       and wishes.max_changes == options.changes
       and wishes.length == options.sequence
@@ -116,7 +115,7 @@ fn run(options: Options) {
   claim never uses files except [files.read, io.save]
 
   original = motif.parse(io.read_text(options.motif.path()))
-  painting = repaint.apply(original, options.pairs())
+  painting = repaint.apply(original, options.repaint?.list else [])
   wishes = Wishes {
     max_changes: options.changes,
     length: options.sequence,

@@ -74,9 +74,10 @@ type Reader {
   parity: Int? = none,
 }
   claim every bead in @motif.beads { @parity == (bead.row + bead.column) % 2 }
+  claim @motif.repaints.is_empty()
 
 pub fn parse(text: Str) -> Motif {
-  claim if succeeds { is_in_step(result.beads) }
+  claim if succeeds { is_in_step(result.beads) and result.repaints.is_empty() }
 
   var reader = Reader {}
   for index, line in text.trim_prefix("\u{feff}").lines() {

@@ -37,8 +37,70 @@ pub fn BadPair.message(self) -> Text {
   }
 }
 
-// The pairs apply all at once, so no bead is repainted twice.
+spec fn listed_at(painting: Motif, letter: Char) -> Int? {
+  painting.palette.find_where(paint => paint.letter == letter)
+}
+
+spec fn are_good(pairs: [Pair], painting: Motif) -> Bool {
+  every at, pair in pairs {
+    listed_at(painting, pair.from) is some(from)
+      and from != motif.background
+      and listed_at(painting, pair.to) is not none
+      and pair.from != pair.to
+      and every earlier in 0..at { pairs[earlier].from != pair.from }
+  }
+}
+
 pub fn apply(painting: Motif, pairs: [Pair]) -> Motif {
+  claim succeeds == are_good(pairs, painting)
+
+  // There's a record of each pair, in order.
+  claim if succeeds {
+    result.repaints.size == pairs.size and every at, repaint in result.repaints {
+      listed_at(painting, pairs[at].from) == repaint.from
+        and listed_at(painting, pairs[at].to) == repaint.to
+    }
+  }
+
+  // Nothing changes but the colors of beads, and never that of a pinned one.
+  claim if succeeds {
+    result.title == painting.title
+      and result.palette == painting.palette
+      and result.beads.size == painting.beads.size
+      and every at, bead in painting.beads {
+        result.beads[at] == Painted { ..bead, color: result.beads[at].color }
+          and (not bead.is_pinned or result.beads[at] == bead)
+      }
+  }
+
+  // The pairs apply all at once, so a bead's new color depends only on the one in the file.
+  claim if succeeds {
+    every repaint in result.repaints {
+      every at, bead in painting.beads {
+        if bead.color == repaint.from and not bead.is_pinned {
+          result.beads[at].color == repaint.to
+        }
+      }
+    }
+  }
+
+  // No bead is repainted without a record, and each record counts the beads that really were.
+  claim if succeeds {
+    every at, bead in painting.beads {
+      result.beads[at] == bead or any repaint in result.repaints {
+        repaint.from == bead.color and repaint.to == result.beads[at].color
+      }
+    }
+  }
+
+  claim if succeeds {
+    every repaint in result.repaints {
+      repaint.from != repaint.to
+        and repaint.count
+          == painting.beads.count(bead => bead.color == repaint.from and not bead.is_pinned)
+    }
+  }
+
   var repaints = List<Repaint>()
   for at, pair in pairs {
     if pairs[..at].any(earlier => earlier.from == pair.from) { fail BadPair.first_twice(pair.from) }

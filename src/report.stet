@@ -20,6 +20,7 @@ pub data Comparison { headings: List<Text>, rows: List<List<Text>>, chosen: Size
 
 pub fn summary(design: Design) -> List<Text> {
   claim every color in design.lost_colors { result.has(loss(design, color)) }
+  claim every repaint in design.motif.repaints { result.has(repaint_line(design, repaint)) }
 
   (bracelet, size, closure) = (design.bracelet, design.fit, design.closure())
   pins = design.demands.count(demand => demand.bead.is_pinned)
@@ -222,12 +223,14 @@ spec fn tells_of(lines: [Text], design: Design, conflict: Conflict) -> Bool {
 fn printed_lines(design: Design) -> List<Text> {
   claim every conflict in design.conflicts { tells_of(result, design, conflict) }
   claim every color in design.lost_colors { result.has("  {loss(design, color)}") }
+  claim every repaint in design.motif.repaints { result.has("  {repaint_line(design, repaint)}") }
 
   overview_lines(design) + choice_lines(design) + checklist_lines(design) + set_lines(design)
 }
 
 fn overview_lines(design: Design) -> List<Text> {
   claim every color in design.lost_colors { result.has("  {loss(design, color)}") }
+  claim every repaint in design.motif.repaints { result.has("  {repaint_line(design, repaint)}") }
 
   var lines: List<Text> = [design.motif.title]
   lines.extend(indented(summary(design)))
