@@ -91,13 +91,14 @@ another color, change its capital letter in the motif.
 
 A proof covers every motif and every option, in a run that finishes. "Fits" always means the
 right size and within `--twist`, by the estimates that NOTES.md gives. In a set, what's said of the
-bracelet holds for each size, and a sequence fits if it fits every wrist.
+bracelet holds for each size, and a sequence fits if it fits every wrist. With `--repaint`, what's
+said of the plan is about the motif as repainted.
 
 | Proved | Where the proof stops |
 |-|-|
 | The bracelet holds a whole number of repeats, and the sequence runs on unbroken across the join. | At the list of beads. The ends may need a twist to meet. That the pictures show no break is only tested. |
 | The checklist expands to exactly the beads that the views are drawn from, and the totals to buy count those beads. | At the numbers. Printing and drawing them is only tested. |
-| A pinned bead has its painted color in every repeat. | It starts from the motif as it was read. Reading its colors and pins is only tested. |
+| A pinned bead has its painted color in every repeat, and `--repaint` never alters that color. | It starts from the motif as it was read. Reading its colors and pins is only tested. |
 | The motif keeps its shape on the rope and on the flat view's grid. It isn't sheared, mirrored or upside down. | Where on the rope it starts, and turning that grid into pixels, are only tested. |
 | Every painted bead that changes is in the list of choices, with its position and its new color. The printed report has a line for each choice, and one for each bead that it changes. | The words in those lines, that no other bead is listed as changed, and the choices on the sheet are only tested. |
 | The inside is within the tolerance, and is never smaller than the wrist. Without `--round-height`, a round is taken to be 0.866 of your bead's width. | The estimate is only tested against a formula, and never against a real rope. |
@@ -112,7 +113,9 @@ bracelet holds for each size, and a sequence fits if it fits every wrist.
 | Every size in a set has the same sequence, and is exactly the bracelet that its wrist would get alone with that `--sequence`. The order of the wrists affects neither the sequence nor any wrist's repeats. | At the plan. "Sizes", "Beads for the set" and the warning of a long motif are only tested. |
 | Without `--changes` or `--sequence`, a set changes no more beads than its most lenient wrist would be allowed alone. | That may be more than any of them would have changed alone. |
 | A set isn't refused once you take a remedy that it offers. Each is the least value that would do, and no option that could help is left out. | A tolerance is in whole millimeters, up to 20. Printing a remedy, and reading it back as an option, are only tested. |
-| The report and the sheet come from one plan, made with your options. A run that succeeds has saved the sheet, if you gave `--out`. Nothing is saved after a refusal, or without first checking that `--out` isn't the motif. | The exit codes, and that a crash leaves the old sheet or the new one, are only tested. |
+| `--repaint` gives each unpinned bead of a pair's first color the second, all at once, and alters nothing else. Pairs are refused just when a letter isn't listed, is on both sides or comes first twice, or the background comes first. | Reading the pairs, and the reason that's given, are only tested. |
+| Each pair's repainted beads are counted exactly, and the printed report has a line for each pair. | The words and the order of those lines, the warning about pins, and the lines on the sheet are only tested. |
+| The report and the sheet come from one plan, made with your options. A run that succeeds has saved the sheet, if you gave `--out`. Nothing else is written. It isn't saved after a refusal, or without first checking that `--out` isn't the motif. | The exit codes, and that a crash leaves the old sheet or the new one, are only tested. |
 
 The tests plan generated paintings, and compare the results with slow models. They read the report
 and the SVG back as a maker would: the checklist against all three views, each choice, the totals,
