@@ -89,33 +89,45 @@ another color, change its capital letter in the motif.
 
 ## What's proved, and what's tested
 
-A proof covers every motif and every option, in a run that finishes. "Fits" always means the
-right size and within `--twist`, by the estimates that NOTES.md gives. In a set, what's said of the
-bracelet holds for each size, and a sequence fits if it fits every wrist. With `--repaint`, what's
-said of the plan is about the motif as repainted.
+A proof covers every motif and every option, in a run that finishes. In a set, what's said of the
+bracelet holds for each size. With `--repaint`, the plan is for the motif as repainted.
+
+The rules below share three gaps:
+
+- **Reading is only tested.** That's your motif's file, and the command line with its units and
+  defaults.
+- **Printing and drawing are only tested.** Where a rule says that the report has a line, it's only
+  proved to be there, and not that its words and numbers are right. Nothing is proved of what the
+  sheet shows.
+- **The size and the twist are estimates.** They follow the rules in NOTES.md, which have never been
+  tried against a real rope. The twist is rounded down to a whole degree.
+
+A bracelet **fits** if it's the right size and within `--twist`. A length of sequence is **allowed**
+if it fits every wrist, keeps the pins and is within `--changes`. Without `--changes`, a wrist's
+limit is the fewest changes that would give it a bracelet, plus one for every ten beads painted in a
+color other than the background.
 
 | Proved | Where the proof stops |
 |-|-|
-| The bracelet holds a whole number of repeats, and the sequence runs on unbroken across the join. | At the list of beads. The ends may need a twist to meet. That the pictures show no break is only tested. |
-| The checklist expands to exactly the beads that the views are drawn from, and the totals to buy count those beads. | At the numbers. Printing and drawing them is only tested. |
-| A pinned bead has its painted color in every repeat, and `--repaint` never alters that color. | It starts from the motif as it was read. Reading its colors and pins is only tested. |
-| The motif keeps its shape on the rope and on the flat view's grid. It isn't sheared, mirrored or upside down. | Where on the rope it starts, and turning that grid into pixels, are only tested. |
-| Every painted bead that changes is in the list of choices, with its position and its new color. The printed report has a line for each choice, and one for each bead that it changes. | The words in those lines, that no other bead is listed as changed, and the choices on the sheet are only tested. |
-| The inside is within the tolerance, and is never smaller than the wrist. Without `--round-height`, a round is taken to be 0.866 of your bead's width. | The estimate is only tested against a formula, and never against a real rope. |
-| The bracelet never needs more twist than `--twist` allows. | The twist is an estimate too, rounded down to a whole degree. Which rows say `twisted` is only tested. |
-| `--changes`, `--sequence` and `--repeats` are obeyed. | Reading the command line, with its units and defaults, is only tested. |
-| No other sequence of that length keeps the pins with fewer changes. At each position a pin wins, then the color that most beads want, and then the one that's listed later. | That a position with no painted bead takes the background is only tested. |
-| Without `--sequence`, the changes are within `--changes` or else the usual allowance, and no shorter sequence that fits and keeps the pins would have been, unless it loses a color and the chosen one loses none. | The other sequences that are listed beside it are only tested. |
-| Without `--sequence`, a color is only lost if every length that fits, keeps the pins and is within the allowed changes loses one. | A length is judged with its positions settled as above. Settling a tie another way might keep a color. |
-| The plan lists exactly the colors that are lost, and the printed report has a line for each. | The words and the order of those lines, that there are no others, and the lines on the sheet are only tested. |
-| Without `--repeats`, no other number of repeats of that sequence fits with less twist, or with as much and nearer to wrist plus ease. | Another sequence may need less. |
-| A plan is only refused if no bracelet fits, keeps the pins and is as you asked, or if no one sequence suits a set within the changes allowed. | This leaves out `--repeats` without `--sequence`, where another sequence might have done. The reason that's given, the wrist that it's about and the least twist that it names are only tested. |
-| Every size in a set has the same sequence, and is exactly the bracelet that its wrist would get alone with that `--sequence`. The order of the wrists affects neither the sequence nor any wrist's repeats. | At the plan. "Sizes", "Beads for the set" and the warning of a long motif are only tested. |
+| The bracelet holds a whole number of repeats, and the sequence runs on unbroken across the join. | The ends may need a twist to meet. |
+| The checklist expands to exactly the bracelet's beads, and the totals to buy count those beads. | That the pictures show those beads, and the sums in "Beads for the set", are only tested. |
+| A pinned bead has its painted color in every repeat, even with `--repaint`. | |
+| The motif keeps its shape on the rope and on the flat view's grid. It isn't sheared, mirrored or upside down. | Where on the rope it starts, and the warnings that it overlaps itself, are only tested. |
+| Every painted bead that the sequence changes is in the list of choices, with its position and its new color. The report has a line for each choice, and one for each bead that it changes. | That no other bead is listed as changed is only tested. |
+| The inside is within `--tolerance` of wrist plus ease, and is never smaller than the wrist. Without `--round-height`, a round is taken to be 0.866 of your bead's width. | |
+| The bracelet never needs more twist than `--twist` allows. | Which rows say `twisted` is only tested. |
+| `--changes`, `--sequence` and `--repeats` are obeyed. | |
+| No other sequence of the same length keeps the pins with fewer changes. At each position a pin wins, then the color that most beads want, and then the one that's listed later. | That a position with no painted bead takes the background is only tested. |
+| Without `--sequence`, you get the shortest allowed length that loses no color. If they all lose one, you get the shortest. | Settling a tie another way might have kept a color. The other rows of "Sequences" are only tested. |
+| The plan lists exactly the colors that are lost, and the report has a line for each. | |
+| Without `--repeats`, you get the number of repeats that fits with the least twist. A tie goes to the one that's nearer to wrist plus ease. | Another sequence may need less twist. |
+| A plan is only refused if a wrist has no bracelet that fits, keeps the pins and obeys your options, or if a set has no allowed length. | `--repeats` without `--sequence` may be refused though another sequence would do. The reason that's given, with any wrist or number that it names, is only tested. |
+| Every size in a set has the same sequence, and is exactly the bracelet that its wrist would get alone with that `--sequence`. The order of the wrists affects neither the sequence nor any wrist's repeats. | |
 | Without `--changes` or `--sequence`, a set changes no more beads than its most lenient wrist would be allowed alone. | That may be more than any of them would have changed alone. |
-| A set isn't refused once you take a remedy that it offers. Each is the least value that would do, and no option that could help is left out. | A tolerance is in whole millimeters, up to 20. Printing a remedy, and reading it back as an option, are only tested. |
-| `--repaint` gives each unpinned bead of a pair's first color the second, all at once, and alters nothing else. Pairs are refused just when a letter isn't listed, is on both sides or comes first twice, or the background comes first. | Reading the pairs, and the reason that's given, are only tested. |
-| Each pair's repainted beads are counted exactly, and the printed report has a line for each pair. | The words and the order of those lines, the warning about pins, and the lines on the sheet are only tested. |
-| The report and the sheet come from one plan, made with your options. A run that succeeds has saved the sheet, if you gave `--out`. Nothing else is written. It isn't saved after a refusal, or without first checking that `--out` isn't the motif. | The exit codes, and that a crash leaves the old sheet or the new one, are only tested. |
+| When no one sequence suits every wrist, each `--tolerance`, `--twist` or `--changes` that you're offered gives a plan, and is the least that would. None of the three is left out if it could help. | Tolerances are tried in whole millimeters, up to 20. A refusal that names one wrist isn't covered: follow its advice, and the set may still be refused. |
+| `--repaint` gives each unpinned bead of a pair's first color the second, all at once, and alters nothing else. Each pair's repainted beads are counted exactly, and the report has a line for each pair. | The warning about pins, and its count, are only tested. |
+| Pairs of letters are refused exactly when a letter isn't listed, is on both sides or comes first twice, or the background comes first. | The reason that's given is only tested. |
+| The report and the sheet come from one plan, made with your options. With `--out`, a run that succeeds has saved the sheet, and no other file is written. Nothing is saved after a refusal, or without first checking that `--out` isn't the motif. | The exit codes, and that a crash leaves the old sheet or the new one, are only tested. |
 
 The tests plan generated paintings, and compare the results with slow models. They read the report
 and the SVG back as a maker would: the checklist against all three views, each choice, the totals,
