@@ -42,3 +42,55 @@ flowers" are `examples/forget-me-nots.txt --around 6`, with `--wrist 16cm` unles
 7. **A tie may lose a color that would cost nothing to keep.** List `w`, `r` and `g` in that order,
    and paint `r w w w w w w` above ` g g g g g g g`, 6 around at 16 cm. The only `r` ties with a `g`
    and is lost, with a warning. With `g` listed before `r`, both stay, for the same one change.
+
+## 2027-01-08, at 98a1db3: one small bug
+
+### The bug: a direction mark gets past the rules for names
+A left-to-right mark (U+200E) is invisible, and often comes along with text that's pasted from a
+shop's page. These two motifs each have one at the end of a line:
+
+    printf 'w = white\na = #c00 red\nb = #e33 red\342\200\216\nw a b\n' > twins.txt
+    printf 'w = white\nt = teal \342\200\216\nw t\n' > blank.txt
+    tmp/main twins.txt --around 6 --wrist 16cm --out twins.svg
+    tmp/main blank.txt --around 6 --wrist 16cm --out blank.svg
+
+- **The right answer.** twins.txt is refused with exit 2, since NOTES.md says that no two colors may
+  share a name, and that names that differ only "in invisible marks" count as the same. blank.txt
+  calls for `364 teal`, since "a name that can't be seen is no name, so that color goes by its CSS".
+  Both get those answers with a zero-width space (U+200B) in place of the mark.
+- **What it did.** Both exit 0 with no warning. The report calls for `234 red` and `234 red�`, and
+  for `364 �`. On the sheet the mark can't be seen, so the checklist and "Beads needed" have two
+  colors called "red", or a count with no name. Only the swatches say which bead is which.
+
+The other direction marks are accepted likewise: U+200F, U+061C, U+202A to U+202E, and U+2066 to
+U+2069. So is the blank Braille pattern, U+2800.
+
+### What else was tried
+- About 9,800 random motifs and options for one wrist, against a new model of what's only tested:
+  every row of both tables, the numbers and pins that each refusal names, the overlap warnings and
+  each choice's reason. In the 3,400 sheets, the tube and the ring had the checklist's beads in
+  order, and the tube turned the way that the flat view runs. All agreed.
+- Every Unicode format character and space in a name. Hebrew, Persian and emoji names in Chromium.
+  1,040 colors in eleven CSS spellings, which all matched Chromium's to within 1 in 255.
+- `--out` as a folder, a pipe, a dangling link, a private file and a name of 255 bytes. Twelve runs
+  saving at once, a write that fails partway, and ten runs under a timed kill. No sheet was left
+  half written.
+- A motif from a pipe, in Latin-1, with tabs and with CR alone, and lengths such as `16,5cm` and
+  `6 1/2in`. Each was read rightly or refused.
+- Long and sparse motifs, 6,000 pins, and sets on necklace lengths. None took 2 s.
+
+### More gaps for the owner to decide
+The seven above still stand. These are numbered on from them, with the worst first.
+
+8. **A figure among dots may become a plain rope.** List `w` and then `r`, and paint `. . r r . .`,
+   ` . r r r . .` and `. . r r . .`, with a row of dots above and below. At 6 around and 16 cm, it's
+   715 red beads and no white, with "0 of 7 painted beads changed". README.md says to paint some
+   background, but the program gives no warning.
+9. **The plan doesn't say which size of bead it's for.** With `--bead 3mm`, the flowers take 520
+   beads and not 714, but neither the report nor the sheet gives the width or the round's height.
+   Whoever strings a saved sheet in the usual 11/0 gets a bracelet about 5 cm too small.
+10. **A number in a right-to-left name lands beside the count.** For a Hebrew name that ends in a
+    shade's number, such as 8, the sheet shows "1 8" to string and "732 8" to buy, and then the word.
+11. **`--out /dev/stdout` gives a broken sheet,** with exit 0, since the report follows `</svg>`.
+    And if the report can't be written, as on a full disk, the exit code is 101, which README.md
+    doesn't list.
