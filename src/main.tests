@@ -1310,3 +1310,42 @@ test "the report and the sheet say that a plan is for 3 mm beads" with scenarios
       and saved.contains(">For beads 3.0 mm wide, in rounds 2.598 mm high<")
   })
 }
+
+// The width of a bead and the height of a round, in microns.
+data BeadSize { width: Int, height: Int }
+  where 1000 <= width <= 50_000, width / 2 <= height <= 2 * width
+
+// A size has from one to three decimals, and ends in a zero only if that's its one decimal.
+fn microns_in(size: Str) -> Int? {
+  (whole, some(decimals)) = (try size.strip_suffix(" mm")).cut('.') else return none
+  if decimals.size is not 1..=3 or (decimals != "0" and decimals.ends_with("0")) { return none }
+  "{whole}{decimals.pad_end(3, '0')}".to_int()
+}
+
+test "every plan gives its exact bead and round, and giving those back gives the same plan" (
+  size: BeadSize,
+  is_height_given: Bool,
+  is_set: Bool,
+) with scenarios {
+  with_motif("w = white\nr = red\nw r", () => {
+    wrists = if is_set { "2cm,3cm" } else { "2cm" }
+    command = "motif.txt -a 3 -w {wrists} --tolerance 6cm --twist 180"
+    given = "--bead {F64(size.width) / 1000.0}mm"
+      + if is_height_given { " --round-height {F64(size.height) / 1000.0}mm" } else { "" }
+    first = run_command("{command} {given} -o first.svg")
+    line = first.stdout.lines()[2].trim()
+    expect line.starts_with("For beads ") and line.ends_with(" high")
+    expect read_file("first.svg") is some(saved) and saved.contains(">{line}<")
+
+    (width, some(height)) = line.trim_prefix("For beads ")
+        .trim_suffix(" high")
+        .cut_text(" wide, in rounds ")
+      else panic("there's no round")
+    expect microns_in(width) == size.width
+    expect microns_in(height)
+      == if is_height_given { size.height } else { (866 * size.width).ceil_div(1000) }
+
+    expect run_command("{command} --bead '{width}' --round-height '{height}' -o again.svg") == first
+    expect read_file("again.svg") == read_file("first.svg")
+  })
+}
