@@ -26,6 +26,8 @@ motif. If a pin is only meant to hold against the search, rule 3 needs to say so
 11. Any remedy that I'm offered for a set gives me a plan.
 12. I'm always told how many beads were repainted, and from which color to which.
 13. Repainting never alters my motif's file.
+14. Every plan tells me its bead's width and its round's height. If I give those back as `--bead` and
+    `--round-height`, I get the same plan.
 
 ## Other rules
 - A rope of N around turns once in N and a half beads, so that each round sits half a bead out of
@@ -56,6 +58,8 @@ motif. If a pin is only meant to hold against the search, rule 3 needs to say so
   sequence that fits, the program refuses, and gives the least `--twist` that would help, if any.
 - A round is 0.866 of a bead's width high, unless it's given. The inside of the bracelet is shorter
   than the rope by pi times the rope's thickness.
+- The summary's second line gives the bead's width and the round's height. Each has three decimals,
+  less any trailing zeros, but at least one.
 - A length may have any number of decimal places, and is rounded to a thousandth of a millimeter.
 - Of the numbers of repeats that fit, the one with the least twist is chosen. Of two with the same
   twist, it's the one nearer to wrist plus ease.

@@ -49,7 +49,10 @@ Both outputs list other sequences and lengths beside the chosen ones. `--help` h
 A row that says `twisted` is the right size, but needs more twist than you accept.
 
 Sizes are estimated from the width of a bead. Before you string a whole bracelet, crochet a sample,
-measure ten rounds, and give a tenth of that as `--round-height`.
+measure ten rounds, and give a tenth of that as `--round-height`. The report and the sheet both say
+exactly which sizes the plan is for, so check them against your beads:
+
+    For beads 3.0 mm wide, in rounds 2.598 mm high
 
 The hook reaches the last bead strung first, so as you crochet, follow the chart from "join".
 

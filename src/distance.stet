@@ -54,11 +54,20 @@ pub Distances is FromText {
 
 pub fn in_millimeters(microns: Int) -> Text { "{(F64(microns) / F64(millimeter)).to_fixed(1)} mm" }
 
+// To the micron, so that it reads back as the same distance.
+pub fn in_exact_millimeters(microns: Microns) -> Text {
+  amount = Thousandths.units(microns).text().without_trailing_zeros()
+  if amount.has('.') { "{amount} mm" } else { "{amount}.0 mm" }
+}
+
 pub fn in_inches(microns: Int) -> Text { "{(F64(microns) / F64(inch)).to_fixed(2)} in" }
 
 expect Distance.read(each("165.1mm", "16.51cm", "6.5in", "6.5 in")) == Distance { microns: 165_100 }
 expect Distance.read(each("16", "cm", "-1mm", "101cm", "2m", "9000000000000000in")) is none
 expect in_millimeters(165_140) == "165.1 mm" and in_inches(165_140) == "6.50 in"
+
+expect [10_000, 2250, 1001].map(it => in_exact_millimeters(it))
+  == ["10.0 mm", "2.25 mm", "1.001 mm"]
 
 test "a distance reads back as it's printed" (distance: Distance) {
   expect Distance.read("{distance}") == distance

@@ -24,6 +24,7 @@ const stripe = """
 const stripe_report = """
   Stripe
     234 repeats of 3 beads, 702 in all, 6 around, worked counterclockwise
+    For beads 2.1 mm wide, in rounds 1.819 mm high
     176.2 mm (6.94 in) inside, for a wrist of 160.0 mm with 20.0 mm of ease
     The rope is 196.5 mm long, and closes with no twist
     1 of 13 painted beads changed, 1 pin kept
@@ -215,6 +216,7 @@ const flowers = """
 const untwisted_flowers_report = """
   Forget-me-nots
     13 repeats of 53 beads, 689 in all, 6 around, worked counterclockwise
+    For beads 2.1 mm wide, in rounds 1.819 mm high
     172.6 mm (6.79 in) inside, for a wrist of 155.0 mm with 20.0 mm of ease
     The rope is 192.8 mm long, and closes with no twist
     1 of 58 painted beads changed, 2 pins kept
@@ -284,6 +286,7 @@ test "passes over a shorter sequence that needs too much twist" with scenarios {
 const twisted_flowers_report = """
   Forget-me-nots
     14 repeats of 49 beads, 686 in all, 6 around, worked counterclockwise
+    For beads 2.1 mm wide, in rounds 1.819 mm high
     171.7 mm (6.76 in) inside, for a wrist of 155.0 mm with 20.0 mm of ease
     The rope is 192.0 mm long, and closes with a twist of about 166°
     1 of 58 painted beads changed, 2 pins kept
@@ -385,6 +388,7 @@ test "a bracelet that needs too much twist exits with 1" with scenarios {
 const plain_red_report = """
   Bead rope
     715 repeats of 1 bead, 715 in all, 6 around, worked counterclockwise
+    For beads 2.1 mm wide, in rounds 1.819 mm high
     179.8 mm (7.08 in) inside, for a wrist of 160.0 mm with 20.0 mm of ease
     The rope is 200.1 mm long, and closes with no twist
     1 of 18 painted beads changed
@@ -440,6 +444,7 @@ const wide = """
 const wide_report = """
   Bead rope
     53 repeats of 7 beads, 371 in all, 3 around, worked counterclockwise
+    For beads 2.1 mm wide, in rounds 1.819 mm high
     178.9 mm (7.04 in) inside, for a wrist of 160.0 mm with 20.0 mm of ease
     The rope is 192.8 mm long, and closes with no twist
     1 of 8 painted beads changed, 1 pin kept
@@ -486,6 +491,7 @@ test "a color that every sequence loses gets a warning, and no refusal" with sce
 const gold_report = """
   Bead rope
     72 repeats of 10 beads, 720 in all, 6 around, worked counterclockwise
+    For beads 2.1 mm wide, in rounds 1.819 mm high
     181.2 mm (7.14 in) inside, for a wrist of 160.0 mm with 20.0 mm of ease
     The rope is 201.5 mm long, and closes with a twist of about 83°
     0 of 18 painted beads changed
@@ -521,6 +527,7 @@ test "one gold bead among 17 red ones is kept" with scenarios {
 const flower_set_report = """
   Forget-me-nots
     13 repeats of 52 beads, 676 in all, 6 around, worked counterclockwise
+    For beads 2.1 mm wide, in rounds 1.819 mm high
     168.9 mm (6.65 in) inside, for a wrist of 150.0 mm with 20.0 mm of ease
     The rope is 189.2 mm long, and closes with no twist
     1 of 58 painted beads changed, 2 pins kept
@@ -623,6 +630,7 @@ const hearts = """
 const heart_set_report = """
   Hearts
     17 repeats of 68 beads, 1,156 in all, 10 around, worked counterclockwise
+    For beads 2.4 mm wide, in rounds 2.079 mm high
     196.1 mm (7.72 in) inside, for a wrist of 177.8 mm with 20.0 mm of ease
     The rope is 228.9 mm long, and closes with a twist of about 34°
     0 of 58 painted beads changed, 1 pin kept
@@ -706,6 +714,7 @@ test "a set that can't be made exits with 1" with scenarios {
 const tolerant_set_report = """
   Forget-me-nots
     12 repeats of 58 beads, 696 in all, 6 around, worked counterclockwise
+    For beads 2.1 mm wide, in rounds 1.819 mm high
     174.5 mm (6.87 in) inside, for a wrist of 150.0 mm with 20.0 mm of ease
     The rope is 194.8 mm long, and closes with a twist of about 27°
     0 of 58 painted beads changed, 2 pins kept
@@ -820,6 +829,7 @@ const stripes = """
 const stripe_set_report = """
   Bead rope
     29 repeats of 4 beads, 116 in all, 3 around, worked counterclockwise
+    For beads 8.0 mm wide, in rounds 6.928 mm high
     176.5 mm (6.95 in) inside, for a wrist of 160.0 mm with 20.0 mm of ease
     The rope is 229.6 mm long, and closes with a twist of about 51°
     1 of 66 painted beads changed
@@ -915,6 +925,7 @@ test "a remedy may be less than what the maker gave" with scenarios {
 const leafless_flowers_report = """
   Forget-me-nots
     14 repeats of 51 beads, 714 in all, 6 around, worked counterclockwise
+    For beads 2.1 mm wide, in rounds 1.819 mm high
     179.6 mm (7.07 in) inside, for a wrist of 160.0 mm with 20.0 mm of ease
     The rope is 199.8 mm long, and closes with a twist of about 55°
     0 of 58 painted beads changed, 2 pins kept
@@ -968,6 +979,7 @@ test "repaints the leaves as the background" with scenarios {
 const swapped_flower_set_report = """
   Forget-me-nots
     13 repeats of 52 beads, 676 in all, 6 around, worked counterclockwise
+    For beads 2.1 mm wide, in rounds 1.819 mm high
     168.9 mm (6.65 in) inside, for a wrist of 150.0 mm with 20.0 mm of ease
     The rope is 189.2 mm long, and closes with no twist
     1 of 58 painted beads changed, 2 pins kept
@@ -1067,6 +1079,7 @@ const flecked = """
 const unflecked_report = """
   Stripes
     104 repeats of 7 beads, 728 in all, 6 around, worked counterclockwise
+    For beads 2.1 mm wide, in rounds 1.819 mm high
     183.5 mm (7.22 in) inside, for a wrist of 160.0 mm with 20.0 mm of ease
     The rope is 203.7 mm long, and closes with no twist
     0 of 30 painted beads changed
@@ -1108,6 +1121,7 @@ test "repainting may give a shorter sequence" with scenarios {
 const lost_flecks_report = """
   Stripes
     234 repeats of 3 beads, 702 in all, 6 around, worked counterclockwise
+    For beads 2.1 mm wide, in rounds 1.819 mm high
     176.2 mm (6.94 in) inside, for a wrist of 160.0 mm with 20.0 mm of ease
     The rope is 196.5 mm long, and closes with no twist
     10 of 30 painted beads changed

@@ -2,7 +2,7 @@
 import printf
 import unicode
 import ./design { Design, Member }
-import ./distance { in_inches, in_millimeters }
+import ./distance { in_exact_millimeters, in_inches, in_millimeters }
 import ./fit { Closure }
 import ./motif { ColorId, Repaint }
 import ./rope { Demand }
@@ -28,6 +28,8 @@ pub fn summary(design: Design) -> List<Text> {
     "{bracelet.repeats.with_noun("repeat")} of {bracelet.sequence.size.with_noun("bead")}, "
       + "{bracelet.bead_count().with_commas()} in all, {size.rope.around} around, "
       + "worked {size.rope.direction.name}",
+    "For beads {in_exact_millimeters(size.bead_width)} wide, "
+      + "in rounds {in_exact_millimeters(size.round_height)} high",
     "{in_millimeters(closure.inside)} ({in_inches(closure.inside)}) inside, "
       + "for a wrist of {in_millimeters(size.wrist)} with {in_millimeters(size.ease)} of ease",
     "The rope is {in_millimeters(size.rope_length(bracelet.bead_count()))} long, and closes with "

@@ -110,7 +110,7 @@ test "each other sequence and length is what the maker gets if she asks for it" 
       continue
     }
 
-    expect row[1] == "{other.changes()}" and summary(other)[1].starts_with("{row[2]} (")
+    expect row[1] == "{other.changes()}" and summary(other)[2].starts_with("{row[2]} (")
   }
 
   counts = lengths(plan)
@@ -130,15 +130,15 @@ test "each other sequence and length is what the maker gets if she asks for it" 
     }
 
     expect twist <= max_twist
-    expect row[4] == "fits" and summary(other)[1].starts_with("{row[2]} (")
-    expect summary(other)[2].ends_with(if twist == 0 { "no twist" } else { "about {twist}°" })
+    expect row[4] == "fits" and summary(other)[2].starts_with("{row[2]} (")
+    expect summary(other)[3].ends_with(if twist == 0 { "no twist" } else { "about {twist}°" })
   }
 }
 
 // The warnings for a bracelet of 132 beads, five around.
 fn warnings_for(rows: Str) -> List<Text> {
   source = motif.parse("a = white\n{rows}")
-  summary(design.plan(source, [roomy(5)], Wishes { length: 1, repeats: 132 }))[4..]
+  summary(design.plan(source, [roomy(5)], Wishes { length: 1, repeats: 132 }))[5..]
     .map(line => line)
 }
 
@@ -155,7 +155,7 @@ test "warns from the first bead that's too wide or too long" {
 
 test "lost colors come last, as they're listed, and the background may be one" {
   source = motif.parse("a = white\nb = red\nc = blue\nd = gold\ne = teal\n b\nd c a b b b b")
-  expect summary(design.plan(source, [roomy(5)], Wishes { length: 1 }))[4..] == [
+  expect summary(design.plan(source, [roomy(5)], Wishes { length: 1 }))[5..] == [
     "The motif is wider than the rope, so it overlaps itself",
     "Every bead painted white has changed",
     "Every bead painted blue has changed",
@@ -167,13 +167,13 @@ test "a painted background is lost even if it still fills the gaps" {
   source = motif.parse("a = white\nb = red\na . b")
   plan = design.plan(source, [roomy(5)], Wishes { length: 2 })
   expect plan.bracelet.sequence == [1, 0]
-  expect summary(plan)[4..] == ["Every bead painted white has changed"]
+  expect summary(plan)[5..] == ["Every bead painted white has changed"]
 }
 
 test "repaints follow the count of changes, and a color that's repainted away isn't lost" {
   source = motif.parse("a = white\nb = red\nc = blue\nd = gold\ne = teal\n b\nd c a b b b b")
   pairs = [Pair { from: 'd', to: 'c' }, Pair { from: 'e', to: 'a' }, Pair { from: 'b', to: 'e' }]
-  expect summary(design.plan(repaint.apply(source, pairs), [roomy(5)], Wishes { length: 1 }))[3..]
+  expect summary(design.plan(repaint.apply(source, pairs), [roomy(5)], Wishes { length: 1 }))[4..]
     == [
       "3 of 8 painted beads changed",
       "1 bead repainted from gold to blue",
@@ -190,7 +190,7 @@ test "the pins of a repainted color are strung as they were, with a warning" {
   painting = repaint.apply(source, [Pair { from: 'c', to: 'b' }, Pair { from: 'b', to: 'a' }])
   plan = design.plan(painting, [roomy(5)], Wishes { length: 5 })
   expect string_once(text(plan)) == [0, 1, 0, 2, 2]
-  expect summary(plan)[3..] == [
+  expect summary(plan)[4..] == [
     "0 of 5 painted beads changed, 3 pins kept",
     "0 beads repainted from blue to red",
     "2 beads repainted from red to white",
@@ -253,7 +253,7 @@ test "a set's report has each size as it would be alone, and adds up their beads
       continue
     }
 
-    expect row[1] == "{other.changes()}" and summary(other)[1].starts_with("{row[2]} (")
+    expect row[1] == "{other.changes()}" and summary(other)[2].starts_with("{row[2]} (")
   }
 }
 
@@ -266,9 +266,9 @@ test "a set is warned of a motif that's longer than any of its sizes" {
     tolerance: 7000,
   }) else panic("there are three")
 
-  expect summary(design.plan(source, [long, longer], Wishes {}))[4..].is_empty()
+  expect summary(design.plan(source, [long, longer], Wishes {}))[5..].is_empty()
   for set in [[short, long], [long, short]] {
-    expect summary(design.plan(source, set, Wishes {}))[4..]
+    expect summary(design.plan(source, set, Wishes {}))[5..]
       == ["The motif is longer than the bracelet, so it overlaps itself"]
   }
 }

@@ -430,7 +430,7 @@ test "the sheet has all of many choices" { expect check_lists(model.busy, 5, 7) 
 test "the sheet warns of each color that's lost" {
   source = "a = white\nb = red\nc = blue\nc b b a"
   sheet = svg(small_design(source, Rope { around: 4 }, Wishes { length: 1 }))
-  expect lines_of(items(sheet))[5..8]
+  expect lines_of(items(sheet))[6..9]
     == ["Every bead painted white has changed", "Every bead painted blue has changed", "Flat"]
   expect_nothing_hidden(sheet)
 }
@@ -444,7 +444,7 @@ test "the sheet draws the motif as repainted, and says what was repainted" {
   }
 
   expect follow_checklist(sheet)[..5] == [1, 2, 2, 0, 2]
-  expect lines_of(items(sheet))[4..9] == [
+  expect lines_of(items(sheet))[5..10] == [
     "0 of 5 painted beads changed, 1 pin kept",
     "1 bead repainted from blue to red",
     "2 beads repainted from red to blue",
@@ -505,7 +505,7 @@ test "the sheet gives the same summary, sizes and alternatives as the report" {
     expect lines_of(cells.filter(cell => cell.is_bold)) == options.rows[options.chosen]
   }
 
-  expect lines_of(under(page, "Closed")) == ["join", "{summary[1].cut_text(" (").0} inside"]
+  expect lines_of(under(page, "Closed")) == ["join", "{summary[2].cut_text(" (").0} inside"]
 }
 
 test "each repeat has a numbered box of its own" {
