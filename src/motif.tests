@@ -50,6 +50,50 @@ test "a color is read however CSS spells it, and the rest of the line is its nam
   }
 }
 
+// Most of these begin with the name of another color.
+table CssName          | hex: Str {
+  red                  | "#ff0000"
+  yellowgreen          | "#9acd32"
+  greenyellow          | "#adff2f"
+  orangered            | "#ff4500"
+  blueviolet           | "#8a2be2"
+  aquamarine           | "#7fffd4"
+  whitesmoke           | "#f5f5f5"
+  lightgoldenrodyellow | "#fafad2"
+}
+
+test "a CSS name is that color and its whole name, however it's spaced or capitalized" (
+  css: CssName,
+  spaced: List<u8>,
+  capitals: List<u8>,
+) {
+  var words = ""
+  for at in 0..css.name.size {
+    if at > 0 and spaced.any(it => Int(it) % css.name.size == at) { words.add(" ") }
+    is_capital = capitals.any(it => Int(it) % css.name.size == at)
+    letter = css.name[at..at + 1]
+    words.add(if is_capital { letter.upper_ascii() } else { copy letter })
+  }
+
+  for space in [" ", " \t", "\u{a0}"] {
+    paint = parse("a = {words.replace(" ", space)}\na").palette[0]
+    expect paint.color == colors.parse(css.hex) and paint.name == words
+  }
+}
+
+test "words that run together into a color's number are still a color and its name" (digits: u32) {
+  hex = digits.hex(8)
+  (css, name) = ("#{hex[..3]}", hex[3..each(4, 6, 8)])
+  paint = parse("a = {css} {name}\na").palette[0]
+  expect paint.color == colors.parse(css) and paint.name == name
+}
+
+test "unless all the words spell a CSS name, the first is the color" {
+  (css, name) = each(("navy", "blue"), ("yellow", "green matte"), ("#c00", "yellow green"))
+  paint = parse("a = {css} {name}\na").palette[0]
+  expect paint.color == colors.parse(css) and paint.name == name
+}
+
 // Every letter has a color, and the palette runs from z to a.
 const alphabet = "zyxwvutsrqponmlkjihgfedcba"
 
@@ -116,6 +160,7 @@ test "says where each mistake is" {
   expect complaint("{palette}w r\nw r").starts_with("line 4: the bead in column 1 is out of step")
   expect complaint(each("W = red", "ww = red", "w =", "= red")).starts_with("line 1: expected")
   expect complaint(each("w = sky", "w = transparent")).contains("isn't a solid color")
+  expect complaint(each("w = sky blue matte", "w = trans parent")).contains("isn't a solid color")
   expect complaint(each("w = rgb(1 2 3 / 50%)", "w = rgb(1, 2, 3")).contains("isn't a solid color")
 }
 
