@@ -46,7 +46,7 @@ motif. If a pin is only meant to hold against the search, rule 3 needs to say so
 - In both tables, `twisted` marks what's the right size only with more twist than is allowed.
   "Sequences" has the same rows whether the maker or the search chose the length.
 - A blank line or a comment isn't a row of the motif. A comment takes a whole line, since all that
-  follows a color is its name. So `navy blue` is the color navy, named "blue".
+  follows a color is its name.
 - The string starts at the bottom of the motif and of the flat view. It runs to the right if it's
   worked counterclockwise, and to the left if clockwise.
 - A position that no painted bead lands on takes the background. That's also how a sequence grows

@@ -25,6 +25,11 @@ and rounded views and a stringing checklist.
 Give each letter a CSS color, and a name if you like. Then paint the rows, with a space between
 beads, and shift each row by one space from the row above, as the rounds of a rope are shifted.
 
+- If all the words after `=`, run together, spell the name of a CSS color, in capitals or not, it's
+  drawn in that color and called by all those words, as in `yellow green` or `Light Sky Blue`.
+  Otherwise the color comes first, and the rest is its name. So `navy blue` is navy, called "blue",
+  and `yellow green matte` is yellow, called "green matte". Where that isn't what you meant, write
+  `yellowgreen matte`, or `#ff0 green` for a yellow that's called "green".
 - A capital letter **pins** a bead, so that it never changes.
 - A dot isn't painted, and may become any color. Repeats pack as closely as they can, so paint some
   background around a figure that needs room.

@@ -109,18 +109,28 @@ fn Reader.read_setting(edit self, key: Str, value: Str) {
   letter = Char(key[0])
   if @motif.palette.any(paint => paint.letter == letter) { fail Problem.listed_twice(letter) }
 
-  css = leading_color(value) else fail Problem.bad_setting
+  (css, name) = css_and_name(value) else fail Problem.bad_setting
   color = colors.parse(css) else fail Problem.bad_color(css)
   if color.alpha() != 255 { fail Problem.bad_color(css) }
 
   // The printed checklist has only the name to tell one color from another.
-  given = value.trim_prefix(css).trim()
-  name = if as_printed(given).is_empty() { css } else { given }
   if @motif.palette.any(paint => as_printed(paint.name) == as_printed(name)) {
     fail Problem.named_twice(name)
   }
 
   @motif.palette.push(Paint { letter, name, color })
+}
+
+fn css_and_name(value: Str) -> (Text, Text)? {
+  // Only a CSS name may be spelled in several words, so `#c00 310` isn't #c00310.
+  joined = value.replace(" ", "")
+  if joined.bytes.all(byte => byte.is_letter()) and colors.parse(joined) is not none {
+    return (joined, value)
+  }
+
+  css = try leading_color(value)
+  given = value.trim_prefix(css).trim()
+  (css, if as_printed(given).is_empty() { css } else { given })
 }
 
 // A CSS color is one word, unless it has parentheses, as in `rgb(204, 0, 0)`.
