@@ -1426,3 +1426,30 @@ test "yellow green is drawn and called yellow green, and navy blue is navy" with
     }
   })
 }
+
+table Repeated | arguments: Str                                        | option: Str {
+  repaint      | "-w 16cm --repaint g=n --repaint b=y"                 | "--repaint"
+  wrist        | "--wrist 16cm --wrist 18cm"                           | "--wrist"
+  short_last   | "--wrist 16cm -w 18cm"                                | "--wrist"
+  short_first  | "-w16cm --wrist=18cm"                                 | "--wrist"
+  around       | "-w 16cm -a 6"                                        | "--around"
+  out          | "-w 16cm -o other.svg"                                | "--out"
+  ease         | "-w 16cm --ease 20mm --ease 20mm"                     | "--ease"
+  tolerance    | "-w 16cm --tolerance 4mm --tolerance 5mm"             | "--tolerance"
+  twist        | "--twist 90 -w 16cm --twist 90"                       | "--twist"
+  bead         | "-w 16cm --bead 2mm --bead 3mm"                       | "--bead"
+  round_height | "-w 16cm --round-height 2mm --round-height 2mm"       | "--round-height"
+  direction    | "-w 16cm --direction clockwise --direction clockwise" | "--direction"
+  changes      | "-w 16cm --changes 0 --changes 9"                     | "--changes"
+  sequence     | "-w 16cm --sequence 54 --sequence 51"                 | "--sequence"
+  repeats      | "-w 16cm --repeats 13 --repeats 14"                   | "--repeats"
+}
+
+test "an option that's given twice exits with 2, is named, and saves nothing" with scenarios {
+  repeated = each(Repeated.all)
+  with_motif(flowers, () => {
+    expect run_command("motif.txt --around 6 -o out.svg {repeated.arguments}")
+      == refusal(2, "{repeated.option} was given twice (see --help)")
+    expect read_file("out.svg") is none and read_file("other.svg") is none
+  })
+}
