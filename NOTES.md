@@ -28,6 +28,7 @@ motif. If a pin is only meant to hold against the search, rule 3 needs to say so
 13. Repainting never alters my motif's file.
 14. Every plan tells me its bead's width and its round's height. If I give those back as `--bead` and
     `--round-height`, I get the same plan.
+15. No option that I give is dropped without a word.
 
 ## Other rules
 - A rope of N around turns once in N and a half beads, so that each round sits half a bead out of
@@ -111,7 +112,7 @@ motif. If a pin is only meant to hold against the search, rule 3 needs to say so
 ### Repainting
 - `--repaint` takes pairs of small letters such as `g=n`, with commas between them and no spaces.
   The unpinned beads of each first color are taken as painted in the second. The pairs apply all at
-  once, so `b=g,g=b` is a swap. As with any option, if it's given twice only the last counts.
+  once, so `b=g,g=b` is a swap.
 - Every other rule is about the motif as repainted, and so is the sheet's "As painted". Repainting
   isn't a change or a choice, and a color that's repainted away isn't lost. The list of colors keeps
   its order and its names.

@@ -61,7 +61,9 @@ exactly which sizes the plan is for, so check them against your beads:
 
 The hook reaches the last bead strung first, so as you crochet, follow the chart from "join".
 
-It exits with 1 if no bracelet meets your wishes, and with 2 for a bad option or file.
+It exits with 1 if no bracelet meets your wishes, and with 2 for a bad option or file. Giving an
+option that takes a value twice is a bad option, even with the same value, or once by its short name.
+To give `--wrist` or `--repaint` several values, put commas between them.
 
 ## One design in several sizes
 
@@ -75,7 +77,7 @@ buy. The other options apply to every wrist, and `--repeats` can't be used.
 
 Unless you give `--changes`, a set may change as many beads as its most lenient wrist would alone.
 If no one sequence suits every wrist, you're told the least `--tolerance`, `--twist` or `--changes`
-that would give a plan. Any one of them is enough.
+that would give a plan. Any one of them is enough. If you gave that option already, replace its value.
 
 ## Repainting a color
 

@@ -136,7 +136,7 @@ fn report_error(exit_code: u8, message: Str) -> u8 {
 }
 
 fn main() -> u8 {
-  options = cli.read<Options>("beadrope") catch e { return cli.report(e) }
+  options = cli.read<Options>("beadrope", reject_repeats: true) catch e { return cli.report(e) }
   run(options) catch failure {
     return match failure {
       design.Refusal(refusal) => report_error(1, refusal.message())

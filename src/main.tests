@@ -912,13 +912,16 @@ const speckles = """
 
 test "a remedy may be less than what the maker gave" with scenarios {
   with_motif(speckles, () => {
-    set = "motif.txt -a 3 --bead 20mm -w 20mm,180mm --tolerance 20mm"
+    set = "motif.txt -a 3 --bead 20mm -w 20mm,180mm"
     remedies = ["--tolerance 14mm", "--twist 0", "--changes 2"]
-    expect run_command(set) == refusal(
+    expect run_command("{set} --tolerance 20mm") == refusal(
       1,
       "no one sequence suits every wrist, but one would with {remedies.join(", or ")}",
     )
-    for remedy in remedies { expect run_command("{set} {remedy}").exit_code == 0 }
+    expect run_command("{set} {remedies[0]}").exit_code == 0
+    for remedy in remedies[1..] {
+      expect run_command("{set} --tolerance 20mm {remedy}").exit_code == 0
+    }
   })
 }
 
