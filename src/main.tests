@@ -1456,3 +1456,93 @@ test "an option that's given twice exits with 2, is named, and saves nothing" wi
     expect read_file("out.svg") is none and read_file("other.svg") is none
   })
 }
+
+const spot = """
+  w = white
+  r = red
+   . . . . . .
+  . . r r . .
+   . r r r . .
+  . . r r . .
+   . . . . . .
+  """
+
+const packed_spot_report = """
+  Bead rope
+    715 repeats of 1 bead, 715 in all, 6 around, worked counterclockwise
+    For beads 2.1 mm wide, in rounds 1.819 mm high
+    179.8 mm (7.08 in) inside, for a wrist of 160.0 mm with 20.0 mm of ease
+    The rope is 200.1 mm long, and closes with no twist
+    0 of 7 painted beads changed
+    The rope has no white, so paint some if the motif needs a background
+
+  Sequences
+       beads  changes    inside
+    >      1        0  179.8 mm
+
+  Lengths that close
+       repeats  beads    inside  twist      fit
+           712    712  179.0 mm   166°  twisted
+           713    713  179.3 mm   110°  twisted
+           714    714  179.6 mm    55°     fits
+    >      715    715  179.8 mm     0°     fits
+           716    716  180.1 mm    55°     fits
+           717    717  180.4 mm   110°  twisted
+           718    718  180.7 mm   166°  twisted
+
+  String this 715 times
+    [ ] 1 red
+
+  Beads needed
+    715 red
+  """
+
+test "a spot among dots that becomes a plain rope gets a warning" with scenarios {
+  with_motif(spot, () => {
+    expect run_command("motif.txt --around 6 --wrist 16cm -o out.svg")
+      == CommandResult { stdout: "{packed_spot_report}\n" }
+    expect read_file("out.svg") is some(saved)
+      and saved.contains(">The rope has no white, so paint some if the motif needs a background<")
+  })
+}
+
+const spaced_spot_report = """
+  Bead rope
+    28 repeats of 26 beads, 728 in all, 6 around, worked counterclockwise
+    For beads 2.1 mm wide, in rounds 1.819 mm high
+    183.5 mm (7.22 in) inside, for a wrist of 160.0 mm with 20.0 mm of ease
+    The rope is 203.7 mm long, and closes with no twist
+    0 of 7 painted beads changed
+
+  Sequences
+       beads  changes    inside
+           1        0  179.8 mm
+    >     26        0  183.5 mm
+
+  Lengths that close
+       repeats  beads    inside  twist    fit
+            26    676  168.9 mm     0°  tight
+            27    702  176.2 mm     0°   fits
+    >       28    728  183.5 mm     0°   fits
+            29    754  190.8 mm     0°  loose
+
+  String this 28 times
+    [ ] 7 white
+    [ ] 2 red
+    [ ] 4 white
+    [ ] 3 red
+    [ ] 4 white
+    [ ] 2 red
+    [ ] 4 white
+
+  Beads needed
+    532 white
+    196 red
+  """
+
+test "there's no warning if the background fills the gaps" with scenarios {
+  with_motif(spot, () => {
+    expect run_command("motif.txt --around 6 --wrist 16cm --sequence 26")
+      == CommandResult { stdout: "{spaced_spot_report}\n" }
+  })
+}
