@@ -1,10 +1,10 @@
 // Puts a design into words, for the terminal and for the sheet.
 import printf
 import unicode
-import ./design { Design, Member }
+import ./design { Design, Member, Wishes }
 import ./distance { in_exact_millimeters, in_inches, in_millimeters }
-import ./fit { Closure }
-import ./motif { ColorId, Repaint }
+import ./fit { Closure, Sizes }
+import ./motif { ColorId, Motif, Repaint, background }
 import ./rope { Demand }
 import ./search { Candidate }
 import ./sequence { Conflict }
@@ -58,6 +58,10 @@ fn pin_warnings(design: Design) -> List<Text> {
 
 fn loss(design: Design, color: ColorId) -> Text {
   "Every bead painted {color_name(design, color)} has changed"
+}
+
+fn no_background(design: Design) -> Text {
+  "The rope has no {color_name(design, background)}, so paint some if the motif needs a background"
 }
 
 // These cause changes that no choice of sequence can avoid.
@@ -220,6 +224,14 @@ pub fn text(design: Design) -> Text {
 spec fn tells_of(lines: [Text], design: Design, conflict: Conflict) -> Bool {
   lines.has("  {choice(design, conflict)}")
     and every demand in conflict.changed { lines.has("    changes {describe(design, demand)}") }
+}
+
+// The maker is told if her bracelet has none of the background, whether or not she painted any.
+pub proof fn missing_background_is_told(painting: Motif, set: Sizes, wishes: Wishes, plan: Design) {
+  require design.plan(painting, set, wishes) returns planned and planned == plan
+  require any member in plan.members { not member.bracelet.beads().has(background) }
+  claim printed_lines(plan).has("  {no_background(plan)}")
+    or printed_lines(plan).has("  {loss(plan, background)}")
 }
 
 fn printed_lines(design: Design) -> List<Text> {

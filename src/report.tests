@@ -170,6 +170,44 @@ test "a painted background is lost even if it still fills the gaps" {
   expect summary(plan)[5..] == ["Every bead painted white has changed"]
 }
 
+const no_pearl = "The rope has no pearl, so paint some if the motif needs a background"
+
+type FewMarks = List<Mark> where it.size <= 5
+
+test "a rope with no background gets one warning of that, and any other gets none" (
+  marks: FewMarks,
+  is_blue_erased: Bool,
+) {
+  row = marks.map(mark => mark.letter).join(" ")
+  source = motif.parse("a = white pearl\nb = red\nc = blue\nb {row}")
+  pairs: List<Pair> = if is_blue_erased { [Pair { from: 'c', to: 'a' }] } else { [] }
+  is_painted = marks.any(mark => mark.color == 0 or (is_blue_erased and mark == :c))
+  for length in 1..=7 {
+    plan = design.plan(repaint.apply(source, pairs), [roomy(5)], Wishes { length }) catch refusal {
+      expect refusal is :pins_clash(_)
+      continue
+    }
+
+    printed = text(plan)
+    is_strung = section(printed, "Beads needed").any(line => line.ends_with(" pearl"))
+    told = section(printed, "Bead rope")
+    expect told.count(line => line == no_pearl) == if is_strung or is_painted { 0 } else { 1 }
+    if not is_strung {
+      expect told.has("Every bead painted pearl has changed") == is_painted
+    }
+  }
+}
+
+test "a missing background comes after the overlaps, and before the lost colors" {
+  source = motif.parse("a = white pearl\nb = red\nc = blue\n{"b\n b\n".repeat(13)}c b b b b b b")
+  expect summary(design.plan(source, [roomy(5)], Wishes { length: 1, repeats: 132 }))[5..] == [
+    "The motif is wider than the rope, so it overlaps itself",
+    "The motif is longer than the bracelet, so it overlaps itself",
+    no_pearl,
+    "Every bead painted blue has changed",
+  ]
+}
+
 test "repaints follow the count of changes, and a color that's repainted away isn't lost" {
   source = motif.parse("a = white\nb = red\nc = blue\nd = gold\ne = teal\n b\nd c a b b b b")
   pairs = [Pair { from: 'd', to: 'c' }, Pair { from: 'e', to: 'a' }, Pair { from: 'b', to: 'e' }]
