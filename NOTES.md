@@ -29,6 +29,7 @@ motif. If a pin is only meant to hold against the search, rule 3 needs to say so
 14. Every plan tells me its bead's width and its round's height. If I give those back as `--bead` and
     `--round-height`, I get the same plan.
 15. No option that I give is dropped without a word.
+16. If my bracelet has none of the background color, I'm told.
 
 ## Other rules
 - A rope of N around turns once in N and a half beads, so that each round sits half a bead out of
@@ -44,6 +45,8 @@ motif. If a pin is only meant to hold against the search, rule 3 needs to say so
   changes allowed. The shortest that loses no color is chosen, or the shortest if they all lose one.
   A lost color never causes a refusal, and never affects which color a position takes.
 - The summary ends with a line for each lost color, in the order that the colors are listed.
+- The warning that the rope has no background appears just when no bead is painted in that color,
+  and the sequence has none. It follows any warnings of overlap, and comes before any lost colors.
 - In both tables, `twisted` marks what's the right size only with more twist than is allowed.
   "Sequences" has the same rows whether the maker or the search chose the length.
 - A blank line or a comment isn't a row of the motif. A comment takes a whole line, since all that

@@ -32,7 +32,7 @@ beads, and shift each row by one space from the row above, as the rounds of a ro
   `yellowgreen matte`, or `#ff0 green` for a yellow that's called "green".
 - A capital letter **pins** a bead, so that it never changes.
 - A dot isn't painted, and may become any color. Repeats pack as closely as they can, so paint some
-  background around a figure that needs room.
+  background around a figure that needs room. The summary warns you if the rope has none.
 - Where painted beads want different colors at one position in the sequence, a pin wins, then the
   color that most of them want, and then the color that's listed later. Each such choice is shown.
 - A color is **lost** if every bead that you painted in it changes. You get a longer sequence if
@@ -130,6 +130,7 @@ color other than the background.
 | No other sequence of the same length keeps the pins with fewer changes. At each position a pin wins, then the color that most beads want, and then the one that's listed later. | That a position with no painted bead takes the background is only tested. |
 | Without `--sequence`, you get the shortest allowed length that loses no color. If they all lose one, you get the shortest. | Settling a tie another way might have kept a color. The other rows of "Sequences" are only tested. |
 | The plan lists exactly the colors that are lost, and the report has a line for each. | |
+| If the bracelet has none of the background color, the report has a line for that: either that the rope has none, or that the color is lost. | That no other rope gets the first of those warnings is only tested. |
 | Without `--repeats`, you get the number of repeats that fits with the least twist. A tie goes to the one that's nearer to wrist plus ease. | Another sequence may need less twist. |
 | A plan is only refused if a wrist has no bracelet that fits, keeps the pins and obeys your options, or if a set has no allowed length. | `--repeats` without `--sequence` may be refused though another sequence would do. The reason that's given, with any wrist or number that it names, is only tested. |
 | Every size in a set has the same sequence, and is exactly the bracelet that its wrist would get alone with that `--sequence`. The order of the wrists affects neither the sequence nor any wrist's repeats. | |

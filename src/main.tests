@@ -392,6 +392,7 @@ const plain_red_report = """
     179.8 mm (7.08 in) inside, for a wrist of 160.0 mm with 20.0 mm of ease
     The rope is 200.1 mm long, and closes with no twist
     1 of 18 painted beads changed
+    The rope has no white, so paint some if the motif needs a background
     Every bead painted gold has changed
 
   Sequences
@@ -495,6 +496,7 @@ const gold_report = """
     181.2 mm (7.14 in) inside, for a wrist of 160.0 mm with 20.0 mm of ease
     The rope is 201.5 mm long, and closes with a twist of about 83°
     0 of 18 painted beads changed
+    The rope has no white, so paint some if the motif needs a background
 
   Sequences
        beads  changes    inside

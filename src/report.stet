@@ -21,6 +21,7 @@ pub data Comparison { headings: List<Text>, rows: List<List<Text>>, chosen: Size
 pub fn summary(design: Design) -> List<Text> {
   claim every color in design.lost_colors { result.has(loss(design, color)) }
   claim every repaint in design.motif.repaints { result.has(repaint_line(design, repaint)) }
+  claim if lacks_background(design) { result.has(no_background(design)) }
 
   (bracelet, size, closure) = (design.bracelet, design.fit, design.closure())
   pins = design.demands.count(demand => demand.bead.is_pinned)
@@ -40,6 +41,7 @@ pub fn summary(design: Design) -> List<Text> {
     + design.motif.repaints.map(repaint => repaint_line(design, repaint))
     + pin_warnings(design)
     + warnings(design)
+    + background_warning(design)
     + design.lost_colors.map(color => loss(design, color))
 }
 
@@ -58,6 +60,16 @@ fn pin_warnings(design: Design) -> List<Text> {
 
 fn loss(design: Design, color: ColorId) -> Text {
   "Every bead painted {color_name(design, color)} has changed"
+}
+
+// A background that's painted and isn't strung is a lost color, and is told of as one.
+fn lacks_background(design: Design) -> Bool {
+  not design.bracelet.sequence.has(background)
+    and design.demands.all(demand => demand.bead.color != background)
+}
+
+fn background_warning(design: Design) -> List<Text> {
+  if lacks_background(design) { [no_background(design)] } else { [] }
 }
 
 fn no_background(design: Design) -> Text {
@@ -227,17 +239,28 @@ spec fn tells_of(lines: [Text], design: Design, conflict: Conflict) -> Bool {
 }
 
 // The maker is told if her bracelet has none of the background, whether or not she painted any.
-pub proof fn missing_background_is_told(painting: Motif, set: Sizes, wishes: Wishes, plan: Design) {
+pub proof fn missing_background_is_told(
+  painting: Motif,
+  set: Sizes,
+  wishes: Wishes,
+  plan: Design,
+  member: Member,
+) {
   require design.plan(painting, set, wishes) returns planned and planned == plan
-  require any member in plan.members { not member.bracelet.beads().has(background) }
-  claim printed_lines(plan).has("  {no_background(plan)}")
-    or printed_lines(plan).has("  {loss(plan, background)}")
+  require plan.members.has(member), not member.bracelet.beads().has(background)
+  claim if printed_lines(plan) returns lines {
+    lines.has("  {no_background(plan)}") or lines.has("  {loss(plan, background)}")
+  }
+
+  prove not plan.bracelet.sequence.has(background)
+  prove lacks_background(plan) or sequence.is_lost(background, plan.demands, plan.bracelet.sequence)
 }
 
 fn printed_lines(design: Design) -> List<Text> {
   claim every conflict in design.conflicts { tells_of(result, design, conflict) }
   claim every color in design.lost_colors { result.has("  {loss(design, color)}") }
   claim every repaint in design.motif.repaints { result.has("  {repaint_line(design, repaint)}") }
+  claim if lacks_background(design) { result.has("  {no_background(design)}") }
 
   overview_lines(design) + choice_lines(design) + checklist_lines(design) + set_lines(design)
 }
@@ -245,6 +268,7 @@ fn printed_lines(design: Design) -> List<Text> {
 fn overview_lines(design: Design) -> List<Text> {
   claim every color in design.lost_colors { result.has("  {loss(design, color)}") }
   claim every repaint in design.motif.repaints { result.has("  {repaint_line(design, repaint)}") }
+  claim if lacks_background(design) { result.has("  {no_background(design)}") }
 
   var lines: List<Text> = [design.motif.title]
   lines.extend(indented(summary(design)))
