@@ -223,6 +223,38 @@ test "two colors are accepted just when a reader can tell their names apart" (
   }
 }
 
+test "no character that Unicode leaves blank is a name, or tells two names apart" {
+  for code in 0..=0x10ffff {
+    blank = Char.of(u32(code)) else continue
+    is_blank = blank.is_space() or unicode.is_default_ignorable(blank) or blank == '\u{2800}'
+    if not is_blank { continue }
+
+    expect parse("t = teal {blank}\nt").palette[0].name == "teal"
+    expect complaint("a = #c00 red\nb = #e33 red{blank}\na b")
+      .starts_with("line 2: another color is already called red")
+  }
+}
+
+const direction_marks =
+  "\u{61c}\u{200e}\u{200f}\u{202a}\u{202b}\u{202c}\u{202d}\u{202e}\u{2066}\u{2067}\u{2068}\u{2069}"
+
+test "anywhere after an =, a direction mark is nothing, and a blank Braille pattern is a space" {
+  (key, value) = each(
+    ("title", " Sea glass "),
+    ("a", " yellow green "),
+    ("a", " #c00 poppy red "),
+    ("a", " rgb(1, 2, 3) "),
+  )
+
+  plain = parse("w = white\n{key} ={value}\nw")
+  expect parse("w = white\n{key} ={value.replace(" ", "\u{2800}")}\nw") == plain
+  for mark in direction_marks.chars {
+    for at in 0..=value.size {
+      expect parse("w = white\n{key} ={value[..at]}{mark}{value[at..]}\nw") == plain
+    }
+  }
+}
+
 test "a damaged file is refused, or has only colors from its palette" (at: u16, mark: Char) {
   text = "title = x\n{palette}w . R\n r w\n"
   cut = Int(at) % text.size
