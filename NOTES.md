@@ -89,6 +89,9 @@ motif. If a pin is only meant to hold against the search, rule 3 needs to say so
   count as the same.
 - In a name or the title, any run of spaces or tabs is one space. A name that can't be seen is no
   name, so that color goes by its CSS.
+- After the `=` of a color or the title, direction marks are dropped before anything else is read.
+  They are U+061C, U+200E, U+200F, U+202A to U+202E, and U+2066 to U+2069. The blank Braille pattern,
+  U+2800, counts as a space there.
 - A refusal leaves the `--out` file as it was, and `--out` never replaces the motif.
 
 ### Sets

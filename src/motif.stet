@@ -94,7 +94,7 @@ pub fn parse(text: Str) -> Motif {
 fn Reader.read_line(edit self, line: Str) {
   if line.is_blank() or line.trim().starts_with("#") { return }
   match line.cut('=') {
-    (key, some(value)) => @read_setting(key.trim(), single_spaced(value))
+    (key, some(value)) => @read_setting(key.trim(), single_spaced(without_direction(value)))
     (_, none) => @read_row(line.trim_end())
   }
 }
@@ -139,8 +139,16 @@ fn leading_color(value: Str) -> Str? {
   if word.has('(') and value.find(')') is some(close) { value[..=close] } else { word }
 }
 
+const blank_braille = "\u{2800}"
+
 // Text that's pasted from a shop's page or a spreadsheet may have tabs or no-break spaces.
-fn single_spaced(text: Str) -> Text { unicode.words(text).join(" ") }
+fn single_spaced(text: Str) -> Text { unicode.words(text.replace(blank_braille, " ")).join(" ") }
+
+fn without_direction(text: Str) -> Text { unicode.split_where(text, is_direction_mark).join("") }
+
+fn is_direction_mark(mark: Char) -> Bool {
+  mark is '\u{61c}' | '\u{200e}' | '\u{200f}' | '\u{202a}'..='\u{202e}' | '\u{2066}'..='\u{2069}'
+}
 
 // Every control character is printed as the same mark, some other characters can't be seen at all,
 // and an accent can be typed in two ways.
