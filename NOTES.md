@@ -1,16 +1,14 @@
 # Notes
 
 ## Open questions about the spec
-Should `--repaint` repaint pinned beads too? Its ticket says that the beads of a color take the new
-one, and doesn't mention pins, while SPEC.md and rule 3 say that a pinned bead never changes. For
-now the rule wins: a pin keeps its color, and the summary says so. So `y=b` leaves the
-forget-me-nots' eyes yellow, and a maker who has run out of a pinned color still has to edit her
-motif. If a pin is only meant to hold against the search, rule 3 needs to say so.
+Should other invisible characters be ignored when words are run together into a CSS name? Only
+direction marks are dropped, so `yellow green` with a pasted zero-width space (U+200B) after it is
+still drawn yellow, and called "green".
 
 ## Rules that must always hold
 1. My bracelet holds a whole number of repeats, so the pattern runs on across the join.
 2. If I string what the checklist says, I get exactly the beads in the picture.
-3. A bead that I pinned never changes.
+3. A bead that I pinned never changes, even with `--repaint`.
 4. Where two beads that I painted want different colors at one position, I'm shown the choice. No
    bead changes without my being told.
 5. The bracelet is within my tolerance of the size that I asked for, and never smaller than my wrist.
