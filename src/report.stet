@@ -252,7 +252,6 @@ pub proof fn missing_background_is_told(
     lines.has("  {no_background(plan)}") or lines.has("  {loss(plan, background)}")
   }
 
-  prove not plan.bracelet.sequence.has(background)
   prove lacks_background(plan) or sequence.is_lost(background, plan.demands, plan.bracelet.sequence)
 }
 
