@@ -24,8 +24,8 @@ still drawn yellow, and called "green".
 11. Any remedy that I'm offered for a set gives me a plan.
 12. I'm always told how many beads were repainted, and from which color to which.
 13. Repainting never alters my motif's file.
-14. Every plan tells me its bead's width and its round's height. If I give those back as `--bead` and
-    `--round-height`, I get the same plan.
+14. Every plan tells me its bead's width and its round's height. If I give those back as `--bead`
+    and `--round-height`, I get the same plan.
 15. No option that I give is dropped without a word.
 16. If my bracelet has none of the background color, I'm told.
 
@@ -88,8 +88,8 @@ still drawn yellow, and called "green".
 - In a name or the title, any run of spaces or tabs is one space. A name that can't be seen is no
   name, so that color goes by its CSS.
 - After the `=` of a color or the title, direction marks are dropped before anything else is read.
-  They are U+061C, U+200E, U+200F, U+202A to U+202E, and U+2066 to U+2069. The blank Braille pattern,
-  U+2800, counts as a space there.
+  They are U+061C, U+200E, U+200F, U+202A to U+202E, and U+2066 to U+2069. The blank Braille
+  pattern, U+2800, counts as a space there.
 - A refusal leaves the `--out` file as it was, and `--out` never replaces the motif.
 
 ### Sets

@@ -62,8 +62,8 @@ exactly which sizes the plan is for, so check them against your beads:
 The hook reaches the last bead strung first, so as you crochet, follow the chart from "join".
 
 It exits with 1 if no bracelet meets your wishes, and with 2 for a bad option or file. Giving an
-option that takes a value twice is a bad option, even with the same value, or once by its short name.
-To give `--wrist` or `--repaint` several values, put commas between them.
+option that takes a value twice is a bad option, even with the same value, or once by its short
+name. To give `--wrist` or `--repaint` several values, put commas between them.
 
 ## One design in several sizes
 
@@ -77,7 +77,8 @@ buy. The other options apply to every wrist, and `--repeats` can't be used.
 
 Unless you give `--changes`, a set may change as many beads as its most lenient wrist would alone.
 If no one sequence suits every wrist, you're told the least `--tolerance`, `--twist` or `--changes`
-that would give a plan. Any one of them is enough. If you gave that option already, replace its value.
+that would give a plan. Any one of them is enough. If you gave that option already, replace its
+value.
 
 ## Repainting a color
 
@@ -145,6 +146,9 @@ and the SVG back as a maker would: the checklist against all three views, each c
 the pale beads across the join, the two ends of the ring, and that no part covers another or is cut
 off. No test renders the SVG. They read its text, and measure its words by Helvetica's widths, so
 another font may be wider.
+
+It's only tested that an option given twice is refused, and that giving back a plan's bead and round
+as `--bead` and `--round-height` gives the same plan.
 
 The program isn't proved never to panic. Indexes and arithmetic that the compiler can't prove safe
 are checked at run time, so a slip there would stop it, and not give a wrong bracelet.
