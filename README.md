@@ -30,6 +30,8 @@ beads, and shift each row by one space from the row above, as the rounds of a ro
   Otherwise the color comes first, and the rest is its name. So `navy blue` is navy, called "blue",
   and `yellow green matte` is yellow, called "green matte". Where that isn't what you meant, write
   `yellowgreen matte`, or `#ff0 green` for a yellow that's called "green".
+- Direction marks in pasted text are dropped, but other invisible characters stay. So `yellow green`
+  with a zero-width space (U+200B) after it is drawn yellow, and called "green". Retype such a line.
 - A capital letter **pins** a bead, so that it never changes.
 - A dot isn't painted, and may become any color. Repeats pack as closely as they can, so paint some
   background around a figure that needs room. The summary warns you if the rope has none.
