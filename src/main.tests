@@ -6,6 +6,14 @@ fn with_motif(text: Str, scene: fn()) {
   scenarios.run(main, autostart: false, files: [("motif.txt", text)], scene)
 }
 
+const reports = embed "command/reports/"
+
+// A run that succeeds, and prints exactly what's in this file of command/reports/.
+fn whole_report(file: Str) -> CommandResult {
+  (_, contents) = reports.first_where(((name, _)) => name == file) else panic("there's no {file}")
+  CommandResult { stdout: contents.utf8() else panic("{file} isn't text") }
+}
+
 fn refusal(exit_code: u8, message: Str) -> CommandResult {
   CommandResult { exit_code, stderr: "beadrope: {message}\n" }
 }
@@ -21,52 +29,10 @@ const stripe = """
   w R w w r w w
   """
 
-const stripe_report = """
-  Stripe
-    234 repeats of 3 beads, 702 in all, 6 around, worked counterclockwise
-    For beads 2.1 mm wide, in rounds 1.819 mm high
-    176.2 mm (6.94 in) inside, for a wrist of 160.0 mm with 20.0 mm of ease
-    The rope is 196.5 mm long, and closes with no twist
-    1 of 13 painted beads changed, 1 pin kept
-    Every bead painted blue has changed
-
-  Sequences
-       beads  changes    inside
-           1        9  179.8 mm
-           2        7  183.5 mm
-    >      3        1  176.2 mm
-          13        0  179.8 mm
-
-  Lengths that close
-       repeats  beads    inside  twist      fit
-           233    699  175.4 mm   166°    tight
-    >      234    702  176.2 mm     0°     fits
-           235    705  177.0 mm   166°  twisted
-           236    708  177.9 mm    27°     fits
-           237    711  178.7 mm   138°  twisted
-
-  Choices
-    Position 1 is white, because more beads want it
-      keeps row 1 bead 3, painted white
-      keeps row 2 bead 1, painted white
-      keeps row 2 bead 4, painted white
-      keeps 1 more like those
-      changes row 1 bead 6, painted blue
-
-  String this 234 times
-    [ ] 1 white
-    [ ] 1 poppy
-    [ ] 1 white
-
-  Beads needed
-    468 white
-    234 poppy
-  """
-
 test "prints the choices and the checklist" with scenarios {
   with_motif(stripe, () => {
     expect run_command("motif.txt -a 6 -w 16cm --changes 1 --sequence 3")
-      == CommandResult { stdout: "{stripe_report}\n" }
+      == whole_report("stripe.txt")
   })
 }
 
@@ -181,7 +147,7 @@ test "saves the sheet, but never over the motif, nor when it refuses" with scena
     expect read_file("out.svg") is none
 
     expect run_command("motif.txt -a 6 -w 16cm --changes 1 --sequence 3 -o out.svg")
-      == CommandResult { stdout: "{stripe_report}\n" }
+      == whole_report("stripe.txt")
     expect read_file("out.svg") is some(saved) and saved.contains("String this 234 times")
   })
 }
@@ -213,143 +179,18 @@ const flowers = """
    n n n n g n
   """
 
-const untwisted_flowers_report = """
-  Forget-me-nots
-    13 repeats of 53 beads, 689 in all, 6 around, worked counterclockwise
-    For beads 2.1 mm wide, in rounds 1.819 mm high
-    172.6 mm (6.79 in) inside, for a wrist of 155.0 mm with 20.0 mm of ease
-    The rope is 192.8 mm long, and closes with no twist
-    1 of 58 painted beads changed, 2 pins kept
-
-  Sequences
-       beads  changes       inside
-          43        4     172.3 mm
-          48        3  doesn't fit
-          49        1      twisted
-    >     53        1     172.6 mm
-          54        0     176.2 mm
-
-  Lengths that close
-       repeats  beads    inside  twist    fit
-            12    636  157.7 mm    55°  tight
-    >       13    689  172.6 mm     0°   fits
-            14    742  187.4 mm    55°  loose
-
-  Choices
-    Position 12 is leaf green, because it ties, and is listed later
-      keeps row 9 bead 5, painted leaf green
-      changes row 1 bead 6, painted midnight
-
-  String this 13 times
-    [ ] 1 midnight
-    [ ] 2 sky blue
-    [ ] 8 midnight
-    [ ] 1 leaf green
-    [ ] 4 midnight
-    [ ] 2 sky blue
-    [ ] 4 midnight
-    [ ] 1 sky blue
-    [ ] 1 yellow
-    [ ] 1 sky blue
-    [ ] 2 midnight
-    [ ] 1 leaf green
-    [ ] 1 midnight
-    [ ] 2 sky blue
-    [ ] 3 midnight
-    [ ] 1 leaf green
-    [ ] 2 midnight
-    [ ] 1 leaf green
-    [ ] 3 midnight
-    [ ] 2 sky blue
-    [ ] 1 midnight
-    [ ] 1 leaf green
-    [ ] 2 midnight
-    [ ] 1 sky blue
-    [ ] 1 yellow
-    [ ] 1 sky blue
-    [ ] 3 midnight
-
-  Beads needed
-    442 midnight
-    156 sky blue
-    65 leaf green
-    26 yellow
-  """
-
 test "passes over a shorter sequence that needs too much twist" with scenarios {
   with_motif(flowers, () => {
     expect run_command("motif.txt --around 6 --wrist 15.5cm")
-      == CommandResult { stdout: "{untwisted_flowers_report}\n" }
+      == whole_report("untwisted_flowers.txt")
   })
 }
-
-const twisted_flowers_report = """
-  Forget-me-nots
-    14 repeats of 49 beads, 686 in all, 6 around, worked counterclockwise
-    For beads 2.1 mm wide, in rounds 1.819 mm high
-    171.7 mm (6.76 in) inside, for a wrist of 155.0 mm with 20.0 mm of ease
-    The rope is 192.0 mm long, and closes with a twist of about 166°
-    1 of 58 painted beads changed, 2 pins kept
-
-  Sequences
-       beads  changes       inside
-          25        5     175.6 mm
-          43        4     172.3 mm
-          48        3  doesn't fit
-    >     49        1     171.7 mm
-          54        0     176.2 mm
-
-  Lengths that close
-       repeats  beads    inside  twist    fit
-            13    637  158.0 mm     0°  tight
-    >       14    686  171.7 mm   166°   fits
-            15    735  185.4 mm    27°  loose
-
-  Choices
-    Position 12 is leaf green, because it ties, and is listed later
-      keeps row 9 bead 5, painted leaf green
-      changes row 1 bead 2, painted midnight
-
-  String this 14 times
-    [ ] 1 sky blue
-    [ ] 4 midnight
-    [ ] 2 sky blue
-    [ ] 4 midnight
-    [ ] 1 leaf green
-    [ ] 4 midnight
-    [ ] 2 sky blue
-    [ ] 4 midnight
-    [ ] 1 sky blue
-    [ ] 1 yellow
-    [ ] 1 sky blue
-    [ ] 2 midnight
-    [ ] 1 leaf green
-    [ ] 1 midnight
-    [ ] 2 sky blue
-    [ ] 3 midnight
-    [ ] 1 leaf green
-    [ ] 2 midnight
-    [ ] 1 leaf green
-    [ ] 3 midnight
-    [ ] 2 sky blue
-    [ ] 1 midnight
-    [ ] 1 leaf green
-    [ ] 2 midnight
-    [ ] 1 sky blue
-    [ ] 1 yellow
-
-  Beads needed
-    420 midnight
-    168 sky blue
-    70 leaf green
-    28 yellow
-  """
 
 test "takes a sequence whose twist is just what the maker allows" with scenarios {
   with_motif(flowers, () => {
     for wish in ["", " --sequence 49", " --repeats 14"] {
       expect run_command("motif.txt --around 6 --wrist 15.5cm --twist 166{wish}")
-        == CommandResult { stdout: "{twisted_flowers_report}\n" }
+        == whole_report("twisted_flowers.txt")
     }
   })
 }
@@ -385,50 +226,10 @@ test "a bracelet that needs too much twist exits with 1" with scenarios {
   })
 }
 
-const plain_red_report = """
-  Bead rope
-    715 repeats of 1 bead, 715 in all, 6 around, worked counterclockwise
-    For beads 2.1 mm wide, in rounds 1.819 mm high
-    179.8 mm (7.08 in) inside, for a wrist of 160.0 mm with 20.0 mm of ease
-    The rope is 200.1 mm long, and closes with no twist
-    1 of 18 painted beads changed
-    The rope has no white, so paint some if the motif needs a background
-    Every bead painted gold has changed
-
-  Sequences
-       beads  changes    inside
-    >      1        1  179.8 mm
-          10        0  181.2 mm
-
-  Lengths that close
-       repeats  beads    inside  twist      fit
-           712    712  179.0 mm   166°  twisted
-           713    713  179.3 mm   110°  twisted
-           714    714  179.6 mm    55°     fits
-    >      715    715  179.8 mm     0°     fits
-           716    716  180.1 mm    55°     fits
-           717    717  180.4 mm   110°  twisted
-           718    718  180.7 mm   166°  twisted
-
-  Choices
-    Position 1 is red, because more beads want it
-      keeps row 1 bead 1, painted red
-      keeps row 1 bead 2, painted red
-      keeps row 1 bead 3, painted red
-      keeps 14 more like those
-      changes row 2 bead 3, painted gold
-
-  String this 715 times
-    [ ] 1 red
-
-  Beads needed
-    715 red
-  """
-
 test "warns of a color that the maker's own sequence loses" with scenarios {
   with_motif(gold, () => {
     expect run_command("motif.txt --around 6 --wrist 16cm --sequence 1")
-      == CommandResult { stdout: "{plain_red_report}\n" }
+      == whole_report("plain_red.txt")
   })
 }
 
@@ -442,170 +243,22 @@ const wide = """
   r w w r g
   """
 
-const wide_report = """
-  Bead rope
-    53 repeats of 7 beads, 371 in all, 3 around, worked counterclockwise
-    For beads 2.1 mm wide, in rounds 1.819 mm high
-    178.9 mm (7.04 in) inside, for a wrist of 160.0 mm with 20.0 mm of ease
-    The rope is 192.8 mm long, and closes with no twist
-    1 of 8 painted beads changed, 1 pin kept
-    The motif is wider than the rope, so it overlaps itself
-    Every bead painted gold has changed
-
-  Sequences
-       beads  changes    inside
-           3        3  182.5 mm
-           4        1   twisted
-           6        2  182.5 mm
-    >      7        1  178.9 mm
-
-  Lengths that close
-       repeats  beads    inside  twist    fit
-            52    364  175.2 mm     0°  tight
-    >       53    371  178.9 mm     0°   fits
-            54    378  182.5 mm     0°   fits
-            55    385  186.1 mm     0°  loose
-
-  Choices
-    Position 5 is red, because it's pinned
-      keeps row 1 bead 1, pinned red
-      changes row 2 bead 5, painted gold
-
-  String this 53 times
-    [ ] 1 red
-    [ ] 2 white
-    [ ] 2 red
-    [ ] 2 white
-
-  Beads needed
-    212 white
-    159 red
-  """
-
 test "a color that every sequence loses gets a warning, and no refusal" with scenarios {
   with_motif(wide, () => {
-    expect run_command("motif.txt --around 3 --wrist 16cm --twist 0")
-      == CommandResult { stdout: "{wide_report}\n" }
+    expect run_command("motif.txt --around 3 --wrist 16cm --twist 0") == whole_report("wide.txt")
   })
 }
-
-const gold_report = """
-  Bead rope
-    72 repeats of 10 beads, 720 in all, 6 around, worked counterclockwise
-    For beads 2.1 mm wide, in rounds 1.819 mm high
-    181.2 mm (7.14 in) inside, for a wrist of 160.0 mm with 20.0 mm of ease
-    The rope is 201.5 mm long, and closes with a twist of about 83°
-    0 of 18 painted beads changed
-    The rope has no white, so paint some if the motif needs a background
-
-  Sequences
-       beads  changes    inside
-           1        1  179.8 mm
-    >     10        0  181.2 mm
-
-  Lengths that close
-       repeats  beads    inside  twist    fit
-            70    700  175.6 mm   110°  tight
-            71    710  178.4 mm    83°   fits
-    >       72    720  181.2 mm    83°   fits
-            73    730  184.0 mm   110°  loose
-
-  String this 72 times
-    [ ] 9 red
-    [ ] 1 gold
-
-  Beads needed
-    648 red
-    72 gold
-  """
 
 test "one gold bead among 17 red ones is kept" with scenarios {
   with_motif(gold, () => {
-    expect run_command("motif.txt --around 6 --wrist 16cm")
-      == CommandResult { stdout: "{gold_report}\n" }
+    expect run_command("motif.txt --around 6 --wrist 16cm") == whole_report("gold.txt")
   })
 }
-
-const flower_set_report = """
-  Forget-me-nots
-    13 repeats of 52 beads, 676 in all, 6 around, worked counterclockwise
-    For beads 2.1 mm wide, in rounds 1.819 mm high
-    168.9 mm (6.65 in) inside, for a wrist of 150.0 mm with 20.0 mm of ease
-    The rope is 189.2 mm long, and closes with no twist
-    1 of 58 painted beads changed, 2 pins kept
-
-  Sequences
-       beads  changes       inside
-          43        4      twisted
-          48        3  doesn't fit
-          49        1      twisted
-    >     52        1     168.9 mm
-          54        0  doesn't fit
-          57        0     171.2 mm
-
-  Lengths that close
-       repeats  beads    inside  twist    fit
-            12    624  154.4 mm     0°  tight
-    >       13    676  168.9 mm     0°   fits
-            14    728  183.5 mm     0°  loose
-
-  Choices
-    Position 12 is leaf green, because it ties, and is listed later
-      keeps row 9 bead 5, painted leaf green
-      changes row 1 bead 5, painted midnight
-
-  String this 13 times
-    [ ] 2 midnight
-    [ ] 2 sky blue
-    [ ] 7 midnight
-    [ ] 1 leaf green
-    [ ] 4 midnight
-    [ ] 2 sky blue
-    [ ] 4 midnight
-    [ ] 1 sky blue
-    [ ] 1 yellow
-    [ ] 1 sky blue
-    [ ] 2 midnight
-    [ ] 1 leaf green
-    [ ] 1 midnight
-    [ ] 2 sky blue
-    [ ] 3 midnight
-    [ ] 1 leaf green
-    [ ] 2 midnight
-    [ ] 1 leaf green
-    [ ] 3 midnight
-    [ ] 2 sky blue
-    [ ] 1 midnight
-    [ ] 1 leaf green
-    [ ] 2 midnight
-    [ ] 1 sky blue
-    [ ] 1 yellow
-    [ ] 1 sky blue
-    [ ] 2 midnight
-
-  Beads needed
-    429 midnight
-    156 sky blue
-    65 leaf green
-    26 yellow
-
-  Sizes
-          wrist  repeats  beads    inside  twist
-    >  150.0 mm       13    676  168.9 mm     0°
-       165.0 mm       14    728  183.5 mm     0°
-       180.0 mm       15    780  198.0 mm     0°
-
-  Beads for the set
-    429 + 462 + 495 = 1,386 midnight
-    156 + 168 + 180 = 504 sky blue
-    65 + 70 + 75 = 210 leaf green
-    26 + 28 + 30 = 84 yellow
-  """
 
 test "one sequence closes on three wrists" with scenarios {
   with_motif(flowers, () => {
     expect run_command("motif.txt --around 6 --wrist 15cm,16.5cm,18cm")
-      == CommandResult { stdout: "{flower_set_report}\n" }
+      == whole_report("flower_set.txt")
   })
 }
 
@@ -629,71 +282,10 @@ const hearts = """
    . . . c c . . .
   """
 
-const heart_set_report = """
-  Hearts
-    17 repeats of 68 beads, 1,156 in all, 10 around, worked counterclockwise
-    For beads 2.4 mm wide, in rounds 2.079 mm high
-    196.1 mm (7.72 in) inside, for a wrist of 177.8 mm with 20.0 mm of ease
-    The rope is 228.9 mm long, and closes with a twist of about 34°
-    0 of 58 painted beads changed, 1 pin kept
-
-  Sequences
-       beads  changes    inside
-          47        5   twisted
-          49        8  200.1 mm
-          58        0   twisted
-    >     68        0  196.1 mm
-
-  Lengths that close
-       repeats  beads    inside  twist    fit
-            16  1,088  182.7 mm   137°  tight
-    >       17  1,156  196.1 mm    34°   fits
-            18  1,224  209.6 mm   154°  loose
-
-  String this 17 times
-    [ ] 2 cherry
-    [ ] 5 cream
-    [ ] 6 cherry
-    [ ] 4 cream
-    [ ] 1 cherry
-    [ ] 1 rose
-    [ ] 5 cherry
-    [ ] 1 cream
-    [ ] 1 cherry
-    [ ] 2 cream
-    [ ] 2 cherry
-    [ ] 2 cream
-    [ ] 2 cherry
-    [ ] 1 cream
-    [ ] 2 cherry
-    [ ] 8 cream
-    [ ] 3 cherry
-    [ ] 7 cream
-    [ ] 4 cherry
-    [ ] 6 cream
-    [ ] 3 cherry
-
-  Beads needed
-    612 cream
-    527 cherry
-    17 rose
-
-  Sizes
-          wrist  repeats  beads    inside  twist
-    >  177.8 mm       17  1,156  196.1 mm    34°
-       152.4 mm       15  1,020  169.2 mm    51°
-       177.8 mm       17  1,156  196.1 mm    34°
-
-  Beads for the set
-    612 + 540 + 612 = 1,764 cream
-    527 + 465 + 527 = 1,519 cherry
-    17 + 15 + 17 = 49 rose
-  """
-
 test "a wrist that's given twice counts twice" with scenarios {
   with_motif(hearts, () => {
     expect run_command("motif.txt --around 10 --wrist 7in,6in,7in --bead 2.4mm")
-      == CommandResult { stdout: "{heart_set_report}\n" }
+      == whole_report("heart_set.txt")
   })
 }
 
@@ -713,79 +305,10 @@ test "a set that can't be made exits with 1" with scenarios {
   })
 }
 
-const tolerant_set_report = """
-  Forget-me-nots
-    12 repeats of 58 beads, 696 in all, 6 around, worked counterclockwise
-    For beads 2.1 mm wide, in rounds 1.819 mm high
-    174.5 mm (6.87 in) inside, for a wrist of 150.0 mm with 20.0 mm of ease
-    The rope is 194.8 mm long, and closes with a twist of about 27°
-    0 of 58 painted beads changed, 2 pins kept
-
-  Sequences
-       beads  changes       inside
-          48        3      twisted
-          49        1      twisted
-          54        0  doesn't fit
-    >     58        0     174.5 mm
-
-  Lengths that close
-       repeats  beads    inside  twist    fit
-            11    638  158.3 mm    55°  tight
-    >       12    696  174.5 mm    27°   fits
-            13    754  190.8 mm     0°  loose
-
-  String this 12 times
-    [ ] 11 midnight
-    [ ] 1 leaf green
-    [ ] 4 midnight
-    [ ] 2 sky blue
-    [ ] 4 midnight
-    [ ] 1 sky blue
-    [ ] 1 yellow
-    [ ] 1 sky blue
-    [ ] 2 midnight
-    [ ] 1 leaf green
-    [ ] 1 midnight
-    [ ] 2 sky blue
-    [ ] 3 midnight
-    [ ] 1 leaf green
-    [ ] 2 midnight
-    [ ] 1 leaf green
-    [ ] 3 midnight
-    [ ] 2 sky blue
-    [ ] 1 midnight
-    [ ] 1 leaf green
-    [ ] 2 midnight
-    [ ] 1 sky blue
-    [ ] 1 yellow
-    [ ] 1 sky blue
-    [ ] 4 midnight
-    [ ] 2 sky blue
-    [ ] 2 midnight
-
-  Beads needed
-    468 midnight
-    144 sky blue
-    60 leaf green
-    24 yellow
-
-  Sizes
-          wrist  repeats  beads    inside  twist
-    >  150.0 mm       12    696  174.5 mm    27°
-       170.0 mm       13    754  190.8 mm     0°
-       190.0 mm       14    812  207.0 mm    27°
-
-  Beads for the set
-    468 + 507 + 546 = 1,521 midnight
-    144 + 156 + 168 = 468 sky blue
-    60 + 65 + 70 = 195 leaf green
-    24 + 26 + 28 = 78 yellow
-  """
-
 test "more tolerance gives that set a plan" with scenarios {
   with_motif(flowers, () => {
     expect run_command("motif.txt --around 6 --wrist 15cm,17cm,19cm --tolerance 5mm")
-      == CommandResult { stdout: "{tolerant_set_report}\n" }
+      == whole_report("tolerant_set.txt")
   })
 }
 
@@ -828,61 +351,10 @@ const stripes = """
   r w
   """
 
-const stripe_set_report = """
-  Bead rope
-    29 repeats of 4 beads, 116 in all, 3 around, worked counterclockwise
-    For beads 8.0 mm wide, in rounds 6.928 mm high
-    176.5 mm (6.95 in) inside, for a wrist of 160.0 mm with 20.0 mm of ease
-    The rope is 229.6 mm long, and closes with a twist of about 51°
-    1 of 66 painted beads changed
-    The motif is longer than the bracelet, so it overlaps itself
-    Every bead painted gold has changed
-
-  Sequences
-       beads  changes       inside
-           1       33     182.4 mm
-           2       32     176.5 mm
-           3       31      twisted
-    >      4        1     176.5 mm
-          40        0  doesn't fit
-
-  Lengths that close
-       repeats  beads    inside  twist    fit
-            28    112  168.6 mm     0°  tight
-    >       29    116  176.5 mm    51°   fits
-            30    120  184.4 mm   102°  loose
-
-  Choices
-    Position 4 is red, because more beads want it
-      keeps row 4 bead 2, painted red
-      keeps row 5 bead 2, painted red
-      keeps row 6 bead 1, painted red
-      keeps 12 more like those
-      changes row 13 bead 2, painted gold
-
-  String this 29 times
-    [ ] 1 red
-    [ ] 2 white
-    [ ] 1 red
-
-  Beads needed
-    58 white
-    58 red
-
-  Sizes
-          wrist  repeats  beads    inside  twist
-    >  160.0 mm       29    116  176.5 mm    51°
-       140.0 mm       27    108  160.6 mm    51°
-
-  Beads for the set
-    58 + 54 = 112 white
-    58 + 54 = 112 red
-  """
-
 test "a set's warnings cover its smaller size" with scenarios {
   with_motif(stripes, () => {
     expect run_command("motif.txt --around 3 --wrist 16cm,14cm --bead 8mm")
-      == CommandResult { stdout: "{stripe_set_report}\n" }
+      == whole_report("stripe_set.txt")
   })
 }
 
@@ -927,142 +399,17 @@ test "a remedy may be less than what the maker gave" with scenarios {
   })
 }
 
-const leafless_flowers_report = """
-  Forget-me-nots
-    14 repeats of 51 beads, 714 in all, 6 around, worked counterclockwise
-    For beads 2.1 mm wide, in rounds 1.819 mm high
-    179.6 mm (7.07 in) inside, for a wrist of 160.0 mm with 20.0 mm of ease
-    The rope is 199.8 mm long, and closes with a twist of about 55°
-    0 of 58 painted beads changed, 2 pins kept
-    5 beads repainted from leaf green to midnight
-
-  Sequences
-       beads  changes    inside
-          38        6  181.8 mm
-          45        4  181.2 mm
-          48        2  181.2 mm
-    >     51        0  179.6 mm
-
-  Lengths that close
-       repeats  beads    inside  twist    fit
-            13    663  165.3 mm     0°  tight
-    >       14    714  179.6 mm    55°   fits
-            15    765  193.8 mm   110°  loose
-
-  String this 14 times
-    [ ] 3 midnight
-    [ ] 2 sky blue
-    [ ] 11 midnight
-    [ ] 2 sky blue
-    [ ] 4 midnight
-    [ ] 1 sky blue
-    [ ] 1 yellow
-    [ ] 1 sky blue
-    [ ] 4 midnight
-    [ ] 2 sky blue
-    [ ] 10 midnight
-    [ ] 2 sky blue
-    [ ] 4 midnight
-    [ ] 1 sky blue
-    [ ] 1 yellow
-    [ ] 1 sky blue
-    [ ] 1 midnight
-
-  Beads needed
-    518 midnight
-    168 sky blue
-    28 yellow
-  """
-
 test "repaints the leaves as the background" with scenarios {
   with_motif(flowers, () => {
     expect run_command("motif.txt --around 6 --wrist 16cm --repaint g=n")
-      == CommandResult { stdout: "{leafless_flowers_report}\n" }
+      == whole_report("leafless_flowers.txt")
   })
 }
-
-const swapped_flower_set_report = """
-  Forget-me-nots
-    13 repeats of 52 beads, 676 in all, 6 around, worked counterclockwise
-    For beads 2.1 mm wide, in rounds 1.819 mm high
-    168.9 mm (6.65 in) inside, for a wrist of 150.0 mm with 20.0 mm of ease
-    The rope is 189.2 mm long, and closes with no twist
-    1 of 58 painted beads changed, 2 pins kept
-    5 beads repainted from leaf green to sky blue
-    12 beads repainted from sky blue to leaf green
-
-  Sequences
-       beads  changes       inside
-          43        4      twisted
-          48        3  doesn't fit
-          49        1      twisted
-    >     52        1     168.9 mm
-          54        0  doesn't fit
-          57        0     171.2 mm
-
-  Lengths that close
-       repeats  beads    inside  twist    fit
-            12    624  154.4 mm     0°  tight
-    >       13    676  168.9 mm     0°   fits
-            14    728  183.5 mm     0°  loose
-
-  Choices
-    Position 12 is sky blue, because it ties, and is listed later
-      keeps row 9 bead 5, painted sky blue
-      changes row 1 bead 5, painted midnight
-
-  String this 13 times
-    [ ] 2 midnight
-    [ ] 2 leaf green
-    [ ] 7 midnight
-    [ ] 1 sky blue
-    [ ] 4 midnight
-    [ ] 2 leaf green
-    [ ] 4 midnight
-    [ ] 1 leaf green
-    [ ] 1 yellow
-    [ ] 1 leaf green
-    [ ] 2 midnight
-    [ ] 1 sky blue
-    [ ] 1 midnight
-    [ ] 2 leaf green
-    [ ] 3 midnight
-    [ ] 1 sky blue
-    [ ] 2 midnight
-    [ ] 1 sky blue
-    [ ] 3 midnight
-    [ ] 2 leaf green
-    [ ] 1 midnight
-    [ ] 1 sky blue
-    [ ] 2 midnight
-    [ ] 1 leaf green
-    [ ] 1 yellow
-    [ ] 1 leaf green
-    [ ] 2 midnight
-
-  Beads needed
-    429 midnight
-    65 sky blue
-    156 leaf green
-    26 yellow
-
-  Sizes
-          wrist  repeats  beads    inside  twist
-    >  150.0 mm       13    676  168.9 mm     0°
-       165.0 mm       14    728  183.5 mm     0°
-       180.0 mm       15    780  198.0 mm     0°
-
-  Beads for the set
-    429 + 462 + 495 = 1,386 midnight
-    65 + 70 + 75 = 210 sky blue
-    156 + 168 + 180 = 504 leaf green
-    26 + 28 + 30 = 84 yellow
-  """
 
 test "swaps two colors for a set" with scenarios {
   with_motif(flowers, () => {
     expect run_command("motif.txt --around 6 --wrist 15cm,16.5cm,18cm --repaint g=b,b=g")
-      == CommandResult { stdout: "{swapped_flower_set_report}\n" }
+      == whole_report("swapped_flower_set.txt")
   })
 }
 
@@ -1081,115 +428,17 @@ const flecked = """
   b w w r w w
   """
 
-const unflecked_report = """
-  Stripes
-    104 repeats of 7 beads, 728 in all, 6 around, worked counterclockwise
-    For beads 2.1 mm wide, in rounds 1.819 mm high
-    183.5 mm (7.22 in) inside, for a wrist of 160.0 mm with 20.0 mm of ease
-    The rope is 203.7 mm long, and closes with no twist
-    0 of 30 painted beads changed
-    1 bead repainted from gold to red
-    0 beads repainted from black to white
-    2 beads repainted from blue to red
-
-  Sequences
-       beads  changes    inside
-           1       10  179.8 mm
-    >      7        0  183.5 mm
-
-  Lengths that close
-       repeats  beads    inside  twist    fit
-           101    707  177.6 mm    83°   fits
-           102    714  179.6 mm    55°   fits
-           103    721  181.5 mm    27°   fits
-    >      104    728  183.5 mm     0°   fits
-           105    735  185.4 mm    27°  loose
-
-  String this 104 times
-    [ ] 1 red
-    [ ] 2 white
-    [ ] 1 red
-    [ ] 3 white
-
-  Beads needed
-    520 white
-    208 red
-  """
-
 test "repainting may give a shorter sequence" with scenarios {
   with_motif(flecked, () => {
     expect run_command("motif.txt --around 6 --wrist 16cm --changes 0 --repaint y=r,k=w,b=r")
-      == CommandResult { stdout: "{unflecked_report}\n" }
+      == whole_report("unflecked.txt")
   })
 }
-
-const lost_flecks_report = """
-  Stripes
-    234 repeats of 3 beads, 702 in all, 6 around, worked counterclockwise
-    For beads 2.1 mm wide, in rounds 1.819 mm high
-    176.2 mm (6.94 in) inside, for a wrist of 160.0 mm with 20.0 mm of ease
-    The rope is 196.5 mm long, and closes with no twist
-    10 of 30 painted beads changed
-    1 bead repainted from gold to blue
-    2 beads repainted from blue to black
-    Every bead painted red has changed
-    Every bead painted blue has changed
-    Every bead painted black has changed
-
-  Sequences
-       beads  changes    inside
-           1       10  179.8 mm
-    >      3       10  176.2 mm
-           7        3  183.5 mm
-          14        2  183.5 mm
-          25        1   twisted
-
-  Lengths that close
-       repeats  beads    inside  twist      fit
-           233    699  175.4 mm   166°    tight
-    >      234    702  176.2 mm     0°     fits
-           235    705  177.0 mm   166°  twisted
-           236    708  177.9 mm    27°     fits
-           237    711  178.7 mm   138°  twisted
-
-  Choices
-    Position 1 is white, because more beads want it
-      keeps row 1 bead 2, painted white
-      keeps row 1 bead 5, painted white
-      keeps row 3 bead 3, painted white
-      keeps 3 more like those
-      changes row 2 bead 2, painted red
-      changes row 2 bead 5, painted black
-      changes row 5 bead 1, painted black
-      changes row 5 bead 4, painted red
-    Position 2 is white, because more beads want it
-      keeps row 2 bead 3, painted white
-      keeps row 2 bead 6, painted white
-      keeps row 3 bead 1, painted white
-      keeps 3 more like those
-      changes row 1 bead 3, painted red
-      changes row 1 bead 6, painted red
-      changes row 4 bead 1, painted red
-      changes row 4 bead 4, painted blue
-    Position 3 is white, because more beads want it
-      keeps row 1 bead 1, painted white
-      keeps row 1 bead 4, painted white
-      keeps row 2 bead 1, painted white
-      keeps 5 more like those
-      changes row 3 bead 2, painted red
-      changes row 3 bead 5, painted red
-
-  String this 234 times
-    [ ] 3 white
-
-  Beads needed
-    702 white
-  """
 
 test "choices and lost colors go by the motif as repainted" with scenarios {
   with_motif(flecked, () => {
     expect run_command("motif.txt --around 6 --wrist 16cm --sequence 3 --repaint y=b,b=k")
-      == CommandResult { stdout: "{lost_flecks_report}\n" }
+      == whole_report("lost_flecks.txt")
   })
 }
 
@@ -1257,74 +506,10 @@ test "--repaint gives the plan or the refusal that retyping the small letters wo
   })
 }
 
-const large_flowers_report = """
-  Forget-me-nots
-    10 repeats of 52 beads, 520 in all, 6 around, worked counterclockwise
-    For beads 3.0 mm wide, in rounds 2.598 mm high
-    178.9 mm (7.04 in) inside, for a wrist of 160.0 mm with 20.0 mm of ease
-    The rope is 207.8 mm long, and closes with no twist
-    1 of 58 painted beads changed, 2 pins kept
-
-  Sequences
-       beads  changes       inside
-          44        4     182.1 mm
-          48        3     182.1 mm
-          49        1  doesn't fit
-    >     52        1     178.9 mm
-          54        0  doesn't fit
-          57        0     176.1 mm
-
-  Lengths that close
-       repeats  beads    inside  twist    fit
-             9    468  158.1 mm     0°  tight
-    >       10    520  178.9 mm     0°   fits
-            11    572  199.7 mm     0°  loose
-
-  Choices
-    Position 12 is leaf green, because it ties, and is listed later
-      keeps row 9 bead 5, painted leaf green
-      changes row 1 bead 5, painted midnight
-
-  String this 10 times
-    [ ] 2 midnight
-    [ ] 2 sky blue
-    [ ] 7 midnight
-    [ ] 1 leaf green
-    [ ] 4 midnight
-    [ ] 2 sky blue
-    [ ] 4 midnight
-    [ ] 1 sky blue
-    [ ] 1 yellow
-    [ ] 1 sky blue
-    [ ] 2 midnight
-    [ ] 1 leaf green
-    [ ] 1 midnight
-    [ ] 2 sky blue
-    [ ] 3 midnight
-    [ ] 1 leaf green
-    [ ] 2 midnight
-    [ ] 1 leaf green
-    [ ] 3 midnight
-    [ ] 2 sky blue
-    [ ] 1 midnight
-    [ ] 1 leaf green
-    [ ] 2 midnight
-    [ ] 1 sky blue
-    [ ] 1 yellow
-    [ ] 1 sky blue
-    [ ] 2 midnight
-
-  Beads needed
-    330 midnight
-    120 sky blue
-    50 leaf green
-    20 yellow
-  """
-
 test "the report and the sheet say that a plan is for 3 mm beads" with scenarios {
   with_motif(flowers, () => {
     expect run_command("motif.txt --around 6 --wrist 16cm --bead 3mm -o out.svg")
-      == CommandResult { stdout: "{large_flowers_report}\n" }
+      == whole_report("large_flowers.txt")
     expect read_file("out.svg") is some(saved)
       and saved.contains(">For beads 3.0 mm wide, in rounds 2.598 mm high<")
   })
@@ -1379,52 +564,11 @@ const many_words = """
   w y o s n r
   """
 
-const many_words_report = """
-  Bead rope
-    92 repeats of 7 beads, 644 in all, 6 around, worked counterclockwise
-    For beads 2.25 mm wide, in rounds 2.0 mm high
-    176.5 mm (6.95 in) inside, for a wrist of 160.0 mm with 20.0 mm of ease
-    The rope is 198.2 mm long, and closes with a twist of about 27°
-    0 of 6 painted beads changed
-
-  Sequences
-       beads  changes    inside
-           4        2  180.2 mm
-           5        1  178.3 mm
-           6        0   twisted
-    >      7        0  176.5 mm
-
-  Lengths that close
-       repeats  beads    inside  twist      fit
-            91    637  174.3 mm     0°    tight
-    >       92    644  176.5 mm    27°     fits
-            93    651  178.6 mm    55°     fits
-            94    658  180.8 mm    83°     fits
-            95    665  182.9 mm   110°  twisted
-
-  String this 92 times
-    [ ] 1 white
-    [ ] 1 yellow green
-    [ ] 1 Orange Red
-    [ ] 1 light sky blue
-    [ ] 1 blue
-    [ ] 1 310
-    [ ] 1 white
-
-  Beads needed
-    184 white
-    92 yellow green
-    92 Orange Red
-    92 light sky blue
-    92 blue
-    92 310
-  """
-
 test "yellow green is drawn and called yellow green, and navy blue is navy" with scenarios {
   with_motif(many_words, () => {
     beads = "--bead 2.25mm --round-height 2mm"
     expect run_command("motif.txt --around 6 --wrist 16cm {beads} -o out.svg")
-      == CommandResult { stdout: "{many_words_report}\n" }
+      == whole_report("many_words.txt")
     for color, fill in ["#ffffff", "#9acd32", "#ff4500", "#87cefa", "#000080", "#cc0000"] {
       expect read_file("out.svg") is some(saved)
         and saved.contains("<g id=\"bead{color}\"><circle r=\"10\" fill=\"{fill}\"/>")
@@ -1469,83 +613,19 @@ const spot = """
    . . . . . .
   """
 
-const packed_spot_report = """
-  Bead rope
-    715 repeats of 1 bead, 715 in all, 6 around, worked counterclockwise
-    For beads 2.1 mm wide, in rounds 1.819 mm high
-    179.8 mm (7.08 in) inside, for a wrist of 160.0 mm with 20.0 mm of ease
-    The rope is 200.1 mm long, and closes with no twist
-    0 of 7 painted beads changed
-    The rope has no white, so paint some if the motif needs a background
-
-  Sequences
-       beads  changes    inside
-    >      1        0  179.8 mm
-
-  Lengths that close
-       repeats  beads    inside  twist      fit
-           712    712  179.0 mm   166°  twisted
-           713    713  179.3 mm   110°  twisted
-           714    714  179.6 mm    55°     fits
-    >      715    715  179.8 mm     0°     fits
-           716    716  180.1 mm    55°     fits
-           717    717  180.4 mm   110°  twisted
-           718    718  180.7 mm   166°  twisted
-
-  String this 715 times
-    [ ] 1 red
-
-  Beads needed
-    715 red
-  """
-
 test "a spot among dots that becomes a plain rope gets a warning" with scenarios {
   with_motif(spot, () => {
     expect run_command("motif.txt --around 6 --wrist 16cm -o out.svg")
-      == CommandResult { stdout: "{packed_spot_report}\n" }
+      == whole_report("packed_spot.txt")
     expect read_file("out.svg") is some(saved)
       and saved.contains(">The rope has no white, so paint some if the motif needs a background<")
   })
 }
 
-const spaced_spot_report = """
-  Bead rope
-    28 repeats of 26 beads, 728 in all, 6 around, worked counterclockwise
-    For beads 2.1 mm wide, in rounds 1.819 mm high
-    183.5 mm (7.22 in) inside, for a wrist of 160.0 mm with 20.0 mm of ease
-    The rope is 203.7 mm long, and closes with no twist
-    0 of 7 painted beads changed
-
-  Sequences
-       beads  changes    inside
-           1        0  179.8 mm
-    >     26        0  183.5 mm
-
-  Lengths that close
-       repeats  beads    inside  twist    fit
-            26    676  168.9 mm     0°  tight
-            27    702  176.2 mm     0°   fits
-    >       28    728  183.5 mm     0°   fits
-            29    754  190.8 mm     0°  loose
-
-  String this 28 times
-    [ ] 7 white
-    [ ] 2 red
-    [ ] 4 white
-    [ ] 3 red
-    [ ] 4 white
-    [ ] 2 red
-    [ ] 4 white
-
-  Beads needed
-    532 white
-    196 red
-  """
-
 test "there's no warning if the background fills the gaps" with scenarios {
   with_motif(spot, () => {
     expect run_command("motif.txt --around 6 --wrist 16cm --sequence 26")
-      == CommandResult { stdout: "{spaced_spot_report}\n" }
+      == whole_report("spaced_spot.txt")
   })
 }
 
@@ -1565,45 +645,8 @@ const pasted = """
   w t g y
   """
 
-const pasted_report = """
-  Sea glass
-    182 repeats of 4 beads, 728 in all, 6 around, worked counterclockwise
-    For beads 2.1 mm wide, in rounds 1.819 mm high
-    183.5 mm (7.22 in) inside, for a wrist of 160.0 mm with 20.0 mm of ease
-    The rope is 203.7 mm long, and closes with no twist
-    0 of 4 painted beads changed
-
-  Sequences
-       beads  changes    inside
-           1        3  179.8 mm
-           2        2  183.5 mm
-           3        1  176.2 mm
-    >      4        0  183.5 mm
-
-  Lengths that close
-       repeats  beads    inside  twist      fit
-           179    716  180.1 mm    55°     fits
-           180    720  181.2 mm    83°     fits
-           181    724  182.4 mm   138°  twisted
-    >      182    728  183.5 mm     0°     fits
-           183    732  184.6 mm   138°    loose
-
-  String this 182 times
-    [ ] 1 white
-    [ ] 1 teal
-    [ ] 1 gold
-    [ ] 1 yellow green
-
-  Beads needed
-    182 white
-    182 teal
-    182 gold
-    182 yellow green
-  """
-
 test "pasted marks are left out of the title and the names" with scenarios {
   with_motif(pasted, () => {
-    expect run_command("motif.txt --around 6 --wrist 16cm")
-      == CommandResult { stdout: "{pasted_report}\n" }
+    expect run_command("motif.txt --around 6 --wrist 16cm") == whole_report("pasted.txt")
   })
 }
