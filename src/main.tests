@@ -1,5 +1,8 @@
 // These tests run the real main on a simulated machine.
 import server/scenarios { CommandResult, check_all_or_nothing, read_file, run_command, write_file }
+import ./command/motifs {
+  flecked, flowers, gold, hearts, long_bands, many_words, pasted, speckles, spot, stripe, wide,
+}
 import ./model { Mark, Marks }
 
 fn with_motif(text: Str, scene: fn()) {
@@ -17,17 +20,6 @@ fn whole_report(file: Str) -> CommandResult {
 fn refusal(exit_code: u8, message: Str) -> CommandResult {
   CommandResult { exit_code, stderr: "beadrope: {message}\n" }
 }
-
-// A spiral stripe, with one stray bead.
-const stripe = """
-  title = Stripe
-  w = white
-  r = #c00 poppy
-  b = blue
-
-   r w w r w b
-  w R w w r w w
-  """
 
 test "prints the choices and the checklist" with scenarios {
   with_motif(stripe, () => {
@@ -159,26 +151,6 @@ test "whatever fails, the sheet is the old one or the new one" with scenarios {
   })
 }
 
-const flowers = """
-  # Two flowers and their leaves. The capital letters pin the flowers' eyes.
-  title = Forget-me-nots
-
-  n = #1d2b53 midnight
-  b = #7fb8f0 sky blue
-  g = #4fa56b leaf green
-  y = #ffd23f yellow
-
-   n n n n n n
-  n n b b n n n
-   n b Y b n n
-  n n b b n g n
-   n g n n g n
-  n g n b b n n
-   n n b Y b n
-  n n n b b n n
-   n n n n g n
-  """
-
 test "passes over a shorter sequence that needs too much twist" with scenarios {
   with_motif(flowers, () => {
     expect run_command("motif.txt --around 6 --wrist 15.5cm")
@@ -204,16 +176,6 @@ test "unless the maker says, the twist may be 90 degrees and no more" with scena
   })
 }
 
-const gold = """
-  w = white
-  r = red
-  g = gold
-
-  r r r r r r
-   r r g r r r
-  r r r r r r
-  """
-
 test "a bracelet that needs too much twist exits with 1" with scenarios {
   over = "which is more than --twist allows"
   with_motif(flowers, () => {
@@ -233,16 +195,6 @@ test "warns of a color that the maker's own sequence loses" with scenarios {
   })
 }
 
-// At three around, the gold bead lands on the pin.
-const wide = """
-  w = white
-  r = red
-  g = gold
-
-   R w w
-  r w w r g
-  """
-
 test "a color that every sequence loses gets a warning, and no refusal" with scenarios {
   with_motif(wide, () => {
     expect run_command("motif.txt --around 3 --wrist 16cm --twist 0") == whole_report("wide.txt")
@@ -261,26 +213,6 @@ test "one sequence closes on three wrists" with scenarios {
       == whole_report("flower_set.txt")
   })
 }
-
-const hearts = """
-  # A heart for a rope of ten around. The dots aren't painted, so they may be any color.
-  title = Hearts
-
-  c = #f7efe0 cream
-  r = #c4243c cherry
-  p = #f29cab rose
-
-  . c c c . c c c .
-   c r r c c r r c
-  c r p r r r r r c
-   c r r r r r r c
-  . c r r r r r c .
-   . c r r r r c .
-  . . c r r r c . .
-   . . c r r c . .
-  . . . c R c . . .
-   . . . c c . . .
-  """
 
 test "a wrist that's given twice counts twice" with scenarios {
   with_motif(hearts, () => {
@@ -312,49 +244,10 @@ test "more tolerance gives that set a plan" with scenarios {
   })
 }
 
-const stripes = """
-  w = white
-  r = red
-  g = gold
-  r w
-   w w
-  w w
-   w r
-  w r
-   r r
-  r r
-   r w
-  r w
-   w w
-  w w
-   w r
-  w g
-   r r
-  r r
-   r w
-  r w
-   w w
-  w w
-   w r
-  w r
-   r r
-  r r
-   r w
-  r w
-   w w
-  w w
-   w r
-  w r
-   r r
-  r r
-   r w
-  r w
-  """
-
 test "a set's warnings cover its smaller size" with scenarios {
-  with_motif(stripes, () => {
+  with_motif(long_bands, () => {
     expect run_command("motif.txt --around 3 --wrist 16cm,14cm --bead 8mm")
-      == whole_report("stripe_set.txt")
+      == whole_report("long_band_set.txt")
   })
 }
 
@@ -366,23 +259,6 @@ test "a set may have eight wrists, each in its own unit" with scenarios {
       == "140.0 mm,150.0 mm,152.4 mm,165.1 mm,170.0 mm,180.0 mm,190.0 mm,200.0 mm"
   })
 }
-
-// Less tolerance or twist forces a wrist to change more of these, which the set is then allowed.
-const speckles = """
-  w = white
-  r = red
-  w w w
-   w w w
-  w w w
-   w r w
-  w r w
-   w w w
-  r w r
-   w r w
-  w w r
-   w w r
-  r w r
-  """
 
 test "a remedy may be less than what the maker gave" with scenarios {
   with_motif(speckles, () => {
@@ -412,21 +288,6 @@ test "swaps two colors for a set" with scenarios {
       == whole_report("swapped_flower_set.txt")
   })
 }
-
-const flecked = """
-  title = Stripes
-  w = white
-  r = red
-  b = blue
-  y = gold
-  k = black
-
-  w w r w w r
-   w r w w b w
-  w r w w r w
-   r w w y w w
-  b w w r w w
-  """
 
 test "repainting may give a shorter sequence" with scenarios {
   with_motif(flecked, () => {
@@ -554,16 +415,6 @@ test "every plan gives its exact bead and round, and giving those back gives the
   })
 }
 
-const many_words = """
-  w = white
-  y = yellow green
-  o = Orange Red
-  s = light sky blue
-  n = navy blue
-  r = #c00 310
-  w y o s n r
-  """
-
 test "yellow green is drawn and called yellow green, and navy blue is navy" with scenarios {
   with_motif(many_words, () => {
     beads = "--bead 2.25mm --round-height 2mm"
@@ -603,16 +454,6 @@ test "an option that's given twice exits with 2, is named, and saves nothing" wi
   })
 }
 
-const spot = """
-  w = white
-  r = red
-   . . . . . .
-  . . r r . .
-   . r r r . .
-  . . r r . .
-   . . . . . .
-  """
-
 test "a spot among dots that becomes a plain rope gets a warning" with scenarios {
   with_motif(spot, () => {
     expect run_command("motif.txt --around 6 --wrist 16cm -o out.svg")
@@ -635,15 +476,6 @@ test "a direction mark doesn't make a second red" with scenarios {
       == refusal(2, "motif.txt: line 3: another color is already called red")
   })
 }
-
-const pasted = """
-  title = \u{202a}Sea glass\u{202c}
-  w = white
-  t = teal \u{200e}
-  g = gold \u{2800}
-  y = yellow green\u{200f}
-  w t g y
-  """
 
 test "pasted marks are left out of the title and the names" with scenarios {
   with_motif(pasted, () => {

@@ -1,4 +1,4 @@
-Stripes
+Flecked
   234 repeats of 3 beads, 702 in all, 6 around, worked counterclockwise
   For beads 2.1 mm wide, in rounds 1.819 mm high
   176.2 mm (6.94 in) inside, for a wrist of 160.0 mm with 20.0 mm of ease

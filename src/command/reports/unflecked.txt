@@ -1,4 +1,4 @@
-Stripes
+Flecked
   104 repeats of 7 beads, 728 in all, 6 around, worked counterclockwise
   For beads 2.1 mm wide, in rounds 1.819 mm high
   183.5 mm (7.22 in) inside, for a wrist of 160.0 mm with 20.0 mm of ease
