@@ -88,6 +88,16 @@ test "a motif that's missing or can't be read exits with 2" with scenarios {
   })
 }
 
+test "a row that's out of step exits with 2" with scenarios {
+  with_motif("w = white\nr = red\nw r w\nr w r\n", () => {
+    expect run_command("motif.txt --around 6 --wrist 16cm") == refusal(
+      2,
+      "motif.txt: line 4: the bead in column 1 is out of step: put one space between beads, and "
+        + "shift each row by one space from the row above",
+    )
+  })
+}
+
 test "a direction mark doesn't make a second red" with scenarios {
   with_motif("w = white\na = #c00 red\nb = #e33 red\u{200e}\nw a b\n", () => {
     expect run_command("motif.txt --around 6 --wrist 16cm")

@@ -53,6 +53,19 @@ pub const hearts = """
    . . . c c . . .
   """
 
+// A lopsided figure, with a pin in its corner.
+pub const flag = """
+  title = Flag
+  w = white
+  r = red
+  b = blue
+
+  r b b w w
+   r b w w
+  r w w w w
+   R w w w
+  """
+
 // One gold bead among 17 red ones, and no background.
 pub const gold = """
   w = white

@@ -1,7 +1,7 @@
 // The sequence and the length that one wrist gets, and the choices that are shown.
 import server/scenarios { run_command }
 import ../main { whole_report, with_motif }
-import ./motifs { flowers, gold, stripe }
+import ./motifs { flag, flowers, gold, stripe }
 
 test "prints the choices and the checklist" with scenarios {
   with_motif(stripe, () => {
@@ -38,5 +38,19 @@ test "takes a sequence whose twist is just what the maker allows" with scenarios
       expect run_command("motif.txt --around 6 --wrist 15.5cm --twist 166{wish}")
         == whole_report("twisted_flowers.txt")
     }
+  })
+}
+
+test "takes the sequence and the repeats that the maker chose" with scenarios {
+  with_motif(flowers, () => {
+    expect run_command("motif.txt --around 6 --wrist 16cm --ease 15mm --sequence 54 --repeats 13")
+      == whole_report("chosen_flowers.txt")
+  })
+}
+
+test "plans a lopsided motif that's worked clockwise" with scenarios {
+  with_motif(flag, () => {
+    expect run_command("motif.txt --around 5 --wrist 17cm --direction clockwise")
+      == whole_report("clockwise_flag.txt")
   })
 }

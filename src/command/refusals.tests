@@ -23,6 +23,25 @@ test "a bracelet that needs too much twist exits with 1" with scenarios {
   })
 }
 
+test "--repeats alone is refused if it doesn't fit the sequence that's chosen" with scenarios {
+  with_motif(flowers, () => {
+    expect run_command("motif.txt --around 6 --wrist 16cm --repeats 13") == refusal(
+      1,
+      "that many repeats of the 51-bead sequence don't fit, but 14 repeats would be 179.6 mm inside",
+    )
+  })
+}
+
+test "pins that clash in a set's sequence are refused for its first wrist" with scenarios {
+  with_motif("w = white\nr = red\nb = blue\nR w B\n", () => {
+    expect run_command("motif.txt --around 6 --wrist 16cm,18cm --sequence 2") == refusal(
+      1,
+      "for a wrist of 160.0 mm, in a sequence of that length, row 1 bead 1 and row 1 bead 3 are "
+        + "pinned to different colors at one position",
+    )
+  })
+}
+
 test "a set that can't be made exits with 1" with scenarios {
   with_motif(flowers, () => {
     set = "motif.txt --around 6 --wrist 15cm,17cm,19cm"

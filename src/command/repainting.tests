@@ -32,6 +32,13 @@ test "choices and lost colors go by the motif as repainted" with scenarios {
   })
 }
 
+test "a pair that finds only pins repaints nothing, and gets a warning" with scenarios {
+  with_motif(flowers, () => {
+    expect run_command("motif.txt --around 6 --wrist 16cm --repaint y=b,g=n")
+      == whole_report("pins_not_repainted.txt")
+  })
+}
+
 test "repainting changes neither a pinned bead nor the motif's file" with scenarios {
   with_motif(flowers, () => {
     command = "motif.txt -a 6 -w 16cm --repaint g=n,y=b"
