@@ -1,17 +1,7 @@
 import ./fit { Twist }
 import ./model { Mark, Marks, Narrow, Painting }
 import ./rope { Rope }
-
-// Six around in 2 mm beads, where 706 to 734 beads fit.
-const usual = Fit {
-  rope: Rope { around: 6 },
-  bead_width: 2000,
-  round_height: 1800,
-  wrist: 160_000,
-  ease: 20_000,
-  tolerance: 4000,
-  max_twist: 180,
-}
+import ./sample_fits { usual }
 
 fn painted(rows: Str) -> Motif { motif.parse("a = white\nb = red\nc = blue\n{rows}") }
 

@@ -1,15 +1,5 @@
 import math { pi }
-
-// Six around in 2 mm beads, where 13 beads make two rounds and add 3.6 mm.
-const usual = Fit {
-  rope: Rope { around: 6 },
-  bead_width: 2000,
-  round_height: 1800,
-  wrist: 160_000,
-  ease: 20_000,
-  tolerance: 4000,
-  max_twist: 180,
-}
+import ./sample_fits { usual }
 
 test "the inside is shorter than the rope, because of its thickness" {
   expect usual.rope_length(715) == 198_000

@@ -4,19 +4,7 @@ import ./fit { Fit, Twist }
 import ./model { Mark, Marks, Narrow }
 import ./motif
 import ./repaint { Pair }
-import ./rope { Rope }
-
-fn roomy(around: Narrow) -> Fit {
-  Fit {
-    rope: Rope { around },
-    bead_width: 2000,
-    round_height: 1800,
-    wrist: 20_000,
-    ease: 0,
-    tolerance: 9000,
-    max_twist: 180,
-  }
-}
+import ./sample_fits { roomy }
 
 // The lines under the heading that starts with these words.
 fn section(printed: Str, heading: Str) -> List<Text> {

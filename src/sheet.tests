@@ -3,10 +3,11 @@ import math { tau }
 import ./design { Wishes }
 import ./fit { Fit, Twist }
 import ./font
-import ./model { Mark, Marks }
+import ./model { Mark, Marks, Narrow }
 import ./motif
 import ./repaint { Pair }
 import ./rope { Direction, Rope }
+import ./sample_fits { roomy }
 
 fn small_design(
   source: Str,
@@ -15,16 +16,7 @@ fn small_design(
   max_twist: Twist = 180,
   pairs: [Pair] = [],
 ) -> Design {
-  size = Fit {
-    rope,
-    bead_width: 2000,
-    round_height: 1800,
-    wrist: 20_000,
-    ease: 0,
-    tolerance: 9000,
-    max_twist,
-  }
-
+  size = Fit { ..roomy(rope.around), rope, max_twist }
   design.plan(repaint.apply(motif.parse(source), pairs), [size], wishes)
 }
 
@@ -72,7 +64,7 @@ fn follow_checklist(sheet: Str) -> List<Int> {
 
 type Letter = a | b | c
 type Letters = List<Letter> where 1 <= it.size <= 12
-type Narrow = Int where 3 <= it <= 7
+type UpToSevenAround = Int where 3 <= it <= 7
 
 fn source_of(letters: Letters) -> Text {
   "a = white\nb = red\nc = blue\n{letters.map(letter => letter.name).join(" ")}"
@@ -80,7 +72,7 @@ fn source_of(letters: Letters) -> Text {
 
 test "the checklist expands to exactly the beads in the flat view" (
   letters: Letters,
-  around: Narrow,
+  around: UpToSevenAround,
   direction: Direction,
 ) {
   sheet = svg(small_design(source_of(letters), Rope { around, direction }))
@@ -93,7 +85,7 @@ test "the checklist expands to exactly the beads in the flat view" (
 
 test "the rounded views hold the checklist's beads, and no others" (
   letters: Letters,
-  around: Narrow,
+  around: UpToSevenAround,
   direction: Direction,
 ) {
   sheet = svg(small_design(source_of(letters), Rope { around, direction }))
@@ -127,7 +119,7 @@ fn ring_beads(sheet: Str) -> List<OnRing> {
 // alike, so a picture that's one bead out is wrong everywhere.
 fn every_length(rope: Rope) -> List<Design> {
   source = "a = white\nb = red\nc = blue\na b c"
-  closures = small_design(source, rope).fit.closures(3)
+  closures = Fit { ..roomy(rope.around), rope }.closures(3)
   expect closures.any(closure => closure.twist > 90)
   closures.map(closure => small_design(source, rope, Wishes {
     length: 3,
@@ -368,7 +360,7 @@ fn is_on_page(item: Item, sheet: Str) -> Bool {
 }
 
 // Checks the sheet for a sequence of this length, and returns the number of choices on it.
-fn check_lists(marks: [Mark], around: model.Narrow, length: Int) -> Int {
+fn check_lists(marks: [Mark], around: Narrow, length: Int) -> Int {
   painting = model.paint(marks, around)
   if painting.fewest_changes(length) is none { return 0 }
   sheet = svg(small_design(painting.source, Rope { around }, Wishes { length }))
@@ -419,7 +411,7 @@ type Short = Int where 1 <= it <= 12
 
 test "the sheet has every choice, a readable checklist and the right totals" (
   marks: Marks,
-  around: model.Narrow,
+  around: Narrow,
   length: Short,
 ) {
   _ = check_lists(marks, around, length)
@@ -614,10 +606,8 @@ test "each bead in the flat view touches the next, and is hidden by nothing" {
 }
 
 fn set_design(source: Str, wrists: [Int]) -> Design {
-  first = small_design(source, Rope { around: 5 }).fit
-  design.plan(motif.parse(source), wrists.map(wrist => Fit { ..first, wrist }), Wishes {
-    length: 7,
-  })
+  sizes = wrists.map(wrist => Fit { ..roomy(5), wrist })
+  design.plan(motif.parse(source), sizes, Wishes { length: 7 })
 }
 
 test "a set's sheet pictures its first size and says so, and lists every size and their beads" {
