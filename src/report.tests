@@ -5,12 +5,15 @@ import ./model { Mark, Marks, Narrow }
 import ./motif
 import ./repaint { Pair }
 import ./sample_fits { roomy }
+import ./summary_lines { Summary }
 
 // The lines under the heading that starts with these words.
 fn section(printed: Str, heading: Str) -> List<Text> {
   found = printed.split_text("\n\n").first_where(part => part.starts_with(heading)) else return []
   found.lines()[1..].map(line => copy line.trim())
 }
+
+fn summary_of(plan: Design) -> Summary { Summary(summary(plan)) }
 
 // The beads that come of going down the checklist once.
 fn string_once(printed: Str) -> List<Int> {
@@ -89,45 +92,46 @@ test "each other sequence and length is what the maker gets if she asks for it" 
   (length, offered) = (plan.bracelet.sequence.size, sequences(plan))
   expect first_number(offered.rows[offered.chosen]) == length
   for row in offered.rows {
+    [_, changes, inside] = row else panic("a row has three cells")
     other = design.plan(source, [size], Wishes { length: first_number(row) }) catch _ {
       twists = right_counts
         .filter(count => count % first_number(row) == 0)
         .map(count => model.twist(count, around))
       expect twists.all(twist => twist > max_twist)
-      expect row[2] == if twists.is_empty() { "doesn't fit" } else { "twisted" }
+      expect inside == if twists.is_empty() { "doesn't fit" } else { "twisted" }
       continue
     }
 
-    expect row[1] == "{other.changes()}" and summary(other)[2].starts_with("{row[2]} (")
+    expect changes == "{other.changes()}" and summary_of(other).inside.starts_with("{inside} (")
   }
 
   counts = lengths(plan)
   expect first_number(counts.rows[counts.chosen]) == plan.bracelet.repeats
   for index, row in counts.rows {
+    [_, beads, inside, degrees, verdict] = row else panic("a row has five cells")
     repeats = first_number(row)
     twist = model.twist(length * repeats, around)
-    expect row[1] == "{length * repeats}" and row[3] == "{twist}°"
+    expect beads == "{length * repeats}" and degrees == "{twist}°"
     other = design.plan(source, [size], Wishes { repeats }) catch _ {
       if right_counts.has(length * repeats) {
-        expect row[4] == "twisted" and twist > max_twist
+        expect verdict == "twisted" and twist > max_twist
       } else {
-        expect row[4] == if index < counts.chosen { "tight" } else { "loose" }
+        expect verdict == if index < counts.chosen { "tight" } else { "loose" }
       }
 
       continue
     }
 
     expect twist <= max_twist
-    expect row[4] == "fits" and summary(other)[2].starts_with("{row[2]} (")
-    expect summary(other)[3].ends_with(if twist == 0 { "no twist" } else { "about {twist}°" })
+    expect verdict == "fits" and summary_of(other).inside.starts_with("{inside} (")
+    expect summary_of(other).twist.ends_with(if twist == 0 { "no twist" } else { "about {twist}°" })
   }
 }
 
 // The warnings for a bracelet of 132 beads, five around.
 fn warnings_for(rows: Str) -> List<Text> {
   source = motif.parse("a = white\n{rows}")
-  summary(design.plan(source, [roomy(5)], Wishes { length: 1, repeats: 132 }))[5..]
-    .map(line => line)
+  summary_of(design.plan(source, [roomy(5)], Wishes { length: 1, repeats: 132 })).notices
 }
 
 test "warns from the first bead that's too wide or too long" {
@@ -143,7 +147,7 @@ test "warns from the first bead that's too wide or too long" {
 
 test "lost colors come last, as they're listed, and the background may be one" {
   source = motif.parse("a = white\nb = red\nc = blue\nd = gold\ne = teal\n b\nd c a b b b b")
-  expect summary(design.plan(source, [roomy(5)], Wishes { length: 1 }))[5..] == [
+  expect summary_of(design.plan(source, [roomy(5)], Wishes { length: 1 })).notices == [
     "The motif is wider than the rope, so it overlaps itself",
     "Every bead painted white has changed",
     "Every bead painted blue has changed",
@@ -155,7 +159,7 @@ test "a painted background is lost even if it still fills the gaps" {
   source = motif.parse("a = white\nb = red\na . b")
   plan = design.plan(source, [roomy(5)], Wishes { length: 2 })
   expect plan.bracelet.sequence == [1, 0]
-  expect summary(plan)[5..] == ["Every bead painted white has changed"]
+  expect summary_of(plan).notices == ["Every bead painted white has changed"]
 }
 
 const no_pearl = "The rope has no pearl, so paint some if the motif needs a background"
@@ -188,27 +192,28 @@ test "a rope with no background gets one warning of that, and any other gets non
 
 test "a missing background comes after the overlaps, and before the lost colors" {
   source = motif.parse("a = white pearl\nb = red\nc = blue\n{"b\n b\n".repeat(13)}c b b b b b b")
-  expect summary(design.plan(source, [roomy(5)], Wishes { length: 1, repeats: 132 }))[5..] == [
-    "The motif is wider than the rope, so it overlaps itself",
-    "The motif is longer than the bracelet, so it overlaps itself",
-    no_pearl,
-    "Every bead painted blue has changed",
-  ]
+  expect summary_of(design.plan(source, [roomy(5)], Wishes { length: 1, repeats: 132 })).notices
+    == [
+      "The motif is wider than the rope, so it overlaps itself",
+      "The motif is longer than the bracelet, so it overlaps itself",
+      no_pearl,
+      "Every bead painted blue has changed",
+    ]
 }
 
 test "repaints follow the count of changes, and a color that's repainted away isn't lost" {
   source = motif.parse("a = white\nb = red\nc = blue\nd = gold\ne = teal\n b\nd c a b b b b")
   pairs = [Pair { from: 'd', to: 'c' }, Pair { from: 'e', to: 'a' }, Pair { from: 'b', to: 'e' }]
-  expect summary(design.plan(repaint.apply(source, pairs), [roomy(5)], Wishes { length: 1 }))[4..]
-    == [
-      "3 of 8 painted beads changed",
-      "1 bead repainted from gold to blue",
-      "0 beads repainted from teal to white",
-      "5 beads repainted from red to teal",
-      "The motif is wider than the rope, so it overlaps itself",
-      "Every bead painted white has changed",
-      "Every bead painted blue has changed",
-    ]
+  told = summary_of(design.plan(repaint.apply(source, pairs), [roomy(5)], Wishes { length: 1 }))
+  expect told.changes == "3 of 8 painted beads changed"
+  expect told.notices == [
+    "1 bead repainted from gold to blue",
+    "0 beads repainted from teal to white",
+    "5 beads repainted from red to teal",
+    "The motif is wider than the rope, so it overlaps itself",
+    "Every bead painted white has changed",
+    "Every bead painted blue has changed",
+  ]
 }
 
 test "the pins of a repainted color are strung as they were, with a warning" {
@@ -216,8 +221,9 @@ test "the pins of a repainted color are strung as they were, with a warning" {
   painting = repaint.apply(source, [Pair { from: 'c', to: 'b' }, Pair { from: 'b', to: 'a' }])
   plan = design.plan(painting, [roomy(5)], Wishes { length: 5 })
   expect string_once(text(plan)) == [0, 1, 0, 2, 2]
-  expect summary(plan)[4..] == [
-    "0 of 5 painted beads changed, 3 pins kept",
+  told = summary_of(plan)
+  expect told.changes == "0 of 5 painted beads changed, 3 pins kept"
+  expect told.notices == [
     "0 beads repainted from blue to red",
     "2 beads repainted from red to white",
     "2 beads pinned blue can't be repainted",
@@ -268,18 +274,19 @@ test "a set's report has each size as it would be alone, and adds up their beads
   }
 
   for row in sequences(plan).rows {
+    [_, changes, inside] = row else panic("a row has three cells")
     wishes = Wishes { length: first_number(row) }
     other = design.plan(source, set, wishes) catch _ {
       _ = design.plan(source, set.map(size => Fit { ..size, max_twist: 180 }), wishes) catch _ {
-        expect row[2] == "doesn't fit"
+        expect inside == "doesn't fit"
         continue
       }
 
-      expect row[2] == "twisted"
+      expect inside == "twisted"
       continue
     }
 
-    expect row[1] == "{other.changes()}" and summary(other)[2].starts_with("{row[2]} (")
+    expect changes == "{other.changes()}" and summary_of(other).inside.starts_with("{inside} (")
   }
 }
 
@@ -292,9 +299,9 @@ test "a set is warned of a motif that's longer than any of its sizes" {
     tolerance: 7000,
   }) else panic("there are three")
 
-  expect summary(design.plan(source, [long, longer], Wishes {}))[5..].is_empty()
+  expect summary_of(design.plan(source, [long, longer], Wishes {})).notices.is_empty()
   for set in [[short, long], [long, short]] {
-    expect summary(design.plan(source, set, Wishes {}))[5..]
+    expect summary_of(design.plan(source, set, Wishes {})).notices
       == ["The motif is longer than the bracelet, so it overlaps itself"]
   }
 }

@@ -8,6 +8,7 @@ import ./motif
 import ./repaint { Pair }
 import ./rope { Direction, Rope }
 import ./sample_fits { roomy }
+import ./summary_lines { Summary }
 
 fn small_design(
   source: Str,
@@ -342,6 +343,13 @@ fn lines_of(part: [Item]) -> List<Text> {
   part.filter(item => item.color is none).map(item => item.words)
 }
 
+// The lines between the title and the first heading, which is that of the flat view.
+fn summary_on(page: [Item]) -> List<Text> {
+  heading = page.find_where(item => item.font_size == 16.0) else panic("no heading")
+  expect page[heading].words == "Flat"
+  lines_of(page[1..heading])
+}
+
 // The lines that follow a swatch, as in "3 red". Each has to name the color of its swatch.
 fn counted_colors(part: [Item]) -> List<Item> {
   var lines = List<Item>()
@@ -366,11 +374,8 @@ fn check_lists(marks: [Mark], around: Narrow, length: Int) -> Int {
   sheet = svg(small_design(painting.source, Rope { around }, Wishes { length }))
   (page, thread) = (items(sheet), follow_checklist(sheet))
 
-  // The summary is all that comes before the first heading.
-  header =
-    lines_of(page[..page.find_where(item => item.font_size == 16.0) else panic("no heading")])
   losses = painting.losses(thread[..length])
-  expect header.last_items(losses.size) == losses
+  expect summary_on(page).last_items(losses.size) == losses
   expect sheet.count("Every bead painted") == losses.size
 
   // The steps are read down each column, and then the next.
@@ -422,8 +427,8 @@ test "the sheet has all of many choices" { expect check_lists(model.busy, 5, 7) 
 test "the sheet warns of each color that's lost" {
   source = "a = white\nb = red\nc = blue\nc b b a"
   sheet = svg(small_design(source, Rope { around: 4 }, Wishes { length: 1 }))
-  expect lines_of(items(sheet))[6..9]
-    == ["Every bead painted white has changed", "Every bead painted blue has changed", "Flat"]
+  expect Summary(summary_on(items(sheet))).notices
+    == ["Every bead painted white has changed", "Every bead painted blue has changed"]
   expect_nothing_hidden(sheet)
 }
 
@@ -436,12 +441,12 @@ test "the sheet draws the motif as repainted, and says what was repainted" {
   }
 
   expect follow_checklist(sheet)[..5] == [1, 2, 2, 0, 2]
-  expect lines_of(items(sheet))[5..10] == [
-    "0 of 5 painted beads changed, 1 pin kept",
+  told = Summary(summary_on(items(sheet)))
+  expect told.changes == "0 of 5 painted beads changed, 1 pin kept"
+  expect told.notices == [
     "1 bead repainted from blue to red",
     "2 beads repainted from red to blue",
     "1 bead pinned blue can't be repainted",
-    "Flat",
   ]
   expect_nothing_hidden(sheet)
 }
@@ -487,7 +492,7 @@ test "the sheet gives the same summary, sizes and alternatives as the report" {
   design = small_design(source, Rope { around: 5 }, Wishes { length: 7 }, max_twist)
   sheet = svg(design)
   (page, summary) = (items(sheet), report.summary(design))
-  expect lines_of(page)[1..=summary.size] == summary
+  expect summary_on(page) == summary
 
   tables = [("Sequences", report.sequences(design)), ("Lengths that close", report.lengths(design))]
   for (heading, options) in tables {
@@ -497,7 +502,8 @@ test "the sheet gives the same summary, sizes and alternatives as the report" {
     expect lines_of(cells.filter(cell => cell.is_bold)) == options.rows[options.chosen]
   }
 
-  expect lines_of(under(page, "Closed")) == ["join", "{summary[2].cut_text(" (").0} inside"]
+  (inside, _) = Summary(summary).inside.cut_text(" (")
+  expect lines_of(under(page, "Closed")) == ["join", "{inside} inside"]
 }
 
 test "each repeat has a numbered box of its own" {
@@ -615,7 +621,7 @@ test "a set's sheet pictures its first size and says so, and lists every size an
   set = set_design(source, [30_000, 20_000, 400_000])
   sheet = svg(set)
   page = items(sheet)
-  expect lines_of(page)[1] == "The pictures and the checklist are for a wrist of 30.0 mm."
+  expect summary_on(page).first() == "The pictures and the checklist are for a wrist of 30.0 mm."
 
   alone = [30_000, 20_000, 400_000].map(wrist => svg(set_design(source, [wrist])))
   for id in ["flat", "tube", "ring", "checklist", "repeats"] {

@@ -1,6 +1,7 @@
 // What each option does, and what it is unless it's given.
 import server/scenarios { read_file, run_command }
 import ../main { whole_report, with_motif }
+import ../summary_lines { Summary }
 import ./motifs { flowers, stripe }
 
 test "each option reaches the design" with scenarios {
@@ -85,7 +86,7 @@ test "every plan gives its exact bead and round, and giving those back gives the
     given = "--bead {F64(size.width) / 1000.0}mm"
       + if is_height_given { " --round-height {F64(size.height) / 1000.0}mm" } else { "" }
     first = run_command("{command} {given} -o first.svg")
-    line = first.stdout.lines()[2].trim()
+    line = Summary.in_report(first.stdout).bead_size
     expect line.starts_with("For beads ") and line.ends_with(" high")
     expect read_file("first.svg") is some(saved) and saved.contains(">{line}<")
 
