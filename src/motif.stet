@@ -1,7 +1,6 @@
 // Reads the file in which the maker paints her motif. README.md describes it.
 import colors
-import printf
-import unicode
+import ./pasted
 
 // A position in a motif's palette.
 pub type ColorId = Size
@@ -94,7 +93,7 @@ pub fn parse(text: Str) -> Motif {
 fn Reader.read_line(edit self, line: Str) {
   if line.is_blank() or line.trim().starts_with("#") { return }
   match line.cut('=') {
-    (key, some(value)) => @read_setting(key.trim(), single_spaced(without_direction(value)))
+    (key, some(value)) => @read_setting(key.trim(), pasted.cleaned(value))
     (_, none) => @read_row(line.trim_end())
   }
 }
@@ -114,7 +113,7 @@ fn Reader.read_setting(edit self, key: Str, value: Str) {
   if color.alpha() != 255 { fail Problem.bad_color(css) }
 
   // The printed checklist has only the name to tell one color from another.
-  if @motif.palette.any(paint => as_printed(paint.name) == as_printed(name)) {
+  if @motif.palette.any(paint => pasted.look_alike(paint.name, name)) {
     fail Problem.named_twice(name)
   }
 
@@ -130,32 +129,13 @@ fn css_and_name(value: Str) -> (Text, Text)? {
 
   css = try leading_color(value)
   given = value.trim_prefix(css).trim()
-  (css, if as_printed(given).is_empty() { css } else { given })
+  (css, if pasted.looks_blank(given) { css } else { given })
 }
 
 // A CSS color is one word, unless it has parentheses, as in `rgb(204, 0, 0)`.
 fn leading_color(value: Str) -> Str? {
   word = try value.words().first()
   if word.has('(') and value.find(')') is some(close) { value[..=close] } else { word }
-}
-
-const blank_braille = "\u{2800}"
-
-// Text that's pasted from a shop's page or a spreadsheet may have tabs or no-break spaces.
-fn single_spaced(text: Str) -> Text { unicode.words(text.replace(blank_braille, " ")).join(" ") }
-
-fn without_direction(text: Str) -> Text { unicode.split_where(text, is_direction_mark).join("") }
-
-fn is_direction_mark(mark: Char) -> Bool {
-  mark is '\u{61c}' | '\u{200e}' | '\u{200f}' | '\u{202a}'..='\u{202e}' | '\u{2066}'..='\u{2069}'
-}
-
-// Every control character is printed as the same mark, some other characters can't be seen at all,
-// and an accent can be typed in two ways.
-fn as_printed(name: Str) -> Text {
-  printed = printf.replace_control_chars(name)
-  visible = unicode.split_where(printed, unicode.is_default_ignorable).join("")
-  unicode.nfc(single_spaced(visible))
 }
 
 fn Reader.read_row(edit self, line: Str) {

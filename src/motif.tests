@@ -1,3 +1,6 @@
+import printf
+import unicode
+
 const palette = "w = white\nr = #c00 Poppy red\n"
 
 fn complaint(text: Str) -> Text {
@@ -253,6 +256,14 @@ test "anywhere after an =, a direction mark is nothing, and a blank Braille patt
       expect parse("w = white\n{key} ={value[..at]}{mark}{value[at..]}\nw") == plain
     }
   }
+}
+
+test "other invisible characters stay, even after the words of a CSS name" {
+  persian = "\u{642}\u{647}\u{648}\u{647}\u{200c}\u{627}\u{6cc}"
+  expect parse("a = brown {persian}\na").palette[0].name == persian
+
+  paint = parse("a = yellow green\u{200b}\na").palette[0]
+  expect paint.color == colors.parse("yellow") and paint.name == "green\u{200b}"
 }
 
 test "a damaged file is refused, or has only colors from its palette" (at: u16, mark: Char) {
