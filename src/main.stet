@@ -78,8 +78,8 @@ fn run(options: Options) {
   claim before design.plan(painting, sizes, wishes) {
     last motif.parse returned parsed
       and (options.repaint is not none or parsed == painting)
-      and (options.repaint is not some(pairs)
-        or (last repaint.apply(parsed, pairs.list) returned repainted and repainted == painting))
+      and last repaint.apply(parsed, options.repaint?.list else []) returned repainted
+      and repainted.motif == painting
       and sizes.size == options.wrist.list.size
       and wishes.max_changes == options.changes
       and wishes.length == options.sequence
@@ -99,13 +99,19 @@ fn run(options: Options) {
   }
 
   // One plan is both printed and saved. A refusal saves nothing, and the motif is never replaced.
-  claim design.plan.calls.size <= 1
+  claim design.plan.calls.size <= 1 and repaint.apply.calls.size <= 1
   claim if succeeds {
-    any design.plan returned plan { io.printed() == "{report.text(plan)}\n".bytes }
+    any design.plan returned plan {
+      any repaint.apply returned repainted {
+        io.printed() == "{report.text(plan, repainted.repaints)}\n".bytes
+      }
+    }
   }
 
   claim before io.save(path, contents, _) {
-    (any design.plan returned plan { contents == sheet.svg(plan).bytes })
+    last design.plan returned plan
+      and last repaint.apply returned repainted
+      and contents == sheet.svg(plan, repainted.repaints).bytes
       and last io.is_same_file(path, options.motif.path()) returned false
   }
 
@@ -115,20 +121,21 @@ fn run(options: Options) {
   claim never uses files except [files.read, io.save]
 
   original = motif.parse(io.read_text(options.motif.path()))
-  painting = repaint.apply(original, options.repaint?.list else [])
+  repainted = repaint.apply(original, options.repaint?.list else [])
   wishes = Wishes {
     max_changes: options.changes,
     length: options.sequence,
     repeats: options.repeats,
   }
 
-  plan = design.plan(painting, options.wrist.list.map(wrist => options.fit(wrist)), wishes)
+  sizes = options.wrist.list.map(wrist => options.fit(wrist))
+  plan = design.plan(repainted.motif, sizes, wishes)
   if options.out is some(out) {
     if io.is_same_file(out.path(), options.motif.path()) { fail WouldReplaceMotif {} }
-    io.save(out.path(), sheet.svg(plan))
+    io.save(out.path(), sheet.svg(plan, repainted.repaints))
   }
 
-  Console.print(report.text(plan))
+  Console.print(report.text(plan, repainted.repaints))
 }
 
 fn report_error(exit_code: u8, message: Str) -> u8 {

@@ -18,15 +18,7 @@ pub data Painted {
   is_pinned: Bool,
 }
 
-// What one pair of --repaint did: the beads that it repainted, and the pins that it left alone.
-pub data Repaint { from: ColorId, to: ColorId, count: Size, pins_left: Size }
-
-pub data Motif {
-  title: Text,
-  palette: List<Paint>,
-  beads: List<Painted>,
-  repaints: List<Repaint> = [],  // How the beads have come to differ from those in the file.
-}
+pub data Motif { title: Text, palette: List<Paint>, beads: List<Painted> }
 
 pub type MotifError { pub line_number: Int?, pub problem: Problem }
 
@@ -73,10 +65,9 @@ type Reader {
   parity: Int? = none,
 }
   claim every bead in @motif.beads { @parity == (bead.row + bead.column) % 2 }
-  claim @motif.repaints.is_empty()
 
 pub fn parse(text: Str) -> Motif {
-  claim if succeeds { is_in_step(result.beads) and result.repaints.is_empty() }
+  claim if succeeds { is_in_step(result.beads) }
 
   var reader = Reader {}
   for index, line in text.trim_prefix("\u{feff}").lines() {

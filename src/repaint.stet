@@ -1,5 +1,5 @@
 // Takes the beads of some colors as painted in others, for --repaint.
-import ./motif { ColorId, Motif, Painted, Repaint }
+import ./motif { ColorId, Motif, Painted }
 
 type Letter = Char where it is 'a'..='z'
 
@@ -26,6 +26,12 @@ pub Pairs is FromText {
   }
 }
 
+// What one pair of --repaint did: the beads that it repainted, and the pins that it left alone.
+pub data Repaint { from: ColorId, to: ColorId, count: Size, pins_left: Size }
+
+// The motif to plan for, and how its beads have come to differ from those in the file.
+pub data Repainted { motif: Motif, repaints: List<Repaint> }
+
 pub type BadPair = not_listed(Char) | to_itself(Char) | first_twice(Char) | from_background(Char)
 
 pub fn BadPair.message(self) -> Text {
@@ -51,7 +57,7 @@ spec fn are_good(pairs: [Pair], painting: Motif) -> Bool {
   }
 }
 
-pub fn apply(painting: Motif, pairs: [Pair]) -> Motif {
+pub fn apply(painting: Motif, pairs: [Pair]) -> Repainted {
   claim succeeds == are_good(pairs, painting)
 
   // There's a record of each pair, in order.
@@ -64,12 +70,12 @@ pub fn apply(painting: Motif, pairs: [Pair]) -> Motif {
 
   // Nothing changes but the colors of beads, and never that of a pinned one.
   claim if succeeds {
-    result.title == painting.title
-      and result.palette == painting.palette
-      and result.beads.size == painting.beads.size
+    result.motif.title == painting.title
+      and result.motif.palette == painting.palette
+      and result.motif.beads.size == painting.beads.size
       and every at, bead in painting.beads {
-        result.beads[at] == Painted { ..bead, color: result.beads[at].color }
-          and (not bead.is_pinned or result.beads[at] == bead)
+        result.motif.beads[at] == Painted { ..bead, color: result.motif.beads[at].color }
+          and (not bead.is_pinned or result.motif.beads[at] == bead)
       }
   }
 
@@ -78,7 +84,7 @@ pub fn apply(painting: Motif, pairs: [Pair]) -> Motif {
     every repaint in result.repaints {
       every at, bead in painting.beads {
         if bead.color == repaint.from and not bead.is_pinned {
-          result.beads[at].color == repaint.to
+          result.motif.beads[at].color == repaint.to
         }
       }
     }
@@ -87,8 +93,8 @@ pub fn apply(painting: Motif, pairs: [Pair]) -> Motif {
   // No bead is repainted without a record, and each record counts the beads that really were.
   claim if succeeds {
     every at, bead in painting.beads {
-      result.beads[at] == bead or any repaint in result.repaints {
-        repaint.from == bead.color and repaint.to == result.beads[at].color
+      result.motif.beads[at] == bead or any repaint in result.repaints {
+        repaint.from == bead.color and repaint.to == result.motif.beads[at].color
       }
     }
   }
@@ -107,7 +113,8 @@ pub fn apply(painting: Motif, pairs: [Pair]) -> Motif {
     repaints.push(tally(painting, pair))
   }
 
-  Motif { ..painting, beads: painting.beads.map(bead => repainted(bead, repaints)), repaints }
+  beads = painting.beads.map(bead => repainted(bead, repaints))
+  Repainted { motif: Motif { ..painting, beads }, repaints }
 }
 
 fn tally(painting: Motif, pair: Pair) -> Repaint {

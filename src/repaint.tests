@@ -2,7 +2,7 @@ fn painted(row: Str) -> Motif {
   motif.parse("w = white\nr = red\nb = blue\nk = black\n{row}")
 }
 
-fn after(row: Str, option: Str) -> Motif {
+fn after(row: Str, option: Str) -> Repainted {
   pairs = Pairs.read(option) else panic("those aren't pairs")
   apply(painted(row), pairs.list)
 }
@@ -16,20 +16,20 @@ test "an empty or malformed pair isn't read" {
 }
 
 test "the pairs apply all at once" {
-  expect after("w r . b r", "r=b,b=r").beads == painted("w b . r b").beads
-  expect after("w r . b r", each("r=b,b=k", "b=k,r=b")).beads == painted("w b . k b").beads
-  expect after("w r . b r", "r=w,b=w").beads == painted("w w . w w").beads
+  expect after("w r . b r", "r=b,b=r").motif.beads == painted("w b . r b").beads
+  expect after("w r . b r", each("r=b,b=k", "b=k,r=b")).motif.beads == painted("w b . k b").beads
+  expect after("w r . b r", "r=w,b=w").motif.beads == painted("w w . w w").beads
 }
 
 test "each pair is counted, in the order given, and the list of colors stays" {
   result = after("w r b r", "b=r,k=w,r=k")
   expect result.repaints.map(it => (it.from, it.to, it.count)) == [(2, 1, 1), (3, 0, 0), (1, 3, 2)]
-  expect result.palette == painted("w").palette
+  expect result.motif.palette == painted("w").palette
 }
 
 test "a pinned bead isn't repainted, and is counted apart" {
   result = after("r R r B", "r=b")
-  expect result.beads == painted("b R b B").beads
+  expect result.motif.beads == painted("b R b B").beads
   expect result.repaints == [Repaint { from: 1, to: 2, count: 2, pins_left: 1 }]
 }
 

@@ -4,7 +4,8 @@ import unicode
 import ./design { Design, Member, Wishes }
 import ./distance { in_exact_millimeters, in_inches, in_millimeters }
 import ./fit { Closure, Sizes }
-import ./motif { ColorId, Motif, Repaint, background }
+import ./motif { ColorId, Motif, background }
+import ./repaint { Repaint }
 import ./rope { Demand }
 import ./search { Candidate }
 import ./sequence { Conflict }
@@ -18,9 +19,9 @@ const named_keepers = 3
 // A table of options, of which one was chosen.
 pub data Comparison { headings: List<Text>, rows: List<List<Text>>, chosen: Size }
 
-pub fn summary(design: Design) -> List<Text> {
+pub fn summary(design: Design, repaints: [Repaint]) -> List<Text> {
   claim every color in design.lost_colors { result.has(loss(design, color)) }
-  claim every repaint in design.motif.repaints { result.has(repaint_line(design, repaint)) }
+  claim every repaint in repaints { result.has(repaint_line(design, repaint)) }
   claim if lacks_background(design) { result.has(no_background(design)) }
 
   (bracelet, size, closure) = (design.bracelet, design.fit, design.closure())
@@ -38,8 +39,8 @@ pub fn summary(design: Design) -> List<Text> {
     "{design.changes()} of {design.demands.size.with_noun("painted bead")} changed"
       + if pins == 0 { "" } else { ", {pins.with_noun("pin")} kept" },
   ]
-    + design.motif.repaints.map(repaint => repaint_line(design, repaint))
-    + pin_warnings(design)
+    + repaints.map(repaint => repaint_line(design, repaint))
+    + pin_warnings(design, repaints)
     + warnings(design)
     + background_warning(design)
     + design.lost_colors.map(color => loss(design, color))
@@ -51,8 +52,8 @@ fn repaint_line(design: Design, repaint: Repaint) -> Text {
 }
 
 // A maker who has run out of a color needs to know that its pins still call for it.
-fn pin_warnings(design: Design) -> List<Text> {
-  design.motif.repaints.filter(repaint => repaint.pins_left > 0).map(repaint => {
+fn pin_warnings(design: Design, repaints: [Repaint]) -> List<Text> {
+  repaints.filter(repaint => repaint.pins_left > 0).map(repaint => {
     name = color_name(design, repaint.from)
     "{repaint.pins_left.with_noun("bead")} pinned {name} can't be repainted"
   })
@@ -224,12 +225,12 @@ pub fn checklist_heading(design: Design) -> Text {
 }
 
 // The title and the names come from a file that someone else may have written.
-pub fn text(design: Design) -> Text {
-  claim every line in printed_lines(design) {
+pub fn text(design: Design, repaints: [Repaint] = []) -> Text {
+  claim every line in printed_lines(design, repaints) {
     result.bytes.parts('\n').has(printf.replace_control_chars(line))
   }
 
-  printed_lines(design).map(line => printf.replace_control_chars(line)).join("\n")
+  printed_lines(design, repaints).map(line => printf.replace_control_chars(line)).join("\n")
 }
 
 // Whether these lines say what was chosen at the conflict, and name each bead that it changes.
@@ -244,33 +245,37 @@ pub proof fn missing_background_is_told(
   set: Sizes,
   wishes: Wishes,
   plan: Design,
+  repaints: [Repaint],
   member: Member,
 ) {
   require design.plan(painting, set, wishes) returns planned and planned == plan
   require plan.members.has(member), not member.bracelet.beads().has(background)
-  claim if printed_lines(plan) returns lines {
+  claim if printed_lines(plan, repaints) returns lines {
     lines.has("  {no_background(plan)}") or lines.has("  {loss(plan, background)}")
   }
 
   prove lacks_background(plan) or sequence.is_lost(background, plan.demands, plan.bracelet.sequence)
 }
 
-fn printed_lines(design: Design) -> List<Text> {
+fn printed_lines(design: Design, repaints: [Repaint]) -> List<Text> {
   claim every conflict in design.conflicts { tells_of(result, design, conflict) }
   claim every color in design.lost_colors { result.has("  {loss(design, color)}") }
-  claim every repaint in design.motif.repaints { result.has("  {repaint_line(design, repaint)}") }
+  claim every repaint in repaints { result.has("  {repaint_line(design, repaint)}") }
   claim if lacks_background(design) { result.has("  {no_background(design)}") }
 
-  overview_lines(design) + choice_lines(design) + checklist_lines(design) + set_lines(design)
+  overview_lines(design, repaints)
+    + choice_lines(design)
+    + checklist_lines(design)
+    + set_lines(design)
 }
 
-fn overview_lines(design: Design) -> List<Text> {
+fn overview_lines(design: Design, repaints: [Repaint]) -> List<Text> {
   claim every color in design.lost_colors { result.has("  {loss(design, color)}") }
-  claim every repaint in design.motif.repaints { result.has("  {repaint_line(design, repaint)}") }
+  claim every repaint in repaints { result.has("  {repaint_line(design, repaint)}") }
   claim if lacks_background(design) { result.has("  {no_background(design)}") }
 
   var lines: List<Text> = [design.motif.title]
-  lines.extend(indented(summary(design)))
+  lines.extend(indented(summary(design, repaints)))
   lines.extend(["", "Sequences"] + indented(comparison_lines(sequences(design))))
   lines.extend(["", "Lengths that close"] + indented(comparison_lines(lengths(design))))
   lines

@@ -13,7 +13,9 @@ fn section(printed: Str, heading: Str) -> List<Text> {
   found.lines()[1..].map(line => copy line.trim())
 }
 
-fn summary_of(plan: Design) -> Summary { Summary(summary(plan)) }
+fn summary_of(plan: Design, repaints: [Repaint] = []) -> Summary {
+  Summary(summary(plan, repaints))
+}
 
 // The beads that come of going down the checklist once.
 fn string_once(printed: Str) -> List<Int> {
@@ -174,13 +176,14 @@ test "a rope with no background gets one warning of that, and any other gets non
   source = motif.parse("a = white pearl\nb = red\nc = blue\nb {row}")
   pairs: List<Pair> = if is_blue_erased { [Pair { from: 'c', to: 'a' }] } else { [] }
   is_painted = marks.any(mark => mark.color == 0 or (is_blue_erased and mark == :c))
+  repainted = repaint.apply(source, pairs)
   for length in 1..=7 {
-    plan = design.plan(repaint.apply(source, pairs), [roomy(5)], Wishes { length }) catch refusal {
+    plan = design.plan(repainted.motif, [roomy(5)], Wishes { length }) catch refusal {
       expect refusal is :pins_clash(_)
       continue
     }
 
-    printed = text(plan)
+    printed = text(plan, repainted.repaints)
     is_strung = section(printed, "Beads needed").any(line => line.ends_with(" pearl"))
     told = section(printed, "Bead rope")
     expect told.count(line => line == no_pearl) == if is_strung or is_painted { 0 } else { 1 }
@@ -204,7 +207,9 @@ test "a missing background comes after the overlaps, and before the lost colors"
 test "repaints follow the count of changes, and a color that's repainted away isn't lost" {
   source = motif.parse("a = white\nb = red\nc = blue\nd = gold\ne = teal\n b\nd c a b b b b")
   pairs = [Pair { from: 'd', to: 'c' }, Pair { from: 'e', to: 'a' }, Pair { from: 'b', to: 'e' }]
-  told = summary_of(design.plan(repaint.apply(source, pairs), [roomy(5)], Wishes { length: 1 }))
+  repainted = repaint.apply(source, pairs)
+  plan = design.plan(repainted.motif, [roomy(5)], Wishes { length: 1 })
+  told = summary_of(plan, repainted.repaints)
   expect told.changes == "3 of 8 painted beads changed"
   expect told.notices == [
     "1 bead repainted from gold to blue",
@@ -218,10 +223,10 @@ test "repaints follow the count of changes, and a color that's repainted away is
 
 test "the pins of a repainted color are strung as they were, with a warning" {
   source = motif.parse("a = white\nb = red\nc = blue\nb B b C C")
-  painting = repaint.apply(source, [Pair { from: 'c', to: 'b' }, Pair { from: 'b', to: 'a' }])
-  plan = design.plan(painting, [roomy(5)], Wishes { length: 5 })
-  expect string_once(text(plan)) == [0, 1, 0, 2, 2]
-  told = summary_of(plan)
+  repainted = repaint.apply(source, [Pair { from: 'c', to: 'b' }, Pair { from: 'b', to: 'a' }])
+  plan = design.plan(repainted.motif, [roomy(5)], Wishes { length: 5 })
+  expect string_once(text(plan, repainted.repaints)) == [0, 1, 0, 2, 2]
+  told = summary_of(plan, repainted.repaints)
   expect told.changes == "0 of 5 painted beads changed, 3 pins kept"
   expect told.notices == [
     "0 beads repainted from blue to red",

@@ -6,28 +6,29 @@ import ./design { Design }
 import ./distance
 import ./figure { Figure, beside, label, px, section, stack, swatch, text }
 import ./flat
+import ./repaint { Repaint }
 import ./report { Comparison }
 import ./rounded
 
 // The width that the lists beside the rope try to fill.
 const column_width = 620.0
 
-pub fn svg(design: Design) -> Text {
+pub fn svg(design: Design, repaints: [Repaint] = []) -> Text {
   flat_view =
     section("Flat", "Pale beads show what comes next.", flat.view(design.fit.rope, design.bracelet))
   tube = section("Rounded", "The front.", rounded.tube(design.fit.rope, design.bracelet))
-  page = stack([header(design), beside([flat_view, tube, details(design)], 36.0)], 28.0)
+  page = stack([header(design, repaints), beside([flat_view, tube, details(design)], 36.0)], 28.0)
   figure.document(design.motif.title, design.motif.palette, page)
 }
 
-fn header(design: Design) -> Figure {
+fn header(design: Design, repaints: [Repaint]) -> Figure {
   var lines: List<Figure> = [text(design.motif.title, :title)]
   if design.is_set() {
     wrist = distance.in_millimeters(design.fit.wrist)
     lines.push(text("The pictures and the checklist are for a wrist of {wrist}.", :strong))
   }
 
-  stack(lines + report.summary(design).map(line => text(line)), 2.0)
+  stack(lines + report.summary(design, repaints).map(line => text(line)), 2.0)
 }
 
 fn details(design: Design) -> Figure {

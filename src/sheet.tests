@@ -15,10 +15,9 @@ fn small_design(
   rope: Rope,
   wishes: Wishes = Wishes {},
   max_twist: Twist = 180,
-  pairs: [Pair] = [],
 ) -> Design {
   size = Fit { ..roomy(rope.around), rope, max_twist }
-  design.plan(repaint.apply(motif.parse(source), pairs), [size], wishes)
+  design.plan(motif.parse(source), [size], wishes)
 }
 
 // What's inside the group with this id.
@@ -435,7 +434,8 @@ test "the sheet warns of each color that's lost" {
 test "the sheet draws the motif as repainted, and says what was repainted" {
   source = "a = white\nb = red\nc = blue\nc b b a C"
   pairs = [Pair { from: 'c', to: 'b' }, Pair { from: 'b', to: 'c' }]
-  sheet = svg(small_design(source, Rope { around: 5 }, Wishes { length: 5 }, pairs: pairs))
+  repainted = repaint.apply(motif.parse(source), pairs)
+  sheet = svg(design.plan(repainted.motif, [roomy(5)], Wishes { length: 5 }), repainted.repaints)
   for view in ["painted", "strung"] {
     expect drawn_beads(group(sheet, view)).map(bead => bead.color) == [1, 2, 2, 0, 2]
   }
@@ -491,7 +491,7 @@ test "the sheet gives the same summary, sizes and alternatives as the report" {
   (source, max_twist) = (model.paint(model.busy, 5).source, each(32, 180))
   design = small_design(source, Rope { around: 5 }, Wishes { length: 7 }, max_twist)
   sheet = svg(design)
-  (page, summary) = (items(sheet), report.summary(design))
+  (page, summary) = (items(sheet), report.summary(design, []))
   expect summary_on(page) == summary
 
   tables = [("Sequences", report.sequences(design)), ("Lengths that close", report.lengths(design))]
