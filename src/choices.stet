@@ -11,7 +11,7 @@ const bead_radius = 13.0
 const row_pitch = 22.5
 
 pub fn before_and_after(design: Design, room: F64) -> Figure {
-  colors = design.bracelet.sequence
+  colors = design.sequence()
   painted = motif_view(design, "painted", demand => demand.bead.color)
   strung = motif_view(design, "strung", demand => colors[demand.at % colors.size])
   views = [
@@ -24,7 +24,7 @@ pub fn before_and_after(design: Design, room: F64) -> Figure {
 }
 
 fn motif_view(design: Design, id: Str, color_of: fn(Demand) -> ColorId) -> Figure {
-  colors = design.bracelet.sequence
+  colors = design.sequence()
   var beads = List<Html>(), marks = List<Html>(), width = 0.0, height = 0.0
   for demand in design.demands {
     x = F64(demand.bead.column + 1) * bead_radius

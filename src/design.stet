@@ -17,16 +17,16 @@ pub data Wishes { max_changes: Size? = none, length: Length? = none, repeats: In
 // One size, and the bracelet that's made for it.
 pub data Member { fit: Fit, bracelet: Bracelet }
 
-// `fit` and `bracelet` are those of the first member, which is the one that's described in full.
+pub type Members = List<Member> where it.size > 0
+
+// What all the sizes share, and then a member for each of them, in the order given.
 pub data Design {
   motif: Motif,
-  fit: Fit,
   demands: List<Demand>,
   candidates: List<Candidate>,
-  bracelet: Bracelet,
   conflicts: List<Conflict>,
   lost_colors: List<ColorId>,
-  members: List<Member>,
+  members: Members,
 }
 
 pub type Refusal =
@@ -114,17 +114,13 @@ pub fn plan(painting: Motif, sizes: Sizes, wishes: Wishes) -> Design {
 
   // There's a bracelet for each size, in order, and they all have the same sequence.
   claim if succeeds {
-    result.members.size == sizes.size
-      and result.members[0] == Member { fit: result.fit, bracelet: result.bracelet }
-      and every at, member in result.members {
-        member.fit == sizes[at] and member.bracelet.sequence == result.bracelet.sequence
-      }
+    result.members.size == sizes.size and every at, member in result.members {
+      member.fit == sizes[at] and member.bracelet.sequence == result.sequence()
+    }
   }
 
   // A pinned bead has its painted color in every repeat.
-  claim if succeeds {
-    sequence.keeps_pins(result.demands, result.bracelet.sequence)
-  }
+  claim if succeeds { sequence.keeps_pins(result.demands, result.sequence()) }
 
   claim if succeeds {
     every member in result.members {
@@ -132,24 +128,17 @@ pub fn plan(painting: Motif, sizes: Sizes, wishes: Wishes) -> Design {
     }
   }
 
-  // The twist that the maker is told is one that she allows.
-  claim if succeeds {
-    result.closure().twist <= sizes[0].max_twist
-      and every member in result.members { member.closure().twist <= member.fit.max_twist }
-  }
-
   claim if succeeds {
     every demand in result.demands {
-      if not sequence.keeps(demand, result.bracelet.sequence) {
-        sequence.is_listed(demand, result.bracelet.sequence, result.conflicts)
+      if not sequence.keeps(demand, result.sequence()) {
+        sequence.is_listed(demand, result.sequence(), result.conflicts)
       }
     }
   }
 
   claim if succeeds {
     every color: ColorId {
-      result.lost_colors.has(color)
-        == sequence.is_lost(color, result.demands, result.bracelet.sequence)
+      result.lost_colors.has(color) == sequence.is_lost(color, result.demands, result.sequence())
     }
   }
 
@@ -158,31 +147,30 @@ pub fn plan(painting: Motif, sizes: Sizes, wishes: Wishes) -> Design {
   }
 
   claim if succeeds {
-    sequence.is_best_of_its_length(result.demands, result.bracelet.sequence)
+    sequence.is_best_of_its_length(result.demands, result.sequence())
   }
 
   claim if succeeds {
-    sequence.keeps_just_winners(result.demands, result.bracelet.sequence)
+    sequence.keeps_just_winners(result.demands, result.sequence())
   }
 
   // The sequence has few enough changes, and no shorter one would have, unless it loses a color.
   claim if succeeds and wishes.length is none {
     is_allowed(
-      sequence.changes(result.demands, result.bracelet.sequence),
+      sequence.changes(result.demands, result.sequence()),
       wishes.max_changes,
       sizes,
       result.demands,
-    ) and is_shortest(result.bracelet.sequence.size, wishes.max_changes, sizes, result.demands)
+    ) and is_shortest(result.sequence().size, wishes.max_changes, sizes, result.demands)
   }
 
   claim if succeeds and wishes.length is none {
-    search.is_right_length(result.bracelet.sequence.size, wishes.max_changes, sizes, result.demands)
+    search.is_right_length(result.sequence().size, wishes.max_changes, sizes, result.demands)
   }
 
   // No color is lost while an allowed length keeps them all.
   claim if succeeds {
-    result.lost_colors.is_empty()
-      != sequence.loses_color(result.demands, result.bracelet.sequence.size)
+    result.lost_colors.is_empty() != sequence.loses_color(result.demands, result.sequence().size)
   }
 
   claim if succeeds and wishes.length is none and not result.lost_colors.is_empty() {
@@ -247,10 +235,8 @@ pub fn plan(painting: Motif, sizes: Sizes, wishes: Wishes) -> Design {
   proof sequence.lost_at_its_length(lost_colors, demands, colors)
   Design {
     motif: painting,
-    fit: members[0].fit,
     demands,
     candidates: search.worth_listing(search.candidates(edit folds, sizes, with_misfits: true)),
-    bracelet: members[0].bracelet,
     conflicts: sequence.conflicts(demands, colors),
     lost_colors,
     members,
@@ -343,12 +329,21 @@ fn choose_repeats(size: Fit, length: Length, wished: Int?) -> Int {
   repeats
 }
 
-pub fn Member.closure(self) -> Closure { @fit.closure(@bracelet.sequence.size, @bracelet.repeats) }
+pub fn Member.closure(self) -> Closure {
+  // The twist that the maker is told is the one that `fit.fits` holds to her limit.
+  claim result.twist == fit.estimated_twist(@fit, @bracelet.sequence.size * @bracelet.repeats)
+
+  @fit.closure(@bracelet.sequence.size, @bracelet.repeats)
+}
+
+// The size that's pictured and described in full.
+pub fn Design.first(self) -> read Member { @members[0] }
+
+// Every size is strung from this one sequence.
+pub fn Design.sequence(self) -> read Sequence { @members[0].bracelet.sequence }
 
 pub fn Design.is_set(self) -> Bool { @members.size > 1 }
 
-pub fn Design.closure(self) -> Closure { @fit.closure(@bracelet.sequence.size, @bracelet.repeats) }
-
 pub fn Design.span(self) -> Length { span(@demands) }
 
-pub fn Design.changes(self) -> Int { sequence.count_changes(@demands, @bracelet.sequence) }
+pub fn Design.changes(self) -> Int { sequence.count_changes(@demands, @sequence()) }

@@ -17,23 +17,23 @@ test "finds the short sequence behind a spiral stripe" {
   design = plan(painted(spiral), [usual], Wishes {})
 
   // It has the least twist.
-  expect design.bracelet == Bracelet { sequence: [0, 1, 0], repeats: 236 }
+  expect design.first().bracelet == Bracelet { sequence: [0, 1, 0], repeats: 236 }
   expect design.conflicts.is_empty()
 }
 
 test "trades a change for a shorter sequence, unless that bead is pinned or its color's last" {
   wishes = Wishes { max_changes: 1 }
   design = plan(painted(" b a a b a b\na b a a b a a"), [usual], wishes)
-  expect design.bracelet.sequence == [0, 1, 0]
+  expect design.sequence() == [0, 1, 0]
   expect design.conflicts.flat_map(conflict => conflict.changed).map(it => it.bead.address())
     == ["row 1 bead 6"]
 
   pinned = plan(painted(" b a a b a C\na b a a b a a"), [usual], wishes)
-  expect pinned.bracelet.sequence.size > 3 and pinned.bracelet.sequence.has(2)
-  expect plan(painted(" b a a b a B\na b a a b a a"), [usual], wishes).bracelet.sequence.size > 3
+  expect pinned.sequence().size > 3 and pinned.sequence().has(2)
+  expect plan(painted(" b a a b a B\na b a a b a a"), [usual], wishes).sequence().size > 3
 
   last_blue = plan(painted(" b a a b a c\na b a a b a a"), [usual], wishes)
-  expect last_blue.bracelet.sequence == [0, 1, 0, 2, 1, 0, 0, 1, 0]
+  expect last_blue.sequence() == [0, 1, 0, 2, 1, 0, 0, 1, 0]
 }
 
 test "a lone dot on a wide ground isn't changed away" {
@@ -46,7 +46,7 @@ test "a sequence that doesn't fit is listed, and padded until it does" {
   rows = "B\n" + " A A A A A A\nA A A A A A A\n".repeat(8)
   design = plan(painted(rows), [usual], Wishes {})
   expect design.candidates.map(it => (it.length, it.fits)) == [(105, false), (118, true)]
-  expect design.bracelet.sequence == List.filled_by(118, at => if at == 104 { 1 } else { 0 })
+  expect design.sequence() == List.filled_by(118, at => if at == 104 { 1 } else { 0 })
 }
 
 test "says why there's no bracelet" {
@@ -94,7 +94,7 @@ test "says so if more twist would let the bracelet keep its pins" {
 test "takes a longer sequence that keeps every color, though it changes no fewer beads" {
   // Sequences of one and two both change one bead, so the second isn't among those that are listed.
   tied = plan(painted("b b c"), [usual], Wishes { max_changes: 1 })
-  expect tied.bracelet.sequence == [2, 1] and tied.changes() == 1
+  expect tied.sequence() == [2, 1] and tied.changes() == 1
   expect tied.candidates.map(it => (it.length, it.changes)) == [(1, 1), (3, 0)]
   expect tied == plan(painted("b b c"), [usual], Wishes { length: 2 })
 }
@@ -103,7 +103,7 @@ test "takes the shortest sequence if they all lose a color, though a longer one 
   // The red bead lands on the pin. The blue one would survive in a sequence of two.
   painting = painted(" b c\n. . . . . . . A")
   design = plan(painting, [usual], Wishes { max_changes: 2 })
-  expect design.bracelet.sequence == [0] and design.lost_colors == [1, 2]
+  expect design.sequence() == [0] and design.lost_colors == [1, 2]
   expect plan(painting, [usual], Wishes { length: 2 }).lost_colors == [1]
 }
 
@@ -196,10 +196,10 @@ fn expect_as_modeled(marks: [Mark], size: Fit, wishes: Wishes) {
     return
   }
 
-  expect (design.bracelet.sequence.size, design.bracelet.repeats) == expected
-  expect design.changes() == painting.fewest_changes(design.bracelet.sequence.size)
-  settled = painting.settle(design.bracelet.sequence.size)
-  expect design.bracelet.sequence.map(color => Int(color)) == settled
+  expect (design.sequence().size, design.first().bracelet.repeats) == expected
+  expect design.changes() == painting.fewest_changes(design.sequence().size)
+  settled = painting.settle(design.sequence().size)
+  expect design.sequence().map(color => Int(color)) == settled
   expect design.lost_colors.map(color => Int(color)) == painting.lost_colors(settled)
 
   // The other sequences that she's offered are as they're described.
@@ -399,7 +399,8 @@ fn expect_set_as_modeled(marks: [Mark], sizes: Sizes, wishes: Wishes) {
   for member in design.members {
     expect member.bracelet.sequence.map(color => Int(color)) == painting.settle(length)
     expect member.bracelet.bead_count() == model_count(member.fit, model_counts(member.fit), length)
-    expect member.bracelet == plan(source, [member.fit], Wishes { ..wishes, length }).bracelet
+    expect member.bracelet
+      == plan(source, [member.fit], Wishes { ..wishes, length }).first().bracelet
   }
 
   expect plan(source, sizes.reversed(), wishes).members == design.members.reversed()

@@ -1,6 +1,7 @@
 // Puts a design into words, for the terminal and for the sheet.
 import printf
 import unicode
+import ./bracelet { Checklist }
 import ./design { Design, Member, Wishes }
 import ./distance { in_exact_millimeters, in_inches, in_millimeters }
 import ./fit { Closure, Sizes }
@@ -24,8 +25,17 @@ pub fn summary(design: Design, repaints: [Repaint]) -> List<Text> {
   claim every repaint in repaints { result.has(repaint_line(design, repaint)) }
   claim if lacks_background(design) { result.has(no_background(design)) }
 
-  (bracelet, size, closure) = (design.bracelet, design.fit, design.closure())
-  pins = design.demands.count(demand => demand.bead.is_pinned)
+  size_lines(design.first())
+    + [changes_line(design)]
+    + repaints.map(repaint => repaint_line(design, repaint))
+    + pin_warnings(design, repaints)
+    + warnings(design)
+    + background_warning(design)
+    + design.lost_colors.map(color => loss(design, color))
+}
+
+fn size_lines(member: Member) -> List<Text> {
+  (bracelet, size, closure) = (member.bracelet, member.fit, member.closure())
   [
     "{bracelet.repeats.with_noun("repeat")} of {bracelet.sequence.size.with_noun("bead")}, "
       + "{bracelet.bead_count().with_commas()} in all, {size.rope.around} around, "
@@ -36,14 +46,13 @@ pub fn summary(design: Design, repaints: [Repaint]) -> List<Text> {
       + "for a wrist of {in_millimeters(size.wrist)} with {in_millimeters(size.ease)} of ease",
     "The rope is {in_millimeters(size.rope_length(bracelet.bead_count()))} long, and closes with "
       + if closure.twist == 0 { "no twist" } else { "a twist of about {closure.twist}°" },
-    "{design.changes()} of {design.demands.size.with_noun("painted bead")} changed"
-      + if pins == 0 { "" } else { ", {pins.with_noun("pin")} kept" },
   ]
-    + repaints.map(repaint => repaint_line(design, repaint))
-    + pin_warnings(design, repaints)
-    + warnings(design)
-    + background_warning(design)
-    + design.lost_colors.map(color => loss(design, color))
+}
+
+fn changes_line(design: Design) -> Text {
+  pins = design.demands.count(demand => demand.bead.is_pinned)
+  "{design.changes()} of {design.demands.size.with_noun("painted bead")} changed"
+    + if pins == 0 { "" } else { ", {pins.with_noun("pin")} kept" }
 }
 
 fn repaint_line(design: Design, repaint: Repaint) -> Text {
@@ -65,7 +74,7 @@ fn loss(design: Design, color: ColorId) -> Text {
 
 // A background that's painted and isn't strung is a lost color, and is told of as one.
 fn lacks_background(design: Design) -> Bool {
-  not design.bracelet.sequence.has(background)
+  not design.sequence().has(background)
     and design.demands.all(demand => demand.bead.color != background)
 }
 
@@ -92,11 +101,13 @@ fn warnings(design: Design) -> List<Text> {
   lines
 }
 
+// A row gives the first size's inside, but only if that sequence fits every size.
 pub fn sequences(design: Design) -> Comparison {
-  length = design.bracelet.sequence.size
+  length = design.sequence().size
   shorter = design.candidates.filter(candidate => candidate.length < length).last_items(neighbors)
   longer = design.candidates.filter(candidate => candidate.length > length).first_items(neighbors)
-  chosen: List<Text> = ["{length}", "{design.changes()}", in_millimeters(design.closure().inside)]
+  inside = in_millimeters(design.first().closure().inside)
+  chosen: List<Text> = ["{length}", "{design.changes()}", inside]
   Comparison {
     headings: ["beads", "changes", "inside"],
     rows: shorter.map(candidate => sequence_row(design, candidate))
@@ -112,31 +123,31 @@ fn sequence_row(design: Design, candidate: Candidate) -> List<Text> {
 
 fn inside_cell(design: Design, candidate: Candidate) -> Text {
   if candidate.fits {
-    return in_millimeters(design.fit.closures(candidate.length)[0].inside)
+    return in_millimeters(design.first().fit.closures(candidate.length)[0].inside)
   }
 
   misses_a_size = design.members.any(member => member.fit.right_sized(candidate.length).is_empty())
   if misses_a_size { "doesn't fit" } else { "twisted" }
 }
 
-pub fn lengths(design: Design) -> Comparison {
-  (length, chosen) = (design.bracelet.sequence.size, design.closure())
-  all = (design.fit.right_sized(length) + design.fit.near_misses(length)).sorted_by(
+pub fn lengths(member: Member) -> Comparison {
+  (length, chosen) = (member.bracelet.sequence.size, member.closure())
+  all = (member.fit.right_sized(length) + member.fit.near_misses(length)).sorted_by(
     it => it.repeats
   )
   shorter = all.filter(closure => closure.repeats < chosen.repeats).last_items(neighbors)
   longer = all.filter(closure => closure.repeats > chosen.repeats).first_items(neighbors)
   Comparison {
     headings: ["repeats", "beads", "inside", "twist", "fit"],
-    rows: (shorter + [chosen] + longer).map(closure => length_row(design, closure)),
+    rows: (shorter + [chosen] + longer).map(closure => length_row(member, closure)),
     chosen: shorter.size,
   }
 }
 
-fn length_row(design: Design, closure: Closure) -> List<Text> {
-  verdict = if design.fit.accepts_size(closure.inside) {
-    if design.fit.accepts_twist(closure.twist) { "fits" } else { "twisted" }
-  } else if closure.inside < design.fit.target() {
+fn length_row(member: Member, closure: Closure) -> List<Text> {
+  verdict = if member.fit.accepts_size(closure.inside) {
+    if member.fit.accepts_twist(closure.twist) { "fits" } else { "twisted" }
+  } else if closure.inside < member.fit.target() {
     "tight"
   } else {
     "loose"
@@ -144,7 +155,7 @@ fn length_row(design: Design, closure: Closure) -> List<Text> {
 
   [
     "{closure.repeats}",
-    (closure.repeats * design.bracelet.sequence.size).with_commas(),
+    (closure.repeats * member.bracelet.sequence.size).with_commas(),
     in_millimeters(closure.inside),
     "{closure.twist}°",
     verdict,
@@ -220,8 +231,8 @@ fn describe(design: Design, demand: Demand) -> Text {
 
 pub fn color_name(design: Design, color: ColorId) -> Text { design.motif.palette[color].name }
 
-pub fn checklist_heading(design: Design) -> Text {
-  "String this {design.bracelet.checklist().repeats.with_noun("time")}"
+pub fn checklist_heading(checklist: Checklist) -> Text {
+  "String this {checklist.repeats.with_noun("time")}"
 }
 
 // The title and the names come from a file that someone else may have written.
@@ -254,7 +265,7 @@ pub proof fn missing_background_is_told(
     lines.has("  {no_background(plan)}") or lines.has("  {loss(plan, background)}")
   }
 
-  prove lacks_background(plan) or sequence.is_lost(background, plan.demands, plan.bracelet.sequence)
+  prove lacks_background(plan) or sequence.is_lost(background, plan.demands, plan.sequence())
 }
 
 fn printed_lines(design: Design, repaints: [Repaint]) -> List<Text> {
@@ -277,7 +288,7 @@ fn overview_lines(design: Design, repaints: [Repaint]) -> List<Text> {
   var lines: List<Text> = [design.motif.title]
   lines.extend(indented(summary(design, repaints)))
   lines.extend(["", "Sequences"] + indented(comparison_lines(sequences(design))))
-  lines.extend(["", "Lengths that close"] + indented(comparison_lines(lengths(design))))
+  lines.extend(["", "Lengths that close"] + indented(comparison_lines(lengths(design.first()))))
   lines
 }
 
@@ -295,8 +306,8 @@ fn conflict_lines(design: Design, conflict: Conflict) -> List<Text> {
 }
 
 fn checklist_lines(design: Design) -> List<Text> {
-  checklist = design.bracelet.checklist()
-  var lines: List<Text> = ["", checklist_heading(design)]
+  checklist = design.first().bracelet.checklist()
+  var lines: List<Text> = ["", checklist_heading(checklist)]
   for run in checklist.runs {
     lines.push("  [ ] {run.count} {color_name(design, run.color)}")
   }

@@ -42,7 +42,7 @@ fn check_report(marks: [Mark], around: Narrow, length: Int) -> Int {
   repeat = string_once(printed)
   times = (printed.cut_text("String this ").1 else "").cut(' ').0.to_int() else panic("no times")
   thread = List.filled(times, repeat).flat_map(beads => beads)
-  expect thread == plan.bracelet.beads().map(color => Int(color))
+  expect thread == plan.first().bracelet.beads().map(color => Int(color))
   expect section(printed, "Beads needed") == model.supplies(thread)
 
   losses = painting.losses(repeat)
@@ -91,7 +91,7 @@ test "each other sequence and length is what the maker gets if she asks for it" 
   })
 
   plan = design.plan(source, [size], Wishes {}) catch _ { return }
-  (length, offered) = (plan.bracelet.sequence.size, sequences(plan))
+  (length, offered) = (plan.sequence().size, sequences(plan))
   expect first_number(offered.rows[offered.chosen]) == length
   for row in offered.rows {
     [_, changes, inside] = row else panic("a row has three cells")
@@ -107,8 +107,8 @@ test "each other sequence and length is what the maker gets if she asks for it" 
     expect changes == "{other.changes()}" and summary_of(other).inside.starts_with("{inside} (")
   }
 
-  counts = lengths(plan)
-  expect first_number(counts.rows[counts.chosen]) == plan.bracelet.repeats
+  counts = lengths(plan.first())
+  expect first_number(counts.rows[counts.chosen]) == plan.first().bracelet.repeats
   for index, row in counts.rows {
     [_, beads, inside, degrees, verdict] = row else panic("a row has five cells")
     repeats = first_number(row)
@@ -160,7 +160,7 @@ test "lost colors come last, as they're listed, and the background may be one" {
 test "a painted background is lost even if it still fills the gaps" {
   source = motif.parse("a = white\nb = red\na . b")
   plan = design.plan(source, [roomy(5)], Wishes { length: 2 })
-  expect plan.bracelet.sequence == [1, 0]
+  expect plan.sequence() == [1, 0]
   expect summary_of(plan).notices == ["Every bead painted white has changed"]
 }
 
@@ -263,10 +263,10 @@ test "a set's report has each size as it would be alone, and adds up their beads
   var threads = List<List<Int>>()
   for index, size in set {
     alone = design.plan(source, [size], Wishes { length: repeat.size })
-    thread = List.filled(alone.bracelet.repeats, repeat).flat_map(beads => beads)
-    expect thread == alone.bracelet.beads().map(color => Int(color))
+    thread = List.filled(alone.first().bracelet.repeats, repeat).flat_map(beads => beads)
+    expect thread == alone.first().bracelet.beads().map(color => Int(color))
     expect rows[index]
-      == "{if index == 0 { "> " } else { "" }}{in_millimeters(size.wrist)} {alone.bracelet.repeats} "
+      == "{if index == 0 { "> " } else { "" }}{in_millimeters(size.wrist)} {alone.first().bracelet.repeats} "
         + "{thread.size} {in_millimeters(size.inside(thread.size))} {model.twist(thread.size, around)}°"
     threads.push(thread)
   }

@@ -2,7 +2,7 @@
 import markup
 import ./bracelet { Checklist, Run }
 import ./choices
-import ./design { Design }
+import ./design { Design, Member }
 import ./distance
 import ./figure { Figure, beside, label, px, section, stack, swatch, text }
 import ./flat
@@ -14,9 +14,9 @@ import ./rounded
 const column_width = 620.0
 
 pub fn svg(design: Design, repaints: [Repaint] = []) -> Text {
-  flat_view =
-    section("Flat", "Pale beads show what comes next.", flat.view(design.fit.rope, design.bracelet))
-  tube = section("Rounded", "The front.", rounded.tube(design.fit.rope, design.bracelet))
+  (rope, pictured) = (design.first().fit.rope, design.first().bracelet)
+  flat_view = section("Flat", "Pale beads show what comes next.", flat.view(rope, pictured))
+  tube = section("Rounded", "The front.", rounded.tube(rope, pictured))
   page = stack([header(design, repaints), beside([flat_view, tube, details(design)], 36.0)], 28.0)
   figure.document(design.motif.title, design.motif.palette, page)
 }
@@ -24,7 +24,7 @@ pub fn svg(design: Design, repaints: [Repaint] = []) -> Text {
 fn header(design: Design, repaints: [Repaint]) -> Figure {
   var lines: List<Figure> = [text(design.motif.title, :title)]
   if design.is_set() {
-    wrist = distance.in_millimeters(design.fit.wrist)
+    wrist = distance.in_millimeters(design.first().fit.wrist)
     lines.push(text("The pictures and the checklist are for a wrist of {wrist}.", :strong))
   }
 
@@ -40,9 +40,9 @@ fn details(design: Design) -> Figure {
 
   alternatives = [
     section("Sequences", "Choose another with --sequence.", comparison(report.sequences(design))),
-    section("Lengths that close", lengths_note, comparison(report.lengths(design))),
+    section("Lengths that close", lengths_note, comparison(report.lengths(design.first()))),
   ]
-  var parts: List<Figure> = [ring(design), checklist(design), supplies(design)]
+  var parts: List<Figure> = [ring(design.first()), checklist(design), supplies(design)]
   if design.is_set() { parts.extend([sizes(design), set_supplies(design)]) }
   parts.extend([beside(alternatives, 36.0), choices.before_and_after(design, column_width)])
   if not design.conflicts.is_empty() { parts.push(choices.list(design)) }
@@ -63,17 +63,17 @@ fn comparison(options: Comparison) -> Figure {
   beside(drawn_columns, 14.0)
 }
 
-fn ring(design: Design) -> Figure {
-  drawn = rounded.ring(design.fit, design.bracelet, column_width)
+fn ring(member: Member) -> Figure {
+  drawn = rounded.ring(member.fit, member.bracelet, column_width)
   section("Closed", "The finished bracelet, with its twist.", drawn)
 }
 
 fn checklist(design: Design) -> Figure {
-  steps = design.bracelet.checklist()
+  steps = design.first().bracelet.checklist()
   runs = columns(steps.runs.map(run => step(design, run)))
   named = Figure { ..runs, body: "<g id='checklist'>{runs.body}</g>" }
   section(
-    report.checklist_heading(design),
+    report.checklist_heading(steps),
     "Go down each column, and tick a numbered box after each repeat.",
     stack([named, repeat_boxes(steps)], 14.0),
   )
@@ -108,7 +108,7 @@ fn box(x: F64, y: F64, width: F64, height: F64) -> Html {
 }
 
 fn supplies(design: Design) -> Figure {
-  steps = design.bracelet.checklist()
+  steps = design.first().bracelet.checklist()
   var lines = List<Figure>()
   for color, paint in design.motif.palette {
     total = steps.total(color)

@@ -185,7 +185,7 @@ test "the ring's two ends meet, with the twist that the maker is told" {
     // That multiple gives the angle from one bead to the next, around the tube.
     turns = ((multiple / 2.0).acos() / tau * count).round()
     twist = (turns - count / (F64(rope.around) + 0.5)).abs() * 360.0
-    expect (twist - F64(design.closure().twist)).abs() < 1.0
+    expect (twist - F64(design.first().closure().twist)).abs() < 1.0
   }
 }
 
@@ -494,7 +494,10 @@ test "the sheet gives the same summary, sizes and alternatives as the report" {
   (page, summary) = (items(sheet), report.summary(design, []))
   expect summary_on(page) == summary
 
-  tables = [("Sequences", report.sequences(design)), ("Lengths that close", report.lengths(design))]
+  tables = [
+    ("Sequences", report.sequences(design)),
+    ("Lengths that close", report.lengths(design.first())),
+  ]
   for (heading, options) in tables {
     cells = under(page, heading)
     expect lines_of(cells) == by_columns(options)
@@ -516,7 +519,7 @@ test "each repeat has a numbered box of its own" {
 test "the flat view numbers its rounds, and marks the last as the join" {
   // These 90 beads make twenty rounds.
   design = small_design("a = white\na", Rope { around: 4 }, Wishes { length: 2, repeats: 45 })
-  view = flat.view(design.fit.rope, design.bracelet).body.xml()
+  view = flat.view(design.first().fit.rope, design.first().bracelet).body.xml()
   rounds = drawn_beads(group(view, "flat")).chunks_by(bead => px(bead.y)).map(beads => beads[0].y)
   labels = items(view).filter(item => item.color is none)
   expect labels.map(item => (item.words, rounds.find_min_by(y => (y - item.y).abs()) else -1))

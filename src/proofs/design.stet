@@ -12,10 +12,10 @@ pub proof fn each_size_is_as_alone(
   require plan(painting, sizes, wishes) returns planned and planned == set
   require at < sizes.size
 
-  spec same_length = Wishes { ..wishes, length: set.bracelet.sequence.size }
+  spec same_length = Wishes { ..wishes, length: set.sequence().size }
   claim if plan(painting, [sizes[at]], same_length) fails { false }
   claim if plan(painting, [sizes[at]], same_length) returns alone {
-    alone.bracelet == set.members[at].bracelet
+    alone.first().bracelet == set.members[at].bracelet
   }
 }
 
@@ -51,7 +51,7 @@ pub proof fn order_is_ignored(
   require every size in reordered { sizes.has(size) }
   claim if plan(painting, reordered, wishes) fails { false }
   claim if plan(painting, reordered, wishes) returns other {
-    other.bracelet.sequence == set.bracelet.sequence and every one in set.members {
+    other.sequence() == set.sequence() and every one in set.members {
       every twin in other.members {
         if twin.fit == one.fit { twin.bracelet == one.bracelet }
       }
