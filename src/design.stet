@@ -205,20 +205,12 @@ pub fn plan(painting: Motif, sizes: Sizes, wishes: Wishes) -> Design {
 
   demands = sizes[0].rope.wrap(painting)
   var folds = Folds(demands)
-  for at, size in sizes {
-    invariant if at > 0 and wishes.length is none {
-      has_eligible(wishes.max_changes, [sizes[0]], demands)
-    }
-
-    _ = plan_alone(edit folds, size, wishes) catch refusal {
-      if sizes.size == 1 { fail refusal }
-      fail Refusal.for_wrist(size.wrist, refusal)
-    }
-  }
-
+  check_each_wrist(edit folds, sizes, wishes)
   length = wishes.length
     else search.choose_length(edit folds, sizes, wishes.max_changes)
     else fail Refusal.no_one_sequence(remedy.find(edit folds, sizes, wishes.max_changes))
+
+  proof eligible_is_not_hopeless(Wishes { ..wishes, length }, sizes, demands)
   var members = List<Member>()
   for size in sizes {
     invariant every done, member in members {
@@ -226,8 +218,7 @@ pub fn plan(painting: Motif, sizes: Sizes, wishes: Wishes) -> Design {
         and is_made_for(member.bracelet, member.fit, Wishes { ..wishes, length }, demands)
     }
 
-    bracelet = plan_alone(edit folds, size, Wishes { ..wishes, length })
-    members.push(Member { fit: size, bracelet })
+    members.push(Member { fit: size, bracelet: make_bracelet(demands, size, length, wishes) })
   }
 
   colors = members[0].bracelet.sequence
@@ -243,10 +234,34 @@ pub fn plan(painting: Motif, sizes: Sizes, wishes: Wishes) -> Design {
   }
 }
 
-// The bracelet that one wrist gets, whatever other sizes there are.
-fn plan_alone(edit folds: Folds, size: Fit, wishes: Wishes) -> Bracelet {
+// Fails for the first wrist that would be refused alone, since its own reason tells the maker more
+// than that no one sequence suits the set.
+fn check_each_wrist(edit folds: Folds, sizes: Sizes, wishes: Wishes) {
   claim folds.demands == old folds.demands
-  claim if succeeds { is_made_for(result, size, wishes, folds.demands) }
+  claim if succeeds and wishes.length is none and sizes.size == 1 {
+    has_eligible(wishes.max_changes, sizes, folds.demands)
+  }
+
+  claim if fails and (wishes.repeats is none or wishes.length is not none) {
+    any size in sizes { is_hopeless(wishes, size, folds.demands) }
+  }
+
+  claim never fails :no_one_sequence(_)
+
+  for at, size in sizes {
+    invariant if at > 0 and wishes.length is none {
+      has_eligible(wishes.max_changes, [sizes[0]], folds.demands)
+    }
+
+    check_wrist(edit folds, size, wishes) catch refusal {
+      if sizes.size == 1 { fail refusal }
+      fail Refusal.for_wrist(size.wrist, refusal)
+    }
+  }
+}
+
+fn check_wrist(edit folds: Folds, size: Fit, wishes: Wishes) {
+  claim folds.demands == old folds.demands
   claim if succeeds and wishes.length is none {
     has_eligible(wishes.max_changes, [size], folds.demands)
   }
@@ -276,6 +291,20 @@ fn plan_alone(edit folds: Folds, size: Fit, wishes: Wishes) -> Bracelet {
       else fail Refusal.pins_always_clash(twist_to_keep_pins(demands, size))
     fail Refusal.too_many_changes(fewest)
   }
+
+  // Only a refusal matters here. The bracelet isn't kept, since a set may need another sequence.
+  proof eligible_is_not_hopeless(Wishes { ..wishes, length }, [size], demands)
+  _ = make_bracelet(demands, size, length, wishes)
+}
+
+// The bracelet that a size gets with a sequence of this length, whatever other sizes there are.
+fn make_bracelet(demands: [Demand], size: Fit, length: Length, wishes: Wishes) -> Bracelet {
+  claim if succeeds {
+    is_made_for(result, size, Wishes { ..wishes, length }, demands)
+  }
+
+  claim if fails { is_hopeless(Wishes { ..wishes, length }, size, demands) }
+  claim never fails :no_one_sequence(_)
 
   repeats = choose_repeats(size, length, wishes.repeats)
   colors = sequence.fold(demands, length) catch clash { fail Refusal.pins_clash(clash) }

@@ -63,17 +63,16 @@ pub proof fn order_is_ignored(
   search.order_changes_nothing(wishes.max_changes, sizes, reordered, set.demands)
 }
 
+// Only --repeats can stop a size from being made in a sequence that the search may choose.
 proof fn eligible_is_not_hopeless(wishes: Wishes, sizes: [Fit], demands: [Demand]) {
-  require wishes.length is none,
-    wishes.repeats is none,
-    has_eligible(wishes.max_changes, sizes, demands)
-  claim every size in sizes { not is_hopeless(wishes, size, demands) }
+  claim if any colors: Sequence { will_do(colors, wishes, sizes, demands) } {
+    every size in sizes { not is_hopeless(wishes, size, demands) }
+  }
 
   prove every size in sizes {
     every colors: Sequence {
       every repeats: Int {
-        if search.is_eligible(colors, wishes.max_changes, sizes, demands)
-            and fit.fits(size, colors.size, repeats) {
+        if will_do(colors, wishes, sizes, demands) and fit.fits(size, colors.size, repeats) {
           not is_hopeless(wishes, size, demands)
         }
       }
@@ -81,6 +80,12 @@ proof fn eligible_is_not_hopeless(wishes: Wishes, sizes: [Fit], demands: [Demand
   } by {
     gives_hope(colors, repeats, wishes, size, demands)
   }
+}
+
+spec fn will_do(colors: Sequence, wishes: Wishes, sizes: [Fit], demands: [Demand]) -> Bool {
+  wishes.repeats is none
+    and (wishes.length is none or wishes.length == colors.size)
+    and search.is_eligible(colors, wishes.max_changes, sizes, demands)
 }
 
 proof fn gives_hope(colors: Sequence, repeats: Int, wishes: Wishes, size: Fit, demands: [Demand]) {
