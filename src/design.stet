@@ -6,9 +6,10 @@ import ./distance { Microns }
 import ./fit { Closure, Fit, Sizes }
 import ./folds { Folds }
 import ./motif { ColorId, Motif }
+import ./promises { is_hopeless, obeys }
 import ./remedy { Remedy }
 import ./rope { Demand }
-import ./search { Candidate, has_eligible, is_allowed, is_shortest, must_lose_color, span }
+import ./search { Candidate, has_eligible, span }
 import ./sequence { Conflict, Length, PinClash, Sequence }
 
 // The choices that the maker has made herself. The search makes the rest.
@@ -91,116 +92,40 @@ fn insides(closures: [Closure]) -> Text {
     .join(", and ")
 }
 
-// Whether the bracelet is as --sequence, --repeats and --changes ask, where they're given.
-pub spec fn obeys(wishes: Wishes, demands: [Demand], made: Bracelet) -> Bool {
-  (wishes.length is none or wishes.length == made.sequence.size)
-    and (wishes.repeats is none or wishes.repeats == made.repeats)
-    and (wishes.max_changes is not some(limit) or sequence.changes(demands, made.sequence) <= limit)
-}
-
-// Whether no bracelet at all fits, keeps the pins and is as the maker asked.
-pub spec fn is_hopeless(wishes: Wishes, size: Fit, demands: [Demand]) -> Bool {
-  every made: Bracelet {
-    not (fit.fits(size, made.sequence.size, made.repeats)
-      and sequence.keeps_pins(demands, made.sequence)
-      and obeys(wishes, demands, made))
-  }
-}
-
+// promises.stet defines the rules that are claimed here. Those that compare one plan with another
+// are in proofs/design.stet.
 pub fn plan(painting: Motif, sizes: Sizes, wishes: Wishes) -> Design {
   claim if succeeds {
     result.motif == painting and result.demands == sizes[0].rope.wrap(painting)
   }
 
-  // There's a bracelet for each size, in order, and they all have the same sequence.
-  claim if succeeds {
-    result.members.size == sizes.size and every at, member in result.members {
-      member.fit == sizes[at] and member.bracelet.sequence == result.sequence()
-    }
-  }
-
-  // A pinned bead has its painted color in every repeat.
-  claim if succeeds { sequence.keeps_pins(result.demands, result.sequence()) }
-
-  claim if succeeds {
-    every member in result.members {
-      fit.fits(member.fit, member.bracelet.sequence.size, member.bracelet.repeats)
-    }
-  }
-
-  claim if succeeds {
-    every demand in result.demands {
-      if not sequence.keeps(demand, result.sequence()) {
-        sequence.is_listed(demand, result.sequence(), result.conflicts)
-      }
-    }
-  }
-
-  claim if succeeds {
-    every color: ColorId {
-      result.lost_colors.has(color) == sequence.is_lost(color, result.demands, result.sequence())
-    }
-  }
-
-  claim if succeeds {
-    every member in result.members { obeys(wishes, result.demands, member.bracelet) }
-  }
-
-  claim if succeeds {
-    sequence.is_best_of_its_length(result.demands, result.sequence())
-  }
-
-  claim if succeeds {
-    sequence.keeps_just_winners(result.demands, result.sequence())
-  }
-
-  // The sequence has few enough changes, and no shorter one would have, unless it loses a color.
+  claim if succeeds { promises.has_every_size(result, sizes) }
+  claim if succeeds { promises.keeps_pins(result) }
+  claim if succeeds { promises.fits_every_wrist(result) }
+  claim if succeeds { promises.obeys_wishes(result, wishes) }
+  claim if succeeds { promises.changes_fewest(result) }
+  claim if succeeds { promises.lists_every_change(result) }
+  claim if succeeds { promises.lists_just_the_lost_colors(result) }
+  claim if succeeds and wishes.repeats is none { promises.closes_best(result) }
   claim if succeeds and wishes.length is none {
-    is_allowed(
-      sequence.changes(result.demands, result.sequence()),
-      wishes.max_changes,
-      sizes,
-      result.demands,
-    ) and is_shortest(result.sequence().size, wishes.max_changes, sizes, result.demands)
+    promises.is_shortest_allowed(result, wishes.max_changes, sizes)
   }
 
-  claim if succeeds and wishes.length is none {
-    search.is_right_length(result.sequence().size, wishes.max_changes, sizes, result.demands)
-  }
-
-  // No color is lost while an allowed length keeps them all.
-  claim if succeeds {
-    result.lost_colors.is_empty() != sequence.loses_color(result.demands, result.sequence().size)
-  }
-
-  claim if succeeds and wishes.length is none and not result.lost_colors.is_empty() {
-    must_lose_color(wishes.max_changes, sizes, result.demands)
-  }
-
-  claim if succeeds and wishes.repeats is none {
-    every member in result.members {
-      fit.closes_best(member.fit, member.bracelet.sequence.size, member.bracelet.repeats)
-    }
-  }
-
-  claim if succeeds {
-    every member in result.members {
-      is_made_for(member.bracelet, member.fit, wishes, result.demands)
-    }
-  }
-
-  // The maker is only refused if no bracelet would do for some wrist, or no one sequence for a set.
   // --repeats alone is left out, since it doesn't affect which sequence is chosen.
   claim if fails and (wishes.repeats is none or wishes.length is not none) {
-    (any size in sizes { is_hopeless(wishes, size, sizes[0].rope.wrap(painting)) })
-      or (sizes.size > 1
-        and wishes.length is none
-        and not has_eligible(wishes.max_changes, sizes, sizes[0].rope.wrap(painting)))
+    promises.has_to_refuse(wishes, sizes, sizes[0].rope.wrap(painting))
   }
 
   claim if fails :no_one_sequence(remedies) {
     wishes.length is none
       and remedy.are_least(remedies, wishes.max_changes, sizes, sizes[0].rope.wrap(painting))
+  }
+
+  // This one isn't a rule. It only serves the proofs that compare two plans.
+  claim if succeeds {
+    every member in result.members {
+      is_repeatable(member.bracelet, member.fit, wishes, result.demands)
+    }
   }
 
   demands = sizes[0].rope.wrap(painting)
@@ -292,8 +217,9 @@ fn check_wrist(edit folds: Folds, size: Fit, wishes: Wishes) {
     fail Refusal.too_many_changes(fewest)
   }
 
-  // Only a refusal matters here. The bracelet isn't kept, since a set may need another sequence.
   proof eligible_is_not_hopeless(Wishes { ..wishes, length }, [size], demands)
+
+  // Only a refusal matters here. The bracelet isn't kept, since a set may need another sequence.
   _ = make_bracelet(demands, size, length, wishes)
 }
 

@@ -61,6 +61,19 @@ pub proof fn order_is_ignored(
   prove reordered[0].rope == sizes[0].rope
 
   search.order_changes_nothing(wishes.max_changes, sizes, reordered, set.demands)
+  has_right_length(painting, sizes, wishes)
+  has_right_length(painting, reordered, wishes)
+}
+
+// Puts the promise about the length in the search's terms, which don't name the plan.
+proof fn has_right_length(painting: Motif, sizes: Sizes, wishes: Wishes) {
+  claim if wishes.length is none and plan(painting, sizes, wishes) returns set {
+    search.is_right_length(set.sequence().size, wishes.max_changes, sizes, set.demands)
+  }
+
+  if plan(painting, sizes, wishes) returns set {
+    sequence.lost_at_its_length(set.lost_colors, set.demands, set.sequence())
+  }
 }
 
 // Only --repeats can stop a size from being made in a sequence that the search may choose.
@@ -94,19 +107,24 @@ proof fn gives_hope(colors: Sequence, repeats: Int, wishes: Wishes, size: Fit, d
   claim not is_hopeless(wishes, size, demands)
 }
 
-// Whether this is the one bracelet that a size gets with a sequence of its length.
+// What `make_bracelet` gives each size, from which the plan's promises about them all follow.
 spec fn is_made_for(made: Bracelet, size: Fit, wishes: Wishes, demands: [Demand]) -> Bool {
-  length = made.sequence.size
-  fit.fits(size, length, made.repeats)
+  fit.fits(size, made.sequence.size, made.repeats)
     and obeys(wishes, demands, made)
     and sequence.keeps_pins(demands, made.sequence)
     and sequence.is_best_of_its_length(demands, made.sequence)
     and sequence.keeps_just_winners(demands, made.sequence)
-    and sequence.fold(demands, length) returns colors
+    and (wishes.repeats is not none or fit.closes_best(size, made.sequence.size, made.repeats))
+    and is_repeatable(made, size, wishes, demands)
+}
+
+// Whether the bracelet depends on nothing but these and the length of its sequence. The promises
+// don't say that, since they leave open unpainted positions and exact ties.
+spec fn is_repeatable(made: Bracelet, size: Fit, wishes: Wishes, demands: [Demand]) -> Bool {
+  length = made.sequence.size
+  sequence.fold(demands, length) returns colors
     and made.sequence == colors
-    and (wishes.repeats is not none
-      or (fit.closes_best(size, length, made.repeats)
-        and size.right_sized(length).first()?.repeats == made.repeats))
+    and (wishes.repeats is not none or size.right_sized(length).first()?.repeats == made.repeats)
 }
 
 // If any bracelet fits, so does one of as many beads whose sequence is a single bead.
