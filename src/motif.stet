@@ -48,6 +48,8 @@ pub fn MotifError.message(self) -> Text {
   if @line_number is some(number) { "line {number}: {reason}" } else { reason }
 }
 
+pub fn Motif.name_of(self, color: ColorId) -> Text { @palette[color].name }
+
 // Where the maker will find this bead in her painting.
 pub fn Painted.address(self) -> Text { "row {@row + 1} bead {@place + 1}" }
 

@@ -6,6 +6,7 @@ import ./design { Design, Member, Wishes }
 import ./distance { in_exact_millimeters, in_inches, in_millimeters }
 import ./fit { Closure, Sizes }
 import ./motif { ColorId, Motif, background }
+import ./notices { Notice }
 import ./repaint { Repaint }
 import ./rope { Demand }
 import ./search { Candidate }
@@ -21,17 +22,11 @@ const named_keepers = 3
 pub data Comparison { headings: List<Text>, rows: List<List<Text>>, chosen: Size }
 
 pub fn summary(design: Design, repaints: [Repaint]) -> List<Text> {
-  claim every color in design.lost_colors { result.has(loss(design, color)) }
-  claim every repaint in repaints { result.has(repaint_line(design, repaint)) }
-  claim if lacks_background(design) { result.has(no_background(design)) }
+  claim every notice in notices.find(design, repaints) { result.has(notice.line(design.motif)) }
 
   size_lines(design.first())
     + [changes_line(design)]
-    + repaints.map(repaint => repaint_line(design, repaint))
-    + pin_warnings(design, repaints)
-    + warnings(design)
-    + background_warning(design)
-    + design.lost_colors.map(color => loss(design, color))
+    + notices.find(design, repaints).map(notice => notice.line(design.motif))
 }
 
 fn size_lines(member: Member) -> List<Text> {
@@ -53,52 +48,6 @@ fn changes_line(design: Design) -> Text {
   pins = design.demands.count(demand => demand.bead.is_pinned)
   "{design.changes()} of {design.demands.size.with_noun("painted bead")} changed"
     + if pins == 0 { "" } else { ", {pins.with_noun("pin")} kept" }
-}
-
-fn repaint_line(design: Design, repaint: Repaint) -> Text {
-  (from, to) = (color_name(design, repaint.from), color_name(design, repaint.to))
-  "{repaint.count.with_noun("bead")} repainted from {from} to {to}"
-}
-
-// A maker who has run out of a color needs to know that its pins still call for it.
-fn pin_warnings(design: Design, repaints: [Repaint]) -> List<Text> {
-  repaints.filter(repaint => repaint.pins_left > 0).map(repaint => {
-    name = color_name(design, repaint.from)
-    "{repaint.pins_left.with_noun("bead")} pinned {name} can't be repainted"
-  })
-}
-
-fn loss(design: Design, color: ColorId) -> Text {
-  "Every bead painted {color_name(design, color)} has changed"
-}
-
-// A background that's painted and isn't strung is a lost color, and is told of as one.
-fn lacks_background(design: Design) -> Bool {
-  not design.sequence().has(background)
-    and design.demands.all(demand => demand.bead.color != background)
-}
-
-fn background_warning(design: Design) -> List<Text> {
-  if lacks_background(design) { [no_background(design)] } else { [] }
-}
-
-fn no_background(design: Design) -> Text {
-  "The rope has no {color_name(design, background)}, so paint some if the motif needs a background"
-}
-
-// These cause changes that no choice of sequence can avoid.
-fn warnings(design: Design) -> List<Text> {
-  var lines = List<Text>()
-  if Set.of(design.demands.map(demand => demand.at)).size < design.demands.size {
-    lines.push("The motif is wider than the rope, so it overlaps itself")
-  }
-
-  span = design.span()
-  if design.members.any(member => span > member.bracelet.bead_count()) {
-    lines.push("The motif is longer than the bracelet, so it overlaps itself")
-  }
-
-  lines
 }
 
 // A row gives the first size's inside, but only if that sequence fits every size.
@@ -209,7 +158,7 @@ pub fn choice(design: Design, conflict: Conflict) -> Text {
     "more beads want it"
   }
 
-  "Position {conflict.position + 1} is {color_name(design, conflict.chosen)}, because {reason}"
+  "Position {conflict.position + 1} is {design.motif.name_of(conflict.chosen)}, because {reason}"
 }
 
 // A line for each bead that a conflict changes, after a few of those that it keeps.
@@ -226,10 +175,8 @@ pub fn sides(design: Design, conflict: Conflict) -> List<Text> {
 
 fn describe(design: Design, demand: Demand) -> Text {
   how = if demand.bead.is_pinned { "pinned" } else { "painted" }
-  "{demand.bead.address()}, {how} {color_name(design, demand.bead.color)}"
+  "{demand.bead.address()}, {how} {design.motif.name_of(demand.bead.color)}"
 }
-
-pub fn color_name(design: Design, color: ColorId) -> Text { design.motif.palette[color].name }
 
 pub fn checklist_heading(checklist: Checklist) -> Text {
   "String this {checklist.repeats.with_noun("time")}"
@@ -261,35 +208,35 @@ pub proof fn missing_background_is_told(
 ) {
   require design.plan(painting, set, wishes) returns planned and planned == plan
   require plan.members.has(member), not member.bracelet.beads().has(background)
+
+  // `printed_lines` makes these calls itself, so they return whenever it does.
+  require notices.find(plan, repaints) returns _, summary(plan, repaints) returns _
   claim if printed_lines(plan, repaints) returns lines {
-    lines.has("  {no_background(plan)}") or lines.has("  {loss(plan, background)}")
+    lines.has("  {Notice.no_background.line(plan.motif)}")
+      or lines.has("  {Notice.lost(background).line(plan.motif)}")
   }
 
-  prove lacks_background(plan) or sequence.is_lost(background, plan.demands, plan.sequence())
+  prove notices.lacks_background(plan)
+    or sequence.is_lost(background, plan.demands, plan.sequence())
+
+  found = notices.find(plan, repaints)
+  prove found.has(:no_background) or found.has(:lost(background))
+  told = summary(plan, repaints)
+  prove told.has(Notice.no_background.line(plan.motif))
+    or told.has(Notice.lost(background).line(plan.motif))
 }
 
 fn printed_lines(design: Design, repaints: [Repaint]) -> List<Text> {
   claim every conflict in design.conflicts { tells_of(result, design, conflict) }
-  claim every color in design.lost_colors { result.has("  {loss(design, color)}") }
-  claim every repaint in repaints { result.has("  {repaint_line(design, repaint)}") }
-  claim if lacks_background(design) { result.has("  {no_background(design)}") }
+  claim every line in summary(design, repaints) { result.has("  {line}") }
 
-  overview_lines(design, repaints)
+  [design.motif.title]
+    + indented(summary(design, repaints))
+    + table_lines("Sequences", sequences(design))
+    + table_lines("Lengths that close", lengths(design.first()))
     + choice_lines(design)
     + checklist_lines(design)
     + set_lines(design)
-}
-
-fn overview_lines(design: Design, repaints: [Repaint]) -> List<Text> {
-  claim every color in design.lost_colors { result.has("  {loss(design, color)}") }
-  claim every repaint in repaints { result.has("  {repaint_line(design, repaint)}") }
-  claim if lacks_background(design) { result.has("  {no_background(design)}") }
-
-  var lines: List<Text> = [design.motif.title]
-  lines.extend(indented(summary(design, repaints)))
-  lines.extend(["", "Sequences"] + indented(comparison_lines(sequences(design))))
-  lines.extend(["", "Lengths that close"] + indented(comparison_lines(lengths(design.first()))))
-  lines
 }
 
 fn choice_lines(design: Design) -> List<Text> {
@@ -309,7 +256,7 @@ fn checklist_lines(design: Design) -> List<Text> {
   checklist = design.first().bracelet.checklist()
   var lines: List<Text> = ["", checklist_heading(checklist)]
   for run in checklist.runs {
-    lines.push("  [ ] {run.count} {color_name(design, run.color)}")
+    lines.push("  [ ] {run.count} {design.motif.name_of(run.color)}")
   }
 
   lines.extend(["", "Beads needed"])
@@ -323,19 +270,19 @@ fn checklist_lines(design: Design) -> List<Text> {
 
 fn set_lines(design: Design) -> List<Text> {
   if not design.is_set() { return [] }
-  var lines: List<Text> = ["", "Sizes"] + indented(comparison_lines(sizes(design)))
+  var lines = table_lines("Sizes", sizes(design))
   lines.extend(["", "Beads for the set"] + indented(set_supplies(design).map(((_, line)) => line)))
   lines
 }
 
-fn comparison_lines(comparison: Comparison) -> List<Text> {
+fn table_lines(heading: Str, comparison: Comparison) -> List<Text> {
   var rows: List<List<Text>> = [[""] + comparison.headings]
   for index, row in comparison.rows {
     rows.push([if index == comparison.chosen { ">" } else { "" }] + row)
   }
 
   alignments = List.filled(rows[0].size, unicode.Align.right)
-  unicode.format_table(rows, alignments).lines().map(line => copy line)
+  ["", heading] + indented(unicode.format_table(rows, alignments).lines().map(line => copy line))
 }
 
 fn indented(lines: [Text]) -> List<Text> { lines.map(line => "  {line}") }

@@ -81,7 +81,7 @@ fn checklist(design: Design) -> Figure {
 
 fn step(design: Design, run: Run) -> Figure {
   tick_box = Figure { width: 14.0, height: 17.0, body: box(0.0, 2.0, 13.0, 13.0) }
-  words = text("{run.count} {report.color_name(design, run.color)}")
+  words = text("{run.count} {design.motif.name_of(run.color)}")
   beside([tick_box, swatch(run.color), words], 6.0)
 }
 
