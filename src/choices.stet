@@ -3,9 +3,9 @@ import markup
 import ./design { Design }
 import ./figure { Figure, bead, beside, px, section, stack, swatch, text }
 import ./motif { ColorId }
-import ./report
 import ./rope { Demand }
 import ./sequence { Conflict }
+import ./wording
 
 const bead_radius = 13.0
 const row_pitch = 22.5
@@ -69,7 +69,7 @@ pub fn list(design: Design) -> Figure {
 }
 
 fn entry(design: Design, conflict: Conflict) -> Figure {
-  sides = report.sides(design, conflict).map(line => text(line, :note))
-  lines = stack([text(report.choice(design, conflict))] + sides, 0.0)
+  sides = wording.sides(design, conflict).map(line => text(line, :note))
+  lines = stack([text(wording.choice(design, conflict))] + sides, 0.0)
   beside([swatch(conflict.chosen), lines], 6.0)
 }

@@ -1,5 +1,6 @@
 // These tests read the printed report back, as the maker would.
 import ./design { Wishes }
+import ./distance { in_millimeters }
 import ./fit { Fit, Twist }
 import ./model { Mark, Marks, Narrow }
 import ./motif
@@ -14,7 +15,7 @@ fn section(printed: Str, heading: Str) -> List<Text> {
 }
 
 fn summary_of(plan: Design, repaints: [Repaint] = []) -> Summary {
-  Summary(summary(plan, repaints))
+  Summary(wording.summary(plan, repaints))
 }
 
 // The beads that come of going down the checklist once.
@@ -91,7 +92,7 @@ test "each other sequence and length is what the maker gets if she asks for it" 
   })
 
   plan = design.plan(source, [size], Wishes {}) catch _ { return }
-  (length, offered) = (plan.sequence().size, sequences(plan))
+  (length, offered) = (plan.sequence().size, wording.sequences(plan))
   expect first_number(offered.rows[offered.chosen]) == length
   for row in offered.rows {
     [_, changes, inside] = row else panic("a row has three cells")
@@ -107,7 +108,7 @@ test "each other sequence and length is what the maker gets if she asks for it" 
     expect changes == "{other.changes()}" and summary_of(other).inside.starts_with("{inside} (")
   }
 
-  counts = lengths(plan.first())
+  counts = wording.lengths(plan.first())
   expect first_number(counts.rows[counts.chosen]) == plan.first().bracelet.repeats
   for index, row in counts.rows {
     [_, beads, inside, degrees, verdict] = row else panic("a row has five cells")
@@ -278,7 +279,7 @@ test "a set's report has each size as it would be alone, and adds up their beads
     expect section(printed, heading) == section(first, heading)
   }
 
-  for row in sequences(plan).rows {
+  for row in wording.sequences(plan).rows {
     [_, changes, inside] = row else panic("a row has three cells")
     wishes = Wishes { length: first_number(row) }
     other = design.plan(source, set, wishes) catch _ {

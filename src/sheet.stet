@@ -7,8 +7,8 @@ import ./distance
 import ./figure { Figure, beside, label, px, section, stack, swatch, text }
 import ./flat
 import ./repaint { Repaint }
-import ./report { Comparison }
 import ./rounded
+import ./wording { Comparison }
 
 // The width that the lists beside the rope try to fill.
 const column_width = 620.0
@@ -28,7 +28,7 @@ fn header(design: Design, repaints: [Repaint]) -> Figure {
     lines.push(text("The pictures and the checklist are for a wrist of {wrist}.", :strong))
   }
 
-  stack(lines + report.summary(design, repaints).map(line => text(line)), 2.0)
+  stack(lines + wording.summary(design, repaints).map(line => text(line)), 2.0)
 }
 
 fn details(design: Design) -> Figure {
@@ -39,8 +39,8 @@ fn details(design: Design) -> Figure {
   }
 
   alternatives = [
-    section("Sequences", "Choose another with --sequence.", comparison(report.sequences(design))),
-    section("Lengths that close", lengths_note, comparison(report.lengths(design.first()))),
+    section("Sequences", "Choose another with --sequence.", comparison(wording.sequences(design))),
+    section("Lengths that close", lengths_note, comparison(wording.lengths(design.first()))),
   ]
   var parts: List<Figure> = [ring(design.first()), checklist(design), supplies(design)]
   if design.is_set() { parts.extend([sizes(design), set_supplies(design)]) }
@@ -73,7 +73,7 @@ fn checklist(design: Design) -> Figure {
   runs = columns(steps.runs.map(run => step(design, run)))
   named = Figure { ..runs, body: "<g id='checklist'>{runs.body}</g>" }
   section(
-    report.checklist_heading(steps),
+    wording.checklist_heading(steps),
     "Go down each column, and tick a numbered box after each repeat.",
     stack([named, repeat_boxes(steps)], 14.0),
   )
@@ -122,12 +122,12 @@ fn supplies(design: Design) -> Figure {
 
 fn sizes(design: Design) -> Figure {
   note = "Every size has the same sequence. The one in bold is pictured."
-  section("Sizes", note, comparison(report.sizes(design)))
+  section("Sizes", note, comparison(wording.sizes(design)))
 }
 
 fn set_supplies(design: Design) -> Figure {
   lines =
-    report.set_supplies(design).map(((color, line)) => beside([swatch(color), text(line)], 6.0))
+    wording.set_supplies(design).map(((color, line)) => beside([swatch(color), text(line)], 6.0))
   section("Beads for the set", "The counts are in the order of the sizes.", stack(lines, 4.0))
 }
 

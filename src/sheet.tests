@@ -491,12 +491,12 @@ test "the sheet gives the same summary, sizes and alternatives as the report" {
   (source, max_twist) = (model.paint(model.busy, 5).source, each(32, 180))
   design = small_design(source, Rope { around: 5 }, Wishes { length: 7 }, max_twist)
   sheet = svg(design)
-  (page, summary) = (items(sheet), report.summary(design, []))
+  (page, summary) = (items(sheet), wording.summary(design, []))
   expect summary_on(page) == summary
 
   tables = [
-    ("Sequences", report.sequences(design)),
-    ("Lengths that close", report.lengths(design.first())),
+    ("Sequences", wording.sequences(design)),
+    ("Lengths that close", wording.lengths(design.first())),
   ]
   for (heading, options) in tables {
     cells = under(page, heading)
@@ -632,8 +632,8 @@ test "a set's sheet pictures its first size and says so, and lists every size an
   }
 
   cells = under(page, "Sizes")
-  expect lines_of(cells) == by_columns(report.sizes(set))
-  expect lines_of(cells.filter(cell => cell.is_bold)) == report.sizes(set).rows[0]
+  expect lines_of(cells) == by_columns(wording.sizes(set))
+  expect lines_of(cells.filter(cell => cell.is_bold)) == wording.sizes(set).rows[0]
 
   totals = under(page, "Beads for the set")
   expect lines_of(totals) == model.set_supplies(alone.map(one => follow_checklist(one)))
