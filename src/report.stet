@@ -5,7 +5,7 @@ import printf
 import unicode
 import ./design { Design, Member, Wishes }
 import ./fit { Sizes }
-import ./motif { Motif, background }
+import ./motif { ColorId, Motif, background }
 import ./notices { Notice }
 import ./repaint { Repaint }
 import ./sequence { Conflict }
@@ -60,22 +60,17 @@ fn checklist_lines(design: Design) -> List<Text> {
     lines.push("  [ ] {run.count} {design.motif.name_of(run.color)}")
   }
 
-  lines.extend(["", "Beads needed"])
-  for color, paint in design.motif.palette {
-    total = checklist.total(color)
-    if total > 0 { lines.push("  {total.with_commas()} {paint.name}") }
-  }
-
-  lines
+  lines + supply_lines("Beads needed", wording.supplies(design.motif, checklist))
 }
 
 fn set_lines(design: Design) -> List<Text> {
   if not design.is_set() { return [] }
-  var lines = table_lines("Sizes", wording.sizes(design))
-  lines.extend(
-    ["", "Beads for the set"] + indented(wording.set_supplies(design).map(((_, line)) => line))
-  )
-  lines
+  table_lines("Sizes", wording.sizes(design))
+    + supply_lines("Beads for the set", wording.set_supplies(design))
+}
+
+fn supply_lines(heading: Str, supplies: [(ColorId, Text)]) -> List<Text> {
+  ["", heading] + indented(supplies.map(((_, line)) => line))
 }
 
 fn table_lines(heading: Str, comparison: Comparison) -> List<Text> {

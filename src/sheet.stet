@@ -6,6 +6,7 @@ import ./design { Design, Member }
 import ./distance
 import ./figure { Figure, beside, label, px, section, stack, swatch, text }
 import ./flat
+import ./motif { ColorId }
 import ./repaint { Repaint }
 import ./rounded
 import ./wording { Comparison }
@@ -108,15 +109,7 @@ fn box(x: F64, y: F64, width: F64, height: F64) -> Html {
 }
 
 fn supplies(design: Design) -> Figure {
-  steps = design.first().bracelet.checklist()
-  var lines = List<Figure>()
-  for color, paint in design.motif.palette {
-    total = steps.total(color)
-    if total > 0 {
-      lines.push(beside([swatch(color), text("{total.with_commas()} {paint.name}")], 6.0))
-    }
-  }
-
+  lines = with_swatches(wording.supplies(design.motif, design.first().bracelet.checklist()))
   section("Beads needed", "These are exact, so buy a few spares.", columns(lines))
 }
 
@@ -126,9 +119,12 @@ fn sizes(design: Design) -> Figure {
 }
 
 fn set_supplies(design: Design) -> Figure {
-  lines =
-    wording.set_supplies(design).map(((color, line)) => beside([swatch(color), text(line)], 6.0))
+  lines = with_swatches(wording.set_supplies(design))
   section("Beads for the set", "The counts are in the order of the sizes.", stack(lines, 4.0))
+}
+
+fn with_swatches(lines: [(ColorId, Text)]) -> List<Figure> {
+  lines.map(((color, line)) => beside([swatch(color), text(line)], 6.0))
 }
 
 // Flows the items down as many columns as there's room for.

@@ -3,7 +3,7 @@ import ./bracelet { Checklist }
 import ./design { Design, Member }
 import ./distance { in_exact_millimeters, in_inches, in_millimeters }
 import ./fit { Closure }
-import ./motif { ColorId }
+import ./motif { ColorId, Motif }
 import ./notices
 import ./repaint { Repaint }
 import ./rope { Demand }
@@ -127,6 +127,17 @@ fn size_row(member: Member) -> List<Text> {
     in_millimeters(closure.inside),
     "{closure.twist}°",
   ]
+}
+
+// Each color that's used, with a line that says how many beads the checklist takes of it.
+pub fn supplies(painting: Motif, checklist: Checklist) -> List<(ColorId, Text)> {
+  var lines = List<(ColorId, Text)>()
+  for color, paint in painting.palette {
+    total = checklist.total(color)
+    if total > 0 { lines.push((color, "{total.with_commas()} {paint.name}")) }
+  }
+
+  lines
 }
 
 // Each color that's used, with a line that adds up what the sizes take of it.
