@@ -50,7 +50,8 @@
 - A rope is 3 to 100 around, a bead is 1 to 50 mm wide, a round is from half to twice as high as a
   bead is wide, and `--twist` is a whole number from 0 to 180. A length is at most 100 cm, and is
   rounded to a thousandth of a millimeter, however many decimal places it has.
-- An empty length in `--wrist` is a bad option. A wrist that's given twice counts twice.
+- An empty length in `--wrist`, a ninth one, or `--repeats` with a set is a bad option. A wrist
+  that's given twice counts twice.
 - The pairs of `--repaint` are small letters, with no spaces. A pair that's empty, malformed or
   refused is a bad option.
 - A motif has no limit, and the time grows as the square of its size: about half a second for 5,000
@@ -71,6 +72,7 @@
   4. The warning that the rope has no background, just when no bead is painted in that color and the
      sequence has none.
   5. One for each lost color, in the order that the colors are listed.
+- "Sequences" has the same rows whether the maker or the search chose the length.
 - In a set, a row of "Sequences" gives the first wrist's inside, but only if it fits every wrist. It
   says `twisted` only if every wrist has a count of it that's the right size. No row is longer than
   the smallest wrist's bracelet could be.
@@ -78,10 +80,10 @@
   says which size it pictures, and doesn't offer `--repeats`.
 
 ### Refusals
-- If twist alone is in the way, the refusal gives the least `--twist` that would do, and doesn't
-  blame the size or the pins. That twist is for the given `--repeats` or `--sequence`, or else for
-  any bracelet that's the right size, or for one that also keeps the pins if they rule out the rest.
-  If no twist would do, the refusal blames the size or the pins.
+- `--sequence` and `--repeats` are refused if they don't fit, or need more than `--changes` allows.
+- If twist alone rules out the given `--repeats`, the given `--sequence`, every number of beads or
+  every sequence that keeps the pins, the refusal gives the least `--twist` that would do for that.
+  It only blames the size if no twist would help.
 - A refusal of `--repeats` names the sequence that it's about, and the counts that it offers either
   fit or come with the `--twist` that they need. Without `--sequence`, the count is only looked at
   once a sequence is chosen, and raising `--twist` may change which one that is.
