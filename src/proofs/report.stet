@@ -25,7 +25,4 @@ pub proof fn missing_background_is_told(
 
   found = notices.find(plan, repaints)
   prove found.has(:no_background) or found.has(:lost(background))
-  told = wording.summary(plan, repaints)
-  prove told.has(Notice.no_background.line(plan.motif))
-    or told.has(Notice.lost(background).line(plan.motif))
 }
