@@ -3,10 +3,8 @@ part proofs/report
 
 import printf
 import unicode
-import ./design { Design, Member, Wishes }
-import ./fit { Sizes }
-import ./motif { ColorId, Motif, background }
-import ./notices { Notice }
+import ./design { Design }
+import ./motif { ColorId }
 import ./repaint { Repaint }
 import ./sequence { Conflict }
 import ./wording { Comparison }

@@ -1,6 +1,11 @@
 // A rule that follows from the claims on the plan, the notices and the report together.
 part of report
 
+import ../design { Member, Wishes }
+import ../fit { Sizes }
+import ../motif { Motif, background }
+import ../notices { Notice }
+
 // The maker is told if her bracelet has none of the background, whether or not she painted any.
 pub proof fn missing_background_is_told(
   painting: Motif,
